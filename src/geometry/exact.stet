@@ -29,3 +29,12 @@ pub fn Vector.cross(self, other: Vector) -> Integer { @x.mul(other.y).sub(@y.mul
 pub fn Vector.turned(self) -> Vector { Vector { x: @y.neg(), y: @x } }
 
 pub fn Vector.is_zero(self) -> Bool { @x.is_zero() and @y.is_zero() }
+
+pub fn Vector.negated(self) -> Vector { Vector { x: @x.neg(), y: @y.neg() } }
+
+// The angle from this vector to another, counterclockwise and from -π to π.
+pub fn Vector.angle_to(self, other: Vector) -> F64 {
+  sine = @cross(other).to_float() else panic("a product of a few coordinates fits in a float")
+  cosine = @dot(other).to_float() else panic("a product of a few coordinates fits in a float")
+  sine.atan2(cosine)
+}

@@ -8,6 +8,11 @@ pub data Segment { start: Point, end: Point, through: Point? = none }
 
 pub fn Segment.reversed(self) -> Segment { Segment { start: @end, end: @start, through: @through } }
 
+// The segment, turned so that it starts at the given one of its ends.
+pub fn Segment.leaving(self, node: Point) -> Segment {
+  if @start == node { self } else { @reversed() }
+}
+
 pub fn Segment.has_end(self, point: Point) -> Bool { point == @start or point == @end }
 
 // The side of its chord that an arc lies on: 1 for left and -1 for right. It's 0 for a straight.
