@@ -53,3 +53,6 @@ pub fn Bounds.union(self, other: Bounds) -> Bounds {
 pub fn Bounds.meets(self, other: Bounds) -> Bool {
   @west <= other.east and other.west <= @east and @south <= other.north and other.south <= @north
 }
+
+// The box's south-west corner, as a box of no size.
+pub fn Bounds.corner(self) -> Bounds { Bounds { ..self, east: @west, north: @south } }
