@@ -46,7 +46,7 @@ pub fn Network.segment_of(self, edge: Edge) -> Segment {
 pub fn Network.faulty_ends(self) -> Set<Point> {
   var ends = Set<Point>()
   for id, segment in @segments {
-    if @statuses[id] == :faulty { ends.extend([segment.start, segment.end]) }
+    if @statuses[id] == :faulty { ends.extend(segment.ends()) }
   }
 
   ends

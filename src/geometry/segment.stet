@@ -13,6 +13,8 @@ pub fn Segment.leaving(self, node: Point) -> Segment {
   if @start == node { self } else { @reversed() }
 }
 
+pub fn Segment.ends(self) -> [Point; 2] { [@start, @end] }
+
 pub fn Segment.has_end(self, point: Point) -> Bool { point == @start or point == @end }
 
 // The side of its chord that an arc lies on: 1 for left and -1 for right. It's 0 for a straight.

@@ -12,6 +12,19 @@ pub fn arc(x1: Int, y1: Int, via_x: Int, via_y: Int, x2: Int, y2: Int) -> Segmen
   Segment { start: at(x1, y1), through: at(via_x, via_y), end: at(x2, y2) }
 }
 
+// The straights from each of these points to the next.
+pub fn path(points: [(Int, Int)]) -> List<Segment> {
+  List.filled_by(
+    points.size - 1,
+    i => straight(points[i].0, points[i].1, points[i + 1].0, points[i + 1].1),
+  )
+}
+
+pub fn square(west: Int, south: Int, size: Int) -> List<Segment> {
+  (east, north) = (west + size, south + size)
+  path([(west, south), (east, south), (east, north), (west, north), (west, south)])
+}
+
 // The point, moved by some nanometres.
 pub fn nudged(point: Point, east: Int, north: Int) -> Point {
   Point { x: point.x + east, y: point.y + north }
