@@ -4,8 +4,7 @@ import ./plane { Point }
 pub type SegmentId = Int
 
 pub type Fault =
-  | bad_arc(SegmentId)  // its points make no circle, or one that's out of range
+  | bad_arc(SegmentId)                     // its points make no circle, or one that's out of range
   | crossing(SegmentId, SegmentId, Point)  // they cross, or touch where one of them has no point
-  | loose_end(SegmentId, Point)  // nothing else ends there
-  | bridge(SegmentId)  // it has the same area on both sides
-  | tangle(SegmentId)  // overlaps around it leave no way to tell the areas apart
+  | loose_end(SegmentId, Point)            // nothing else ends there
+  | bridge(SegmentId)                      // it has the same area on both sides

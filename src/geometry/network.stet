@@ -14,6 +14,7 @@ pub type Network {
   pub readonly segments: List<Segment>,
   pub readonly fans: Map<Point, List<Edge>>,  // the edges that leave each node, counterclockwise
   pub readonly faults: List<Fault>,
+  pub readonly overlapping: Set<SegmentId>,  // the segments that have an allowed overlap
   statuses: List<Status>,
 }
 
@@ -28,6 +29,7 @@ pub fn Network.new(given: [Segment], max_overlap: Length) -> Network {
     segments: given.map(straightened),
     fans: Map(),
     faults: [],
+    overlapping: Set(),
     statuses: List.filled(given.size, Status.sound),
   }
 
@@ -146,7 +148,9 @@ fn Network.uncross(edit self, node: Point, overlaps: [Overlap]) {
     overlaps.filter(it => @statuses[it.first] == :sound and @statuses[it.second] == :sound)
   var fan = copy @fans.get(node) else return
   while pending.find_where(overlap => @place_of(overlap, fan) is not none) is some(index) {
-    at = @place_of(pending.remove(index), fan) else panic("this overlap was just found")
+    overlap = pending.remove(index)
+    at = @place_of(overlap, fan) else panic("this overlap was just found")
+    @overlapping.extend([overlap.first, overlap.second])
     fan.swap(at, (at + 1) % fan.size)
   }
 

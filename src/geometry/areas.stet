@@ -1,0 +1,138 @@
+// Works out which rings are holes in which others, and which area a point is in.
+import ./box_tree { BoxTree }
+import ./fault { SegmentId }
+import ./network { Edge, Network }
+import ./plane { Point }
+import ./ring { Ring, Side }
+import ./tracing { Walk }
+
+pub type Area {
+  pub readonly shell: Ring,          // runs counterclockwise
+  pub readonly holes: List<Ring>,    // each runs clockwise
+  pub readonly landmark: SegmentId,  // a segment of the shell, by which reports name the area
+  hole_tree: BoxTree,
+}
+
+pub type Areas { pub readonly all: List<Area>, tree: BoxTree }
+
+pub type Place = inside(Size) | on_edge | nowhere
+
+// Overlaps near this segment turn a ring inside out, so that there's no telling the areas apart.
+pub data Tangle { near: SegmentId }
+
+// A ring, and the segments that it was made of.
+data Traced { ring: Ring, ids: List<SegmentId> }
+
+data Draft { shell: Traced, holes: List<Ring> }
+
+// A walk with a counterclockwise ring goes around the inside of an area, and its other rings are
+// holes that touch that one. Any other walk goes around the outside of an island of connected
+// lines, which is a hole in the smallest area around it.
+pub fn Areas.new(network: Network, walks: [Walk]) -> Areas {
+  traced = walks.map(walk => walk.rings.map(edges => ring_of(network, edges)))
+  if not is_flat(network, traced) { fail Tangle { near: likeliest_tangle(network, traced) } }
+
+  var drafts = List<Draft>(), outlines = List<Ring>()
+  for rings in take traced {
+    holes = rings.filter(part => not part.is_shell()).map(part => part.ring)
+    if rings.first_where(part => part.is_shell()) is some(shell) {
+      drafts.push(Draft { shell, holes })
+    } else {
+      outlines.append(holes)
+    }
+  }
+
+  tree = BoxTree(drafts.map(draft => draft.shell.ring.bounds))
+  for outline in take outlines {
+    // An island touches no lines but its own, so any one of its points tells where it is.
+    point = outline.segments[0].start
+    around =
+      tree.meeting(point.bounds()).filter(id => drafts[id].shell.ring.side_of(point) == :inside)
+    if around.min_by(id => drafts[id].shell.ring.signed_area) is some(id) {
+      drafts[id].holes.push(outline)
+    }
+  }
+
+  var all = List<Area>()
+  for draft in take drafts { all.push(Area(draft)) }
+  Areas { all, tree }
+}
+
+fn Area.new(take draft: Draft) -> Area {
+  Draft { shell, holes } = take draft
+  hole_tree = BoxTree(holes.map(hole => hole.bounds))
+  Area { landmark: shell.ids[0], shell: take shell.ring, holes, hole_tree }
+}
+
+// The ring starts at its westernmost node.
+fn ring_of(network: Network, edges: [Edge]) -> Traced {
+  first = edges.find_min_by(edge => network.segment_of(edge).start) else panic("a ring has edges")
+  turned = edges[first..] + edges[..first]
+  Traced {
+    ring: Ring(turned.map(edge => network.segment_of(edge))),
+    ids: turned.map(edge => edge.id),
+  }
+}
+
+fn Traced.is_shell(self) -> Bool { @ring.signed_area > 0.0 }
+
+// Whether the walks divide up a plane. They always do, unless some of their edges overlap.
+fn is_flat(network: Network, walks: [List<Traced>]) -> Bool {
+  var islands = 0
+  for rings in walks {
+    shells = rings.count(part => part.is_shell())
+    if shells == 0 {
+      islands += 1
+    } else if shells > 1 or rings.sum(part => part.ring.signed_area) <= 0.0 {
+      return false
+    }
+  }
+
+  // This is Euler's formula, which holds for each island.
+  edges = network.fans.values().sum(fan => fan.size) / 2
+  network.fans.size - edges + walks.size == 2 * islands
+}
+
+// A ring is turned inside out by an overlap that outweighs it, so suspect the smallest with one.
+fn likeliest_tangle(network: Network, walks: [List<Traced>]) -> SegmentId {
+  var suspects = List<(Bool, F64, SegmentId)>()
+  for rings in walks {
+    for part in rings {
+      for id in part.ids {
+        suspects.push((not network.overlapping.has(id), part.ring.signed_area.abs(), id))
+      }
+    }
+  }
+
+  (_, _, id) = suspects.min() else panic("walks that have no rings are flat")
+  id
+}
+
+// In square nanometres, without the holes.
+pub fn Area.size(self) -> F64 { @shell.signed_area + @holes.sum(hole => hole.signed_area) }
+
+pub fn Area.side_of(self, point: Point) -> Side {
+  nearby = @hole_tree.meeting(point.bounds())
+  side_with_holes(@shell.side_of(point), nearby.map(id => @holes[id].side_of(point)))
+}
+
+fn side_with_holes(shell: Side, holes: [Side]) -> Side {
+  claim (result == :inside) == (shell == :inside and every hole in holes { hole == :outside })
+
+  if holes.has(:inside) { :outside } else if holes.has(:on_edge) { :on_edge } else { shell }
+}
+
+// Each area that the point is in or on the edge of.
+pub fn Areas.touching(self, point: Point) -> List<(Size, Side)> {
+  sides = @tree.meeting(point.bounds()).map(id => (Size(id), @all[id].side_of(point)))
+  sides.filter(((_, side)) => side != :outside)
+}
+
+// Only the sliver of an overlap is inside two areas at once, and it counts as their edge.
+pub fn Areas.locate(self, point: Point) -> Place {
+  match @touching(point) {
+    [] => :nowhere
+    [(id, :inside)] => :inside(id)
+    else => :on_edge
+  }
+}
