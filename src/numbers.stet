@@ -1,0 +1,56 @@
+// Decimal numbers as text. None of them passes through a float.
+import ./geometry/plane { Coordinate, Point, metre }
+
+const places = 9
+
+data Digits { sign: Str, whole: Str, fraction: Str }
+
+// Takes apart a number such as -12.50, and drops its leading zeros.
+fn split(text: Str) -> Digits? {
+  sign = if text.starts_with("-") { "-" } else { "" }
+  (whole, fraction) = (text.strip_prefix("-") else text.trim_prefix("+")).cut('.')
+  if not is_digits(whole) or not is_digits(fraction else "0") { return none }
+
+  zeros = whole.bytes.find_where(digit => digit != '0') else whole.size - 1
+  Digits { sign, whole: whole[zeros..], fraction: fraction else "" }
+}
+
+fn is_digits(text: Str) -> Bool {
+  not text.is_empty() and text.bytes.all(byte => byte.is_digit())
+}
+
+// A decimal number of any size, spelled as JSON requires.
+pub fn normalize(text: Str) -> Text? {
+  digits = try split(text)
+  "{digits.sign}{digits.whole}{if digits.fraction.is_empty() { "" } else { "." }}{digits.fraction}"
+}
+
+// Reads metres as nanometres. It's none for a number that's out of range, or that needs rounding.
+pub fn parse_metres(text: Str) -> Coordinate? {
+  digits = try split(text)
+  var size = i128(try digits.whole.to_int()) * metre, unit = metre
+  for digit in digits.fraction.bytes {
+    unit /= 10
+    if unit == 0 and digit != '0' { return none }
+    size += Int(digit - '0') * unit
+  }
+
+  Coordinate.of(try Int.of(if digits.sign == "-" { -size } else { size }))
+}
+
+// Writes nanometres as metres, with as many decimals as they need.
+pub fn metres(value: Coordinate) -> Text {
+  var text = "{if value < 0 { "-" } else { "" }}{value.abs() / metre}"
+  var fraction = value.abs() % metre, width = places
+  if fraction == 0 { return text }
+  while fraction % 10 == 0 {
+    fraction /= 10
+    width -= 1
+  }
+
+  text.add(".{fraction.zero_pad(width)}")
+  text
+}
+
+// East and then north, with a space between them.
+pub fn point_text(point: Point) -> Text { "{metres(point.x)} {metres(point.y)}" }
