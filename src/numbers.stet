@@ -1,5 +1,5 @@
 // Decimal numbers as text. None of them passes through a float.
-import ./geometry/plane { Coordinate, Point, metre }
+import ./geometry/plane { Coordinate, Length, Point, metre }
 
 const places = 9
 
@@ -37,6 +37,8 @@ pub fn parse_metres(text: Str) -> Coordinate? {
 
   Coordinate.of(try Int.of(if digits.sign == "-" { -size } else { size }))
 }
+
+pub fn parse_length(text: Str) -> Length? { Length.of(try parse_metres(text)) }
 
 // Writes nanometres as metres, with as many decimals as they need.
 pub fn metres(value: Coordinate) -> Text {
