@@ -82,11 +82,9 @@ pub fn Tokens.next(edit self, kind: Kind) -> Text {
   @all[@at - 1].text
 }
 
-pub fn Tokens.skip_to(edit self, word: Str) {
-  while not @is_at(word) {
-    if @peek().kind is :end | :unclosed { fail @unexpected("'{word}'") }
-    @at += 1
-  }
+// Moves on to the next of these words, or to the end of the file.
+pub fn Tokens.skip_to(edit self, words: [Str]) {
+  while not words.any(word => @is_at(word)) and @peek().kind is not (:end | :unclosed) { @at += 1 }
 }
 
 pub fn Tokens.unexpected(self, wanted: Str) -> Remark {

@@ -1,0 +1,60 @@
+const village_file: [u8] = embed "../../example/village.ili"
+
+fn village() -> Text { village_file.utf8_lossy() }
+
+// The remark that the example gets once `before` is replaced in it.
+fn refusal(before: Str, after: Str) -> Text {
+  _ = read_model(village().replace(before, after)) catch remark {
+    return "{remark.line}: {remark.message}"
+  }
+
+  ""
+}
+
+test "the example's topics, tables and attributes" {
+  model = read_model(village())
+  expect model.name == "Village" and model.skipped == []
+  expect model.coding == Coding { blank: "_", undefined: "@", continuation: "\\" }
+  expect model.topics.map(topic => topic.name) == ["Liegenschaften"]
+  expect model.topics[0].tables.map(
+    declared => declared.attributes.map(attribute => attribute.name).join(" ")
+  ) == ["Nummer Flurname Gueltigkeit Eintrag", "Liegenschaft_von Geometrie Flaechenmass"]
+}
+
+test "a model may choose its special characters" {
+  source = village()
+    .replace("BLANK = DEFAULT", "BLANK = 0x7E")
+    .replace("UNDEFINED = DEFAULT", "UNDEFINED = 63")
+  expect read_model(source).coding == Coding { blank: "~", undefined: "?", continuation: "\\" }
+}
+
+test "a topic's own domain hides the model's, but not from the next topic" {
+  table_of = "OPTIONAL TABLE T = A: Size; IDENT A, A; A; END T;"
+  topics = "DOMAIN Size = DATE; TOPIC One = DOMAIN Size = TEXT*1; {table_of} END One. TOPIC Two = {table_of} END Two."
+  model = read_model(village().replace("MODEL Village", "MODEL Village {topics}"))
+  expect model.topics[..2].map(topic => topic.tables[0].attributes[0].kind) == [:text, :date]
+}
+
+test "sections that can be skipped are reported by line" {
+  sections = "DERIVATIVES D TOPIC T = END T. END D.\nVIEW Village END Village.\nFORMAT"
+  source = village().replace("FORMAT", sections).replace("CODE", "CODE FONT = // IBM //;")
+  expect read_model(source).skipped == [
+    Remark { line: 34, message: "unsupported: the DERIVATIVES section is skipped" },
+    Remark { line: 35, message: "unsupported: the VIEW section is skipped" },
+    Remark {
+      line: 38,
+      message: "unsupported: FONT is ignored, and text is read as UTF-8 or Latin-1",
+    },
+  ]
+}
+
+test refusal {
+  "TRANSFER Village", "INTERLIS 2.3"                         => "1: unsupported: INTERLIS 2"
+  "FREE", "FIX WITH LINESIZE = 80, TIDSIZE = 9"              => "34: unsupported: FORMAT FIX"
+  "BLANK = DEFAULT", "BLANK = 32"                            => "37: unsupported: the character code 32, which isn't visible ASCII"
+  "-> Grundstueck", "-> Plot"                                => "20: the topic Liegenschaften has no table Plot"
+  "END Grundstueck", "END Plot"                              => "17: expected 'Grundstueck', but found 'Plot'"
+  "Grundstueck", "Liegenschaft"                              => "19: the table Liegenschaft is declared twice"
+  "END Village", "TOPIC Liegenschaften = END Liegenschaften" => "32: the topic Liegenschaften is declared twice"
+  "END.", "END. MODEL"                                       => "39: expected the end of the file, but found 'MODEL'"
+}
