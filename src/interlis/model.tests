@@ -1,10 +1,8 @@
-const village_file: [u8] = embed "../../example/village.ili"
-
-fn village() -> Text { village_file.utf8_lossy() }
+import /src/village
 
 // The remark that the example gets once `before` is replaced in it.
 fn refusal(before: Str, after: Str) -> Text {
-  _ = read_model(village().replace(before, after)) catch remark {
+  _ = read_model(village.model_text().replace(before, after)) catch remark {
     return "{remark.line}: {remark.message}"
   }
 
@@ -12,7 +10,7 @@ fn refusal(before: Str, after: Str) -> Text {
 }
 
 test "the example's topics, tables and attributes" {
-  model = read_model(village())
+  model = read_model(village.model_text())
   expect model.name == "Village" and model.skipped == []
   expect model.coding == Coding { blank: "_", undefined: "@", continuation: "\\" }
   expect model.topics.map(topic => topic.name) == ["Liegenschaften"]
@@ -22,7 +20,7 @@ test "the example's topics, tables and attributes" {
 }
 
 test "a model may choose its special characters" {
-  source = village()
+  source = village.model_text()
     .replace("BLANK = DEFAULT", "BLANK = 0x7E")
     .replace("UNDEFINED = DEFAULT", "UNDEFINED = 63")
   expect read_model(source).coding == Coding { blank: "~", undefined: "?", continuation: "\\" }
@@ -31,13 +29,14 @@ test "a model may choose its special characters" {
 test "a topic's own domain hides the model's, but not from the next topic" {
   table_of = "OPTIONAL TABLE T = A: Size; IDENT A, A; A; END T;"
   topics = "DOMAIN Size = DATE; TOPIC One = DOMAIN Size = TEXT*1; {table_of} END One. TOPIC Two = {table_of} END Two."
-  model = read_model(village().replace("MODEL Village", "MODEL Village {topics}"))
+  model = read_model(village.model_text().replace("MODEL Village", "MODEL Village {topics}"))
   expect model.topics[..2].map(topic => topic.tables[0].attributes[0].kind) == [:text, :date]
 }
 
 test "sections that can be skipped are reported by line" {
   sections = "DERIVATIVES D TOPIC T = END T. END D.\nVIEW Village END Village.\nFORMAT"
-  source = village().replace("FORMAT", sections).replace("CODE", "CODE FONT = // IBM //;")
+  source =
+    village.model_text().replace("FORMAT", sections).replace("CODE", "CODE FONT = // IBM //;")
   expect read_model(source).skipped == [
     Remark { line: 34, message: "unsupported: the DERIVATIVES section is skipped" },
     Remark { line: 35, message: "unsupported: the VIEW section is skipped" },

@@ -1,0 +1,166 @@
+// Reads an ITF transfer file, by the model that describes it.
+import /src/geometry/plane { Point }
+import /src/geometry/segment { Segment }
+import ./kinds { Attribute, Dimensions, Lines }
+import ./model { Coding, Model, Table, Topic }
+import ./rows { Row, Rows }
+import ./values { Value }
+
+// One TOPI section. A file may have several for the same topic, and each stands alone.
+pub data Basket {
+  topic: Topic,
+  records: Map<Text, Records>,         // by the table's name
+  boundaries: Map<Text, List<Piece>>,  // by the line table's name
+}
+
+// A table's records by their ids, in the order of the file.
+pub type Records = Map<Text, Record>
+
+pub data Record { id: Text, line: Int, values: List<Value> }
+
+// A segment, and the line of its ARCP row, or for a straight, of the LIPT row that ends it.
+pub data Piece { segment: Segment, line: Int }
+
+// The lines of an AREA or a SURFACE attribute come in a table of their own.
+pub fn line_table_name(owner: Table, attribute: Attribute) -> Text {
+  "{owner.name}_{attribute.name}"
+}
+
+pub fn read_transfer(source: Str, model: Model) -> List<Basket> {
+  var rows = Rows(source, model.coding.continuation), baskets = List<Basket>()
+  if rows.current.tag.starts_with("<") {
+    fail rows.current.remark("unsupported: an XML transfer, as in INTERLIS 2")
+  }
+
+  _ = rows.next("MTID")
+  loop {
+    row = rows.next("MODL")
+    if row.name() != model.name {
+      fail row.remark(
+        "this is data for the model {row.name()}, but the model file has {model.name}"
+      )
+    }
+
+    while not rows.is_at("EMOD") { baskets.push(read_basket(edit rows, model)) }
+    rows.need("EMOD")
+    if not rows.is_at("MODL") { break }
+  }
+
+  rows.need("ENDE")
+  if not rows.is_at("") { fail rows.unexpected("nothing after ENDE") }
+
+  baskets
+}
+
+fn read_basket(edit rows: Rows, model: Model) -> Basket {
+  if not rows.is_at("TOPI") { fail rows.unexpected("TOPI or EMOD") }
+  row = rows.next("TOPI")
+  name = row.name()
+  topic = model.topics.first_where(it => it.name == name)
+    else fail row.remark("the model has no topic {name}")
+
+  var basket = Basket { topic, records: Map(), boundaries: Map() }
+  while not rows.is_at("ETOP") {
+    if not rows.is_at("TABL") { fail rows.unexpected("TABL or ETOP") }
+    basket.read_table(edit rows, model.coding)
+  }
+
+  rows.need("ETOP")
+  basket
+}
+
+fn Basket.read_table(edit self, edit rows: Rows, coding: Coding) {
+  row = rows.next("TABL")
+  name = row.name()
+  if @records.has(name) or @boundaries.has(name) {
+    fail row.remark("the table {name} comes twice in this topic")
+  }
+
+  if @topic.table(name) is some(declared) {
+    @records[name] = read_records(edit rows, declared, coding)
+  } else {
+    (lines, ids) =
+      line_table(@topic, name) else fail row.remark("the topic {@topic.name} has no table {name}")
+    @boundaries[name] = read_boundaries(edit rows, lines, ids, coding)
+  }
+
+  if not rows.is_at("ETAB") { fail rows.unexpected("OBJE or ETAB") }
+  rows.need("ETAB")
+}
+
+// A line table's type, and how many ids its rows start with. A surface's line names its owner too.
+fn line_table(topic: Topic, name: Str) -> (Lines, Size)? {
+  for owner in topic.tables {
+    for attribute in owner.attributes {
+      if line_table_name(owner, attribute) != name { continue }
+      if attribute.kind is :area(lines) { return (lines, 1) }
+      if attribute.kind is :surface(lines) { return (lines, 2) }
+    }
+  }
+
+  none
+}
+
+fn read_records(edit rows: Rows, declared: Table, coding: Coding) -> Records {
+  var records = Records()
+  while rows.is_at("OBJE") {
+    row = rows.next("OBJE")
+    record_values = values.read_values(row, 1, declared.attributes, coding)
+    id = row.fields[0]
+    if records.get(id) is some(earlier) {
+      fail row.remark("the id {id} is already used on line {earlier.line}")
+    }
+
+    records[id] = Record { id, line: row.line, values: record_values }
+
+    for attribute in declared.attributes {
+      if attribute.kind is :polyline(lines) { _ = read_line(edit rows, lines.dimensions) }
+    }
+  }
+
+  records
+}
+
+fn read_boundaries(edit rows: Rows, lines: Lines, ids: Size, coding: Coding) -> List<Piece> {
+  var pieces = List<Piece>()
+  while rows.is_at("OBJE") {
+    _ = values.read_values(rows.next("OBJE"), ids, lines.attributes, coding)
+    pieces.append(read_line(edit rows, lines.dimensions))
+  }
+
+  pieces
+}
+
+// A line that's undefined has only its ELIN.
+fn read_line(edit rows: Rows, dimensions: Dimensions) -> List<Piece> {
+  var pieces = List<Piece>()
+  if not rows.is_at("ELIN") {
+    var start = point_in(rows.next("STPT"), dimensions)
+    while pieces.is_empty() or not rows.is_at("ELIN") {
+      piece = read_piece(edit rows, start, dimensions)
+      start = piece.segment.end
+      pieces.push(piece)
+    }
+  }
+
+  rows.need("ELIN")
+  pieces
+}
+
+fn read_piece(edit rows: Rows, start: Point, dimensions: Dimensions) -> Piece {
+  line = rows.current.line
+  var through: Point? = none
+  if rows.is_at("ARCP") {
+    // Writers differ on whether an arc's middle point has a height.
+    row = rows.next("ARCP")
+    through = point_in(row, if row.fields.size == 2 { 2 } else { dimensions })
+  }
+
+  Piece { segment: Segment { start, through, end: point_in(rows.next("LIPT"), dimensions) }, line }
+}
+
+fn point_in(row: Row, dimensions: Dimensions) -> Point {
+  row.need_fields(dimensions)
+  values.parse_point(row.fields[0], row.fields[1])
+    else fail row.remark("'{row.fields.join(" ")}' isn't {values.point_description}")
+}

@@ -1,0 +1,62 @@
+import /src/geometry/shapes { arc, straight }
+import /src/village
+
+// The remark that the example gets once `before` is replaced in it.
+fn refusal(before: Str, after: Str) -> Text {
+  source = village.transfer_text().replace(before, after)
+  _ = read_transfer(source, model.read_model(village.model_text())) catch remark {
+    return "{remark.line}: {remark.message}"
+  }
+
+  ""
+}
+
+test "the example's records and boundaries" {
+  [basket] = read_transfer(village.transfer_text(), model.read_model(village.model_text()))
+    else panic("expected one basket")
+  expect basket.records.get("Grundstueck")?.get("3")?.values
+    == [:text("103"), :text("Beim Brunnen"), :text("streitig"), :text("2024-01-15")]
+
+  pieces = basket.boundaries.get("Liegenschaft_Geometrie") else panic("expected boundaries")
+  expect pieces.map(piece => piece.line) == [16, 17, 18, 22, 24, 29, 34, 35, 36]
+  expect pieces[5].segment == arc(2_600_040, 1_200_040, 2_600_050, 1_200_020, 2_600_040, 1_200_000)
+}
+
+test "polylines, surfaces, heights and a repeated topic" {
+  form = "WITH (STRAIGHTS, ARCS) VERTEX COORD3 0 0 0 9 9 9"
+  topic =
+    "TOPIC T = TABLE A = One: POLYLINE {form}; Two: OPTIONAL POLYLINE {form}; S: SURFACE {form};"
+      + " N: [0..9]; NO IDENT END A; END T."
+  declared =
+    model.read_model(village.model_text().replace("MODEL Village", "MODEL Village {topic}"))
+  rows = "MTID x;MODL Village;TOPI T;TABL A;OBJE a 7;STPT 0 0 0;ARCP 1 1;LIPT 2 0 0;ELIN;ELIN;ETAB;"
+    + "TABL A_S;OBJE 1 a;STPT 0 0 5;LIPT 3 0 5;ELIN;ETAB;ETOP;TOPI T;ETOP;EMOD;ENDE"
+  baskets = read_transfer(rows.replace(";", "\n"), declared)
+  expect baskets.size == 2
+  expect baskets[0].records.get("A")?.get("a")?.values
+    == [:undefined, :undefined, :undefined, :number("7")]
+  expect baskets[0].boundaries.get("A_S") == [Piece { segment: straight(0, 0, 3, 0), line: 15 }]
+}
+
+test refusal {
+  "SCNT", "<?xml"                             => "1: unsupported: an XML transfer, as in INTERLIS 2"
+  "MODL Village", "MODL Town"                 => "5: this is data for the model Town, but the model file has Village"
+  "TOPI Liegenschaften", "TOPI Roads"         => "6: the model has no topic Roads"
+  "TABL Grundstueck", "TABL Plot"             => "7: the topic Liegenschaften has no table Plot"
+  "TABL Liegenschaft\n", "TABL Grundstueck\n" => "39: the table Grundstueck comes twice in this topic"
+  "OBJE 12", "OBJE 11"                        => "41: the id 11 is already used on line 40"
+  "OBJE 12", "PERI 12"                        => "41: unsupported: the PERI record"
+  "ARCP 2600050", "CLOT 2600050"              => "29: expected LIPT, but found 'CLOT'"
+  "LIPT 2600025", "ARCP 2600025"              => "23: expected LIPT, but found 'ARCP'"
+  "LIPT 2600025.000", "LIPT"                  => "23: LIPT needs 2 fields here, but has 1"
+  "LIPT 2600025.000", "LIPT x"                => "23: 'x 1200020.000' isn't a point with up to 9 decimals, within 1e9 of the origin"
+  "ENDE", "ENDE\nSCNT"                        => "47: expected nothing after ENDE, but found 'SCNT'"
+}
+
+test "a file that's cut short is refused" {
+  lines = village.transfer_text().lines().map(line => "{line}")
+  expect read_transfer(
+    lines[..each(0..46)].join("\n"),
+    model.read_model(village.model_text()),
+  ) fails
+}
