@@ -1,0 +1,26 @@
+// The whole way from loose segments to areas.
+import ./areas { Areas }
+import ./fault { Fault }
+import ./joining
+import ./linework { Linework }
+import ./network { Network }
+import ./plane { Length }
+import ./tracing
+
+pub data Assembly {
+  areas: Areas,
+  faults: List<Fault>,
+  doubtful: Set<Size>,  // the areas that a faulty segment reaches, whose true shape is unknown
+}
+
+pub fn assemble(lines: Linework, tolerance: Length, max_overlap: Length) -> Assembly {
+  network = Network(joining.join(lines.segments, tolerance), max_overlap)
+  traced = tracing.trace_walks(network)
+  areas = Areas(network, traced.walks)
+  var doubtful = Set<Size>()
+  for end in network.faulty_ends() {
+    for (area, _) in areas.touching(end) { doubtful.add(area) }
+  }
+
+  Assembly { areas, faults: network.faults + tracing.loose_faults(network, traced.loose), doubtful }
+}
