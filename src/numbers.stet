@@ -56,3 +56,6 @@ pub fn metres(value: Coordinate) -> Text {
 
 // East and then north, with a space between them.
 pub fn point_text(point: Point) -> Text { "{metres(point.x)} {metres(point.y)}" }
+
+// Writes square nanometres as square metres, to the square centimetre.
+pub fn square_metres(size: F64) -> Text { (size / F64(metre * metre)).to_fixed(4) }

@@ -34,6 +34,16 @@ pub fn squared_distance(a: Point, b: Point) -> i128 { dot(a, b, b) }
 
 pub fn distance(a: Point, b: Point) -> F64 { F64(squared_distance(a, b)).sqrt() }
 
+// The nearest point on a grid. The grid's spacing has to divide a metre.
+pub fn Point.rounded(self, spacing: Length) -> Point {
+  require spacing > 0 and metre % spacing == 0
+
+  Point {
+    x: (@x + spacing / 2).floor_div(spacing) * spacing,
+    y: (@y + spacing / 2).floor_div(spacing) * spacing,
+  }
+}
+
 // A box that's parallel to the axes, and includes its edges.
 pub data Bounds { west: Int, south: Int, east: Int, north: Int }
 

@@ -1,0 +1,72 @@
+import ./geometry/plane { metre }
+import ./geometry/shapes { arc, at, path, square }
+
+// The segments are on lines 1, 2 and so on, and the records a, b and c are on lines 101 to 103.
+fn outcome(segments: [Segment], points: [Point], max_overlap: Length = 0) -> List<Text> {
+  pieces = List.filled_by(segments.size, i => Piece { segment: segments[i], line: i + 1 })
+  claimants = List.filled_by(points.size, i => Claimant {
+    id: "abc"[i..i + 1],
+    line: 101 + i,
+    point: points[i],
+  })
+
+  matching = match_areas(pieces, claimants, 0, max_overlap)
+  matching.parcels.map((id, area) => "{id} has {numbers.square_metres(area.size())}")
+    + matching.problems.map(problem => "{problem.line}: {problem.message}")
+}
+
+fn ring_and_hole() -> List<Segment> { square(0, 0, 10) + square(4, 4, 2) }
+
+test "a point in a hole owns the hole, and not the parcel around it" {
+  expect outcome(ring_and_hole(), [at(5, 5), at(1, 1)]) == ["b has 96.0000", "a has 4.0000"]
+  expect outcome(ring_and_hole(), [at(5, 5)])
+    == ["a has 4.0000", "1: the area of 96.0000 m² with a corner at (0 0) has no reference point"]
+}
+
+test "an area with several points goes to nobody, even if they're the same point" {
+  expect outcome(ring_and_hole(), [at(5, 5), at(1, 1), each(at(1, 1), at(9, 9))]) == [
+    "a has 4.0000",
+    "102: the area of 96.0000 m² with a corner at (0 0) has 2 reference points: record b (line 102), record c (line 103)",
+  ]
+}
+
+test "a point on a boundary or outside owns nothing" {
+  expect outcome(square(0, 0, 10), [at(0, 5), at(11, 5)]) == [
+    "101: the reference point of record a at (0 5) is on a boundary",
+    "102: the reference point of record b at (11 5) is in no closed area",
+    "1: the area of 100.0000 m² with a corner at (0 0) has no reference point",
+  ]
+}
+
+test "a parcel is left out if its hole can't be built, and other parcels stay" {
+  expect outcome(square(0, 0, 10) + square(20, 0, 10) + [arc(4, 5, 6, 5, 4, 5)], [
+    at(1, 1),
+    at(21, 1),
+  ])
+    == [
+      "b has 100.0000",
+      "9: this arc's three points make no circle, or one that's out of range",
+      "101: the reference point of record a at (1 1) is in an area that a faulty boundary reaches, so its parcel is left out",
+    ]
+}
+
+test "faults in the lines are reported by line" {
+  expect outcome(path([(0, 0), (3, 1), (1, 0), (1, 9)]), [])
+    == ["1: this segment runs into the one on line 3 near (1 0.333)"]
+  expect outcome(path([(0, 0), (3, 1), (1, 0)]), []) == [
+    "1: this boundary ends at (0 0) without meeting another",
+    "2: this boundary ends at (1 0) without meeting another",
+  ]
+
+  expect outcome(ring_and_hole() + path([(0, 0), (4, 4)]), [at(5, 5), at(9, 1)])
+    == ["b has 96.0000", "a has 4.0000", "9: this boundary has the same area on both sides"]
+}
+
+test "a tangle builds nothing" {
+  wedge = path([(-30, 40), (40, 40), (40, 30)]) + [arc(-30, 40, 0, 50, 40, 30)]
+  north = path([(-30, 40), (-30, 99), (40, 99), (40, 40)])
+  south = path([(-30, 40), (-30, -99), (40, -99), (40, 30)])
+  expect outcome(wedge + north + south, [at(0, 90)], 11 * metre) == [
+    "3: overlapping arcs near this segment turn an area inside out, so no area of its table is built",
+  ]
+}
