@@ -1,0 +1,70 @@
+import ./geometry/shapes { at }
+import ./village
+
+fn survey_of(model_text: Str, transfer_text: Str) -> Survey {
+  declared = model.read_model(model_text)
+  survey(transfer.read_transfer(transfer_text, declared), layers_of(declared), 0)
+}
+
+test "a parcel has its own attributes, and those of the record that it refers to" {
+  found = survey_of(village.model_text(), village.transfer_text())
+  expect found.problems == []
+  expect found.parcels.map(parcel => parcel.id) == ["11", "12", "13"]
+  expect found.parcels[2].properties == [
+    ("Liegenschaft_von", :text("3")),
+    ("Liegenschaft_von.Nummer", :text("103")),
+    ("Liegenschaft_von.Flurname", :text("Beim Brunnen")),
+    ("Liegenschaft_von.Gueltigkeit", :text("streitig")),
+    ("Liegenschaft_von.Eintrag", :text("2024-01-15")),
+    ("Geometrie", :position(at(2_600_020, 1_200_020), none)),
+    ("Flaechenmass", :number("79")),
+  ]
+}
+
+test "a broken reference is reported, and its parcel is kept" {
+  found = survey_of(village.model_text(), village.transfer_text().replace("OBJE 13 3", "OBJE 13 9"))
+  expect found.parcels.size == 3
+  expect found.problems == [
+    Remark {
+      line: 42,
+      message: "Liegenschaft_von refers to record 9 of Grundstueck, which isn't there",
+    },
+  ]
+}
+
+test "a record needs a reference point, unless its area is optional" {
+  text = village.transfer_text().replace("OBJE 13", "OBJE 14 3 @ @ 5\nOBJE 13")
+  expect survey_of(village.model_text(), text).problems
+    == [Remark { line: 42, message: "record 14 has no reference point for Geometrie" }]
+  expect survey_of(village.model_text().replace(": AREA", ": OPTIONAL AREA"), text).problems == []
+}
+
+test "each TOPI section is assembled by itself" {
+  text = village.transfer_text()
+  section = text[(text.find_bytes("TOPI") else 0)..(text.find_bytes("EMOD") else 0)]
+  found = survey_of(village.model_text(), text.replace(section, section.repeat(2)))
+  expect found.problems == [] and found.parcels.size == 6
+}
+
+test "a layer is chosen by whole parts of its name" {
+  layer = layers_of(model.read_model(village.model_text()))[0]
+  expect layer.is_named(
+    each("Liegenschaften", "Liegenschaften.Liegenschaft", "Liegenschaften.Liegenschaft.Geometrie")
+  )
+  expect not layer.is_named(each("Liegenschaft", "Geometrie", ""))
+}
+
+test "geometry that's left out is reported by its line in the model" {
+  form = "WITH (ARCS) VERTEX COORD3 0 0 0 9 9 9"
+  kinds_used = "A: AREA {form};\nB: POLYLINE {form};\nC: SURFACE {form};"
+  topic = "TOPIC T = TABLE U = {kinds_used} NO IDENT END U; TABLE Empty = {kinds_used} NO IDENT END Empty; END T."
+  declared =
+    model.read_model(village.model_text().replace("MODEL Village", "MODEL Village {topic}"))
+  text =
+    "MTID x;MODL Village;TOPI T;TABL U;OBJE 1 0 0 0;ELIN;ETAB;ETOP;EMOD;ENDE".replace(";", "\n")
+  expect omissions(transfer.read_transfer(text, declared), layers_of(declared)) == [
+    Remark { line: 7, message: "unsupported: U.A has heights, which its boundaries lose" },
+    Remark { line: 8, message: "unsupported: U.B is a POLYLINE, which isn't written" },
+    Remark { line: 9, message: "unsupported: U.C is a SURFACE, which isn't assembled" },
+  ]
+}
