@@ -37,7 +37,7 @@ pub fn read_model(source: Str) -> Model {
   var topics = List<Topic>()
   while tokens.is_at("TOPIC") {
     line = tokens.line()
-    topic = read_topic(edit tokens, domains)
+    topic = read_topic(edit tokens, copy domains)
     if topics.any(other => other.name == topic.name) {
       fail Remark { line, message: "the topic {topic.name} is declared twice" }
     }
@@ -61,9 +61,9 @@ fn unsupported(tokens: Tokens, what: Str) -> Remark {
 }
 
 // The domains that a topic declares are its own, and hide the model's.
-fn read_topic(edit tokens: Tokens, take outer_domains: Domains) -> Topic {
+fn read_topic(edit tokens: Tokens, take domains: Domains) -> Topic {
   tokens.need("TOPIC")
-  var topic = Topic { name: tokens.next(:name), tables: [] }, domains = outer_domains
+  var topic = Topic { name: tokens.next(:name), tables: [] }
   tokens.need("=")
   while not tokens.is_at("END") {
     if tokens.is_at("DOMAIN") {
