@@ -12,5 +12,5 @@
 2. A point inside a hole doesn't belong to the parcel around the hole.
 3. A point near an arc is judged against the true curve, however close it is.
 4. Shuffling or reversing the boundary lines never changes the parcels.
-5. Joining moves no line end by more than the tolerance, and moves no point where lines already meet.
+5. Joining moves only the ends of lines, and none of them by more than the tolerance.
 6. No parcel goes missing in silence: what can't be read or assembled is reported with its line.

@@ -1,9 +1,8 @@
 import ./geometry/assembly
-import ./geometry/linework { Linework }
-import ./geometry/shapes { arc, at, path, square, straight }
+import ./geometry/shapes { arc, at, linework_of, path, square, straight }
 
 fn written(lines: [Segment], properties: List<(Text, Value)>, epsg: Int?) -> Text {
-  areas = assembly.assemble(Linework(lines), 0, 0).areas.all
+  areas = assembly.assemble(linework_of(lines), 0, 0).areas.all
   area = areas.max_by(it => it.size()) else panic("expected an area")
   var output = List<u8>()
   write([Parcel { layer: "T.U.A", id: "7", area, properties }], epsg, bytes => output.extend(bytes))

@@ -17,7 +17,7 @@ data Options {
   model: cli.File,            // the model, an .ili file
   transfer: cli.File,         // the data, an .itf file
   layer: Text?,               // assemble only this Topic, Topic.Table or Topic.Table.Attribute
-  tolerance: Text = "0.002",  // how far a loose line end may move to join another
+  tolerance: Text = "0.002",  // how far a line's end may move to join another
   epsg: EpsgCode?,            // the coordinate system to name in the output, such as 2056 for LV95
 }
 

@@ -6,7 +6,7 @@ import ./geometry/linework { Linework, undirected }
 import ./geometry/ownership
 import ./geometry/plane { Length, Point }
 import ./geometry/segment { Segment }
-import ./interlis/transfer { Piece }
+import ./interlis/transfer { Line }
 import ./numbers { point_text }
 import ./remark { Remark }
 
@@ -19,13 +19,13 @@ pub data Matching {
 }
 
 pub fn match_areas(
-  pieces: [Piece],
+  boundaries: [Line],
   claimants: [Claimant],
   tolerance: Length,
   max_overlap: Length,
 ) -> Matching {
-  lines = Linework(pieces.map(piece => piece.segment))
-  line_numbers = first_lines(lines, pieces)
+  lines = linework_of(boundaries)
+  line_numbers = first_lines(lines, boundaries)
   built = assembly.assemble(lines, tolerance, max_overlap) catch tangle {
     message =
       "overlapping arcs near this segment turn an area inside out, so no area of its table is built"
@@ -69,11 +69,21 @@ pub fn match_areas(
   matching
 }
 
+fn linework_of(boundaries: [Line]) -> Linework {
+  Linework(
+    boundaries.flat_map(boundary => boundary.map(piece => piece.segment)),
+    boundaries.filter_map(boundary => boundary.first()?.segment.start)
+      + boundaries.filter_map(boundary => boundary.last()?.segment.end),
+  )
+}
+
 // For each segment of the linework, the first line of the file that gives it.
-fn first_lines(lines: Linework, pieces: [Piece]) -> List<Int> {
+fn first_lines(lines: Linework, boundaries: [Line]) -> List<Int> {
   var firsts = Map<Segment, Int>()
-  for piece in pieces {
-    _ = firsts.get_or_insert(undirected(piece.segment), piece.line)
+  for boundary in boundaries {
+    for piece in boundary {
+      _ = firsts.get_or_insert(undirected(piece.segment), piece.line)
+    }
   }
 
   lines.segments.map(segment => firsts.get(segment) else panic("each segment came from a piece"))

@@ -1,16 +1,18 @@
 import ./geometry/plane { metre }
 import ./geometry/shapes { arc, at, path, square }
+import ./interlis/transfer { Piece }
 
 // The segments are on lines 1, 2 and so on, and the records a, b and c are on lines 101 to 103.
 fn outcome(segments: [Segment], points: [Point], max_overlap: Length = 0) -> List<Text> {
-  pieces = List.filled_by(segments.size, i => Piece { segment: segments[i], line: i + 1 })
+  lines: List<Line> =
+    List.filled_by(segments.size, i => [Piece { segment: segments[i], line: i + 1 }])
   claimants = List.filled_by(points.size, i => Claimant {
     id: "abc"[i..i + 1],
     line: 101 + i,
     point: points[i],
   })
 
-  matching = match_areas(pieces, claimants, 0, max_overlap)
+  matching = match_areas(lines, claimants, 0, max_overlap)
   matching.parcels.map((id, area) => "{id} has {numbers.square_metres(area.size())}")
     + matching.problems.map(problem => "{problem.line}: {problem.message}")
 }

@@ -71,8 +71,8 @@ fn Survey.add_layer(edit self, basket: Basket, layer: Layer, tolerance: Length) 
     }
   }
 
-  pieces = basket.boundaries.get(line_table_name(layer.owner, attribute)) else []
-  var matched = matching.match_areas(pieces, claimants, tolerance, layer.lines.max_overlap)
+  boundaries = basket.boundaries.get(line_table_name(layer.owner, attribute)) else []
+  var matched = matching.match_areas(boundaries, claimants, tolerance, layer.lines.max_overlap)
   @problems.extend(matched.problems)
   for id, record in records {
     area = matched.parcels.swap_remove(id) else continue

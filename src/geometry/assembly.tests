@@ -2,11 +2,11 @@ import random
 import ./areas { Place }
 import ./plane { Point, metre }
 import ./segment { Segment }
-import ./shapes { arc, at, nudged, path, square, straight }
+import ./shapes { arc, at, linework_of, nudged, path, square, straight }
 
 test "only the areas that a crossing reaches are doubtful" {
   lines = square(0, 0, 10) + square(50, 0, 10) + path([(2, 2), (8, 8)]) + path([(2, 8), (8, 2)])
-  assembly = assemble(Linework(lines), 0, 0)
+  assembly = assemble(linework_of(lines), 0, 0)
   :inside(crossed) = assembly.areas.locate(at(1, 5)) else panic("expected an area")
   expect assembly.areas.all.size == 2 and assembly.doubtful == Set.of([crossed])
 }
@@ -88,7 +88,7 @@ test "areas agree with a flood fill of a board" (seed: u64) {
   set_time_limit(120s)
   var rng = random.new(seed)
   board = random_board(edit rng)
-  assembly = assemble(Linework(board.lines()), 0, 0)
+  assembly = assemble(linework_of(board.lines()), 0, 0)
   areas = assembly.areas
   expect assembly.faults == [] and assembly.doubtful.is_empty()
 
@@ -116,6 +116,21 @@ test "areas agree with a flood fill of a board" (seed: u64) {
   }
 }
 
+test "lines whose ends are all rounded differently make the same areas" (seed: u64) {
+  var rng = random.new(seed)
+  lines = random_board(edit rng).lines()
+  millimetre = metre / 1000
+  rounded = lines.map(line => Segment {
+    start: nudged(line.start, rng.below(2) * millimetre, rng.below(2) * millimetre),
+    end: nudged(line.end, rng.below(2) * millimetre, rng.below(2) * millimetre),
+    through: line.through,
+  })
+
+  joined = assemble(linework_of(rounded), 2 * millimetre, 0)
+  expect joined.faults == []
+  expect joined.areas.all.size == assemble(linework_of(lines), 0, 0).areas.all.size
+}
+
 // These cross, touch, repeat, overlap and stop short of each other in every way.
 fn scribble(edit rng: random.Rng) -> List<Segment> {
   var lines = List<Segment>()
@@ -128,7 +143,7 @@ fn scribble(edit rng: random.Rng) -> List<Segment> {
 }
 
 fn outcome(lines: [Segment], tolerance: Length, max_overlap: Length) -> Assembly? {
-  assemble(Linework(lines), tolerance, max_overlap) catch _ { none }
+  assemble(linework_of(lines), tolerance, max_overlap) catch _ { none }
 }
 
 test "even faulty lines give the same result in any order and direction" (seed: u64) {

@@ -1,4 +1,5 @@
 // Short ways for tests to write shapes, in metres.
+import ./linework { Linework }
 import ./plane { Point, metre }
 import ./segment { Segment }
 
@@ -24,6 +25,13 @@ pub fn square(west: Int, south: Int, size: Int) -> List<Segment> {
   (east, north) = (west + size, south + size)
   path([(west, south), (east, south), (east, north), (west, north), (west, south)])
 }
+
+// The ends of segments that are each a line of their own.
+pub fn ends_of(lines: [Segment]) -> List<Point> {
+  lines.map(line => line.start) + lines.map(line => line.end)
+}
+
+pub fn linework_of(lines: [Segment]) -> Linework { Linework(lines, ends_of(lines)) }
 
 // The point, moved by some nanometres.
 pub fn nudged(point: Point, east: Int, north: Int) -> Point {

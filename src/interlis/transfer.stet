@@ -9,14 +9,17 @@ import ./values { Value }
 // One TOPI section. A file may have several for the same topic, and each stands alone.
 pub data Basket {
   topic: Topic,
-  records: Map<Text, Records>,         // by the table's name
-  boundaries: Map<Text, List<Piece>>,  // by the line table's name
+  records: Map<Text, Records>,        // by the table's name
+  boundaries: Map<Text, List<Line>>,  // by the line table's name
 }
 
 // A table's records by their ids, in the order of the file.
 pub type Records = Map<Text, Record>
 
 pub data Record { id: Text, line: Int, values: List<Value> }
+
+// The pieces from an STPT row to its ELIN, each starting where the one before it ends.
+pub type Line = List<Piece>
 
 // A segment, and the line of its ARCP row, or for a straight, of the LIPT row that ends it.
 pub data Piece { segment: Segment, line: Int }
@@ -121,18 +124,18 @@ fn read_records(edit rows: Rows, declared: Table, coding: Coding) -> Records {
   records
 }
 
-fn read_boundaries(edit rows: Rows, lines: Lines, ids: Size, coding: Coding) -> List<Piece> {
-  var pieces = List<Piece>()
+fn read_boundaries(edit rows: Rows, lines: Lines, ids: Size, coding: Coding) -> List<Line> {
+  var boundaries = List<Line>()
   while rows.is_at("OBJE") {
     _ = values.read_values(rows.next("OBJE"), ids, lines.attributes, coding)
-    pieces.append(read_line(edit rows, lines.dimensions))
+    boundaries.push(read_line(edit rows, lines.dimensions))
   }
 
-  pieces
+  boundaries
 }
 
 // A line that's undefined has only its ELIN.
-fn read_line(edit rows: Rows, dimensions: Dimensions) -> List<Piece> {
+fn read_line(edit rows: Rows, dimensions: Dimensions) -> Line {
   var pieces = List<Piece>()
   if not rows.is_at("ELIN") {
     var start = point_in(rows.next("STPT"), dimensions)

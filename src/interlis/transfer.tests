@@ -17,9 +17,11 @@ test "the example's records and boundaries" {
   expect basket.records.get("Grundstueck")?.get("3")?.values
     == [:text("103"), :text("Beim Brunnen"), :text("streitig"), :text("2024-01-15")]
 
-  pieces = basket.boundaries.get("Liegenschaft_Geometrie") else panic("expected boundaries")
-  expect pieces.map(piece => piece.line) == [16, 17, 18, 22, 24, 29, 34, 35, 36]
-  expect pieces[5].segment == arc(2_600_040, 1_200_040, 2_600_050, 1_200_020, 2_600_040, 1_200_000)
+  lines = basket.boundaries.get("Liegenschaft_Geometrie") else panic("expected boundaries")
+  expect lines.map(line => line.map(piece => piece.line))
+    == [[16, 17, 18], [22, 24], [29], [34, 35, 36]]
+  expect lines[2][0].segment
+    == arc(2_600_040, 1_200_040, 2_600_050, 1_200_020, 2_600_040, 1_200_000)
 }
 
 test "polylines, surfaces, heights and a repeated topic" {
@@ -35,7 +37,7 @@ test "polylines, surfaces, heights and a repeated topic" {
   expect baskets.size == 2
   expect baskets[0].records.get("A")?.get("a")?.values
     == [:undefined, :undefined, :undefined, :number("7")]
-  expect baskets[0].boundaries.get("A_S") == [Piece { segment: straight(0, 0, 3, 0), line: 15 }]
+  expect baskets[0].boundaries.get("A_S") == [[Piece { segment: straight(0, 0, 3, 0), line: 15 }]]
 }
 
 test refusal {
