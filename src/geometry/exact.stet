@@ -6,6 +6,8 @@ pub data Vector { x: Integer, y: Integer }
 
 // The step from one point to another.
 pub fn step(from: Point, to: Point) -> Vector {
+  claim result.x.value() == to.x - from.x and result.y.value() == to.y - from.y
+
   Vector { x: Integer.from_int(to.x - from.x), y: Integer.from_int(to.y - from.y) }
 }
 
@@ -14,16 +16,30 @@ pub fn Vector.plus(self, other: Vector) -> Vector {
 }
 
 pub fn Vector.minus(self, other: Vector) -> Vector {
+  claim result.x.value() == @x.value() - other.x.value()
+  claim result.y.value() == @y.value() - other.y.value()
+
   Vector { x: @x.sub(other.x), y: @y.sub(other.y) }
 }
 
 pub fn Vector.scaled(self, factor: Integer) -> Vector {
+  claim result.x.value() == @x.value() * factor.value()
+  claim result.y.value() == @y.value() * factor.value()
+
   Vector { x: @x.mul(factor), y: @y.mul(factor) }
 }
 
-pub fn Vector.dot(self, other: Vector) -> Integer { @x.mul(other.x).add(@y.mul(other.y)) }
+pub fn Vector.dot(self, other: Vector) -> Integer {
+  claim result.value() == @x.value() * other.x.value() + @y.value() * other.y.value()
 
-pub fn Vector.cross(self, other: Vector) -> Integer { @x.mul(other.y).sub(@y.mul(other.x)) }
+  @x.mul(other.x).add(@y.mul(other.y))
+}
+
+pub fn Vector.cross(self, other: Vector) -> Integer {
+  claim result.value() == @x.value() * other.y.value() - @y.value() * other.x.value()
+
+  @x.mul(other.y).sub(@y.mul(other.x))
+}
 
 // This vector, turned left by a right angle.
 pub fn Vector.turned(self) -> Vector { Vector { x: @y.neg(), y: @x } }

@@ -1,5 +1,6 @@
 // The pieces of a boundary: straights and three-point arcs.
 import big { Integer }
+import ./circle_proof { equation, sign, square, wedge }
 import ./exact { Vector, step }
 import ./plane { Bounds, Length, Point, max_coordinate }
 
@@ -30,7 +31,24 @@ pub data Curve {
   bend: Integer,    // positive for a left turn, negative for a right turn and 0 for a straight
 }
 
+pub fn Curve.value_at(self, offset: Vector) -> Integer {
+  spec x = offset.x.value()
+  spec y = offset.y.value()
+  claim result.value()
+    == @bend.value() * (x * x + y * y) + x * @heading.y.value() - y * @heading.x.value()
+
+  @bend.mul(offset.dot(offset)).add(offset.cross(@heading))
+}
+
 pub fn Segment.curve(self) -> Curve {
+  claim if @through is some(via) {
+    result.bend.value() == wedge(@start, via, @end)
+      and result.heading.x.value()
+        == (via.x - @start.x) * square(@start, @end) - (@end.x - @start.x) * square(@start, via)
+      and result.heading.y.value()
+        == (via.y - @start.y) * square(@start, @end) - (@end.y - @start.y) * square(@start, via)
+  }
+
   chord = step(@start, @end)
   through = @through else return Curve { heading: chord, bend: Integer.from_int(0) }
   part = step(@start, through)
@@ -42,9 +60,14 @@ pub fn Segment.curve(self) -> Curve {
 
 // For an arc, -1 if the point is inside its circle, 0 if it's on it, and 1 if it's outside.
 pub fn Segment.circle_side(self, point: Point) -> Int {
+  claim if @through is some(via) {
+    result == sign(equation(@start, via, @end, point)) * sign(wedge(@start, via, @end))
+  }
+
   curve = @curve()
-  offset = step(@start, point)
-  curve.bend.mul(offset.dot(offset)).add(offset.cross(curve.heading)).sign() * curve.bend.sign()
+  value = curve.value_at(step(@start, point))
+  prove if @through is some(via) { value.value() == equation(@start, via, @end, point) }
+  value.sign() * curve.bend.sign()
 }
 
 // Whether the point is on the segment, and isn't one of its ends.
