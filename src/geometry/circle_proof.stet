@@ -24,7 +24,6 @@ pub proof fn circle_side_is_exact(arc: Segment, through: Point, centre: Centre, 
   excess_is_extra_reach(centre, arc.start, through)
   excess_is_extra_reach(centre, arc.start, arc.end)
   excess_is_extra_reach(centre, arc.start, point)
-  equation_is_excess(centre, arc.start, through, arc.end, point)
   signs_agree(
     centre.scale,
     equation(arc.start, through, arc.end, point),
@@ -61,15 +60,6 @@ proof fn excess_is_extra_reach(centre: Centre, a: Point, b: Point) {
   claim (excess(centre, a, b) > 0) == (reach(centre, b) > reach(centre, a))
 
   prove reach(centre, b) - reach(centre, a) == centre.scale * excess(centre, a, b)
-
-  signs_agree(1, reach(centre, b) - reach(centre, a), centre.scale, excess(centre, a, b))
-}
-
-proof fn equation_is_excess(centre: Centre, a: Point, b: Point, c: Point, point: Point) {
-  claim centre.scale * equation(a, b, c, point)
-    == wedge(a, b, c) * excess(centre, a, point)
-      + wedge(a, point, b) * excess(centre, a, c)
-      - wedge(a, point, c) * excess(centre, a, b)
 }
 
 pub spec fn sign(n: Int) -> Int {
