@@ -131,6 +131,23 @@ test "lines whose ends are all rounded differently make the same areas" (seed: u
   expect joined.areas.all.size == assemble(linework_of(lines), 0, 0).areas.all.size
 }
 
+// Rounding makes curves that were drawn as tangents cross near their node, in any order.
+test "a fan of almost tangent arcs keeps the areas that were meant" (seed: u64) {
+  var rng = random.new(seed)
+  var lines =
+    path([(0, 0), (-9, 30), (40, 30), (40, 6)]) + path([(0, 0), (-9, -30), (40, -30), (40, -6)])
+  for north in -6..=6 by 3 {
+    through = nudged(at(1, 0), 0, rng.between(-3, 3) * metre / 1000)
+    lines.push(Segment { start: at(0, 0), through, end: at(40, north) })
+    if north < 6 { lines.push(straight(40, north, 40, north + 3)) }
+  }
+
+  assembly = assemble(linework_of(lines), 0, metre / 20)
+  expect assembly.faults == [] and assembly.areas.all.size == 6
+  places = [-20, -4, -1, 1, 4, 20].map(north => assembly.areas.locate(at(39, north)))
+  expect places.all(place => place is :inside(_) and places.count(other => other == place) == 1)
+}
+
 // These cross, touch, repeat, overlap and stop short of each other in every way.
 fn scribble(edit rng: random.Rng) -> List<Segment> {
   var lines = List<Segment>()

@@ -49,6 +49,8 @@ test "an arc's box holds all of the arc" {
 test "an arc with no circle, or one out of range, has no box" {
   expect arc(0, 0, 9, 0, 5, 0).bounds() is none
   expect arc(0, 0, 9, 0, 0, 0).bounds() is none
+  edge = each(1_000_000_000, -1_000_000_000)
+  expect arc(0, edge, 5, edge - 5 * edge.sign(), 10, edge).bounds() is none
   expect Segment { start: at(0, 0), through: nudged(at(9, 0), 0, 1), end: at(5, 0) }.bounds()
     is none
 }
