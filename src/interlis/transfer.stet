@@ -16,7 +16,7 @@ pub data Basket {
 // A table's records by their ids, in the order of the file.
 pub type Records = Map<Text, Record>
 
-pub data Record { id: Text, line: Int, values: List<Value> }
+pub data Record { line: Int, values: List<Value> }
 
 // The pieces from an STPT row to its ELIN, each starting where the one before it ends.
 pub type Line = List<Piece>
@@ -114,7 +114,7 @@ fn read_records(edit rows: Rows, declared: Table, coding: Coding) -> Records {
       fail row.remark("the id {id} is already used on line {earlier.line}")
     }
 
-    records[id] = Record { id, line: row.line, values: record_values }
+    records[id] = Record { line: row.line, values: record_values }
 
     for attribute in declared.attributes {
       if attribute.kind is :polyline(lines) { _ = read_line(edit rows, lines.dimensions) }
