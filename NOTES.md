@@ -15,7 +15,8 @@
 2. A point inside a hole doesn't belong to the parcel around the hole.
 3. A point near an arc is judged against the true curve, however close it is.
 4. Shuffling or reversing the boundary lines never changes the parcels.
-5. Joining moves only the ends of lines, and none of them by more than the tolerance.
+5. Joining moves only the ends of lines, and none of them by more than the tolerance. A point that's
+   partway along any line stays put, even if another line ends there.
 6. No parcel goes missing in silence: what can't be read or assembled is reported with its line.
 
 ## Other rules

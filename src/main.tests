@@ -67,6 +67,14 @@ test "a gap of 2 mm is closed, unless the tolerance is less" with scenarios {
   })
 }
 
+test "an end that its line gives twice is still joined" with scenarios {
+  with_tool(() => {
+    end = "2600040.000 1200039.999"
+    expect run_command("m.ili t.itf")
+      == run_changed("STPT 2600040.000 1200040.000", "STPT {end}\nLIPT {end}")
+  })
+}
+
 // The rows of a line in the opposite direction. Each ARCP stays between the same two points.
 fn reversed_line(rows: [Text]) -> List<Text> {
   var points = rows.reversed().map(row => row.replace("STPT", "LIPT"))

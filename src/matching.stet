@@ -70,11 +70,7 @@ pub fn match_areas(
 }
 
 fn linework_of(boundaries: [Line]) -> Linework {
-  Linework(
-    boundaries.flat_map(boundary => boundary.map(piece => piece.segment)),
-    boundaries.filter_map(boundary => boundary.first()?.segment.start)
-      + boundaries.filter_map(boundary => boundary.last()?.segment.end),
-  )
+  Linework(boundaries.map(boundary => boundary.map(piece => piece.segment)))
 }
 
 // For each segment of the linework, the first line of the file that gives it.

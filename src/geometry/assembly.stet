@@ -14,7 +14,7 @@ pub data Assembly {
 }
 
 pub fn assemble(lines: Linework, tolerance: Length, max_overlap: Length) -> Assembly {
-  network = Network(joining.join(lines.segments, lines.ends, tolerance), max_overlap)
+  network = Network(joining.join(lines, tolerance), max_overlap)
   traced = tracing.trace_walks(network)
   areas = Areas(network, traced.walks)
   var doubtful = Set<Size>()

@@ -1,40 +1,53 @@
 // Closes the small gaps where a line ends just beside another line's point.
 import graph
 import ./box_tree { BoxTree }
+import ./linework { Linework, is_partway }
 import ./plane { Length, Point }
 import ./segment { Segment }
 
-spec fn is_fair_move(from: Point, to: Point, ends: [Point], tolerance: Int) -> Bool {
+spec fn is_fair_move(from: Point, to: Point, anchors: [Point], tolerance: Int) -> Bool {
   (to.x - from.x) * (to.x - from.x) + (to.y - from.y) * (to.y - from.y) <= tolerance * tolerance
-    and (to == from or ends.has(from))
+    and (to == from or not anchors.has(from))
 }
 
 // Returns the same segments, with the lines' ends moved onto other points within the tolerance.
-pub fn join(segments: [Segment], ends: [Point], tolerance: Length) -> List<Segment> {
-  claim result.size == segments.size
-  claim every i in 0..segments.size {
-    is_fair_move(segments[i].start, result[i].start, ends, tolerance)
-      and is_fair_move(segments[i].end, result[i].end, ends, tolerance)
-      and result[i].through == segments[i].through
+pub fn join(lines: Linework, tolerance: Length) -> List<Segment> {
+  claim result.size == lines.segments.size
+  claim every i, given in lines.segments {
+    is_fair_move(given.start, result[i].start, lines.anchors, tolerance)
+      and is_fair_move(given.end, result[i].end, lines.anchors, tolerance)
+      and result[i].through == given.through
   }
 
-  moves = plan_moves(segments, ends, tolerance)
-  segments.map(segment => Segment {
+  moves = plan_moves(lines, tolerance)
+  lines.segments.map(segment => Segment {
     start: moves.get(segment.start) else segment.start,
     end: moves.get(segment.end) else segment.end,
     through: segment.through,
   })
 }
 
-// A point that isn't a line's end is fixed. Each end in turn either moves to the nearest fixed
-// point, or becomes one, so a row of ends can't drag each other past the tolerance.
-fn plan_moves(segments: [Segment], ends: [Point], tolerance: Length) -> Map<Point, Point> {
-  claim every from, to in result { is_fair_move(from, to, ends, tolerance) }
+// A point partway along any line stays where it is, even if another line ends there.
+pub proof fn only_ends_move(lines: [List<Segment>], tolerance: Length) {
+  claim if Linework.new(lines) returns standard and join(standard, tolerance) returns joined {
+    every line in lines, i in 0..joined.size {
+      given = standard.segments[i]
+      (joined[i].start == given.start or not is_partway(line, given.start))
+        and (joined[i].end == given.end or not is_partway(line, given.end))
+    }
+  }
+}
 
-  nodes = Nodes(segments, tolerance)
+// An anchor is fixed. Each other point in turn either moves to the nearest fixed point, or becomes
+// one, so a row of ends can't drag each other past the tolerance.
+fn plan_moves(lines: Linework, tolerance: Length) -> Map<Point, Point> {
+  claim every from, to in result { is_fair_move(from, to, lines.anchors, tolerance) }
+
+  nodes = Nodes(lines.segments, tolerance)
   tree = BoxTree(nodes.points.map(point => point.bounds()))
-  var is_fixed = List.filled(nodes.points.size, true), moves = Map<Point, Point>()
-  for end in ends { is_fixed[nodes.id(end)] = false }
+  anchors = Set.of(lines.anchors)
+  ends = nodes.points.filter(point => not anchors.has(point))
+  var is_fixed = nodes.points.map(point => anchors.has(point)), moves = Map<Point, Point>()
 
   // The ends where most segments meet go first, so that a stray end comes to them.
   for end in ends.sorted_by(end => (-nodes.counts[nodes.id(end)], end)) {

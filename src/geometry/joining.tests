@@ -1,9 +1,19 @@
 import ./plane { metre }
-import ./shapes { at, ends_of, nudged, path, square, straight }
+import ./shapes { at, nudged, path, square, straight }
 
 // Joins segments that are each a line of their own.
 fn joined(lines: [Segment], tolerance: Length) -> List<Segment> {
-  join(lines, ends_of(lines), tolerance)
+  joined_lines(lines.map(line => [line]), tolerance)
+}
+
+// The joined segments, in the order and direction that they were given in.
+fn joined_lines(lines: [List<Segment>], tolerance: Length) -> List<Segment> {
+  standard = Linework(lines)
+  moved = join(standard, tolerance)
+  lines.flat_map(line => line.map(given => {
+    at = standard.segments.find(linework.undirected(given)) else panic("no segment is lost")
+    if standard.segments[at] == given { moved[at] } else { moved[at].reversed() }
+  }))
 }
 
 test "an end is joined at the tolerance, and not beyond it" {
@@ -13,10 +23,28 @@ test "an end is joined at the tolerance, and not beyond it" {
 }
 
 test "an end goes to the nearest point, and points partway along a line stay put" {
-  corners = path([(0, 90), (49, 0), (0, -90)]) + path([(99, 90), (52, 0), (99, -90)])
-  ends = [at(0, 90), at(0, -90), at(99, 90), at(99, -90), at(51, 0), at(51, 90)]
-  expect join(corners + [straight(51, 0, 51, 90)], ends, 5 * metre)
-    == corners + [straight(52, 0, 51, 90)]
+  (west, east) = (path([(0, 90), (49, 0), (0, -90)]), path([(99, 90), (52, 0), (99, -90)]))
+  expect joined_lines([west, east, [straight(51, 0, 51, 90)]], 5 * metre)
+    == west + east + [straight(52, 0, 51, 90)]
+}
+
+test "a point partway along a line stays put, even if another line ends there" {
+  outer = path([(0, 0), (10, 0), (20, 0), (20, 10), (10, 10), (0, 10), (0, 0)])
+  tip = nudged(at(10, 0), metre / 1000, metre / 1000)
+  island: List<Segment> = [
+    Segment { start: at(12, 5), end: tip },
+    Segment { start: tip, end: at(15, 2) },
+    straight(15, 2, 12, 5),
+  ]
+
+  divider = path([(10, 0), (10, 10)])
+  expect joined_lines([outer, divider, island], metre / 500) == outer + divider + island
+}
+
+test "a line that ends on one of its own points doesn't move it" {
+  lasso = path([(0, 0), (50, 0), (50, 50), (0, 50), (50, 0)])
+  corner = path([(99, 90), (52, 0), (99, -90)])
+  expect joined_lines([lasso, corner], 5 * metre) == lasso + corner
 }
 
 test "a stray end comes to the point where more lines meet" {

@@ -26,12 +26,8 @@ pub fn square(west: Int, south: Int, size: Int) -> List<Segment> {
   path([(west, south), (east, south), (east, north), (west, north), (west, south)])
 }
 
-// The ends of segments that are each a line of their own.
-pub fn ends_of(lines: [Segment]) -> List<Point> {
-  lines.map(line => line.start) + lines.map(line => line.end)
-}
-
-pub fn linework_of(lines: [Segment]) -> Linework { Linework(lines, ends_of(lines)) }
+// Segments that are each a line of their own.
+pub fn linework_of(lines: [Segment]) -> Linework { Linework(lines.map(line => [line])) }
 
 // The point, moved by some nanometres.
 pub fn nudged(point: Point, east: Int, north: Int) -> Point {

@@ -134,15 +134,17 @@ fn read_boundaries(edit rows: Rows, lines: Lines, ids: Size, coding: Coding) -> 
   boundaries
 }
 
-// A line that's undefined has only its ELIN.
+// A line that's undefined has only its ELIN. A repeated point is dropped, since an end that's given
+// twice would otherwise count as a point partway along its line.
 fn read_line(edit rows: Rows, dimensions: Dimensions) -> Line {
   var pieces = List<Piece>()
   if not rows.is_at("ELIN") {
     var start = point_in(rows.next("STPT"), dimensions)
-    while pieces.is_empty() or not rows.is_at("ELIN") {
+    loop {
       piece = read_piece(edit rows, start, dimensions)
+      if piece.segment != Segment { start, end: start } { pieces.push(piece) }
       start = piece.segment.end
-      pieces.push(piece)
+      if rows.is_at("ELIN") { break }
     }
   }
 
