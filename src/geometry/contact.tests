@@ -1,6 +1,5 @@
-import math { pi }
 import random
-import ./shapes { arc, at, nudged, straight }
+import ./shapes { arc, at, nudged, straight, walk }
 
 test contact {
   straight(0, 0, 4, 4), straight(0, 4, 4, 0)      => :crossing(at(2, 2))
@@ -64,29 +63,6 @@ test "the kind of contact doesn't depend on order or direction" (seed: u64) {
     expect kind(contact(a.reversed(), b)) == expected
     expect kind(contact(a, b.reversed())) == expected
   }
-}
-
-// The model finds an arc's centre, and walks around it in small straight steps.
-fn walk(segment: Segment) -> List<(F64, F64)> {
-  (ax, ay) = (F64(segment.start.x), F64(segment.start.y))
-  (cx, cy) = (F64(segment.end.x), F64(segment.end.y))
-  through = segment.through else return [(ax, ay), (cx, cy)]
-  (bx, by) = (F64(through.x), F64(through.y))
-  (a, b, c) = (ax * ax + ay * ay, bx * bx + by * by, cx * cx + cy * cy)
-  turn = 2.0 * (ax * (by - cy) + bx * (cy - ay) + cx * (ay - by))
-  x = (a * (by - cy) + b * (cy - ay) + c * (ay - by)) / turn
-  y = (a * (cx - bx) + b * (ax - cx) + c * (bx - ax)) / turn
-  first = (ay - y).atan2(ax - x)
-  var sweep = (cy - y).atan2(cx - x) - first
-  if sweep * turn < 0.0 {
-    sweep += if turn > 0.0 { 2.0 * pi } else { -2.0 * pi }
-  }
-
-  radius = (ax - x).hypot(ay - y)
-  List.filled_by(601, i => {
-    angle = first + sweep * F64(i) / 600.0
-    (x + radius * angle.cos(), y + radius * angle.sin())
-  })
 }
 
 fn is_left(a: (F64, F64), b: (F64, F64), c: (F64, F64)) -> Bool {
