@@ -5,6 +5,9 @@
   whether the sound parcels of the same file are still written. They are, and the exit code is 1.
 - The spec doesn't say whom a point exactly on a boundary belongs to. It belongs to neither side,
   and is reported.
+- The spec doesn't say which curve is the true one once an arc's end has been joined. Points are
+  judged against the joined arc, which is the one that's written. Rule 5 keeps it close to the given
+  one, and `--tolerance 0` keeps it the same.
 - Neither the INTERLIS 1 standard nor a real transfer was at hand, so both formats are written from
   memory. Try a real delivery first. It's assumed that an AREA's reference point stands in its
   attribute's place in the OBJE row, and has a height if the boundaries do.
@@ -16,12 +19,16 @@
 3. A point near an arc is judged against the true curve, however close it is.
 4. Shuffling or reversing the boundary lines never changes the parcels.
 5. Joining moves only the ends of lines, and none of them by more than the tolerance. A point that's
-   partway along any line stays put, even if another line ends there.
+   partway along any line stays put, even if another line ends there. No part of an arc ends up
+   further than the tolerance from the circle that the file gave it.
 6. No parcel goes missing in silence: what can't be read or assembled is reported with its line.
 
 ## Other rules
-- An end joins the nearest point of a line, and never the middle of a segment. Ends where more
-  segments meet stay put first, and then those further west. An arc's middle point never moves.
+- An end joins the nearest point of a line, and never the middle of a segment. An arc's middle point
+  never moves. Ends that can't move without swinging an arc stay put first, then those where more
+  segments meet, and then those further west.
+- An end that can't be joined without swinging an arc, or turning it around, is left where it is and
+  reported. No area that it's in or on is written.
 - Points that are connected by segments within the tolerance aren't joined, so tiny segments stay.
 - Lines meet at any point that they both have, and not only at their ends.
 - A segment that's given twice counts once, and a repeated point is ignored.

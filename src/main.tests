@@ -75,6 +75,50 @@ test "an end that its line gives twice is still joined" with scenarios {
   })
 }
 
+// A transfer with these rows of boundary lines, and a record for each of these points.
+fn transfer_with(lines: [Text], points: [Text]) -> Text {
+  boundaries = List.filled_by(lines.size, i => "OBJE {i} @;{lines[i]};ELIN;").join("")
+  records = List.filled_by(points.size, i => "OBJE {i} 1 {points[i]} 1;").join("")
+  rows = "MTID x;MODL Village;TOPI Liegenschaften;TABL Grundstueck;OBJE 1 1 @ 0 @;ETAB;"
+    + "TABL Liegenschaft_Geometrie;{boundaries}ETAB;TABL Liegenschaft;{records}ETAB;ETOP;EMOD;ENDE"
+  rows.replace(";", "\n")
+}
+
+// Moving this arc's end by a millimetre would lift its top by half a metre, over the first point.
+test "joining never swings an arc past a reference point" with scenarios {
+  arc = "STPT 0 0.001;ARCP 0.01 0.001;LIPT 20 0"
+  north = "STPT 20 0;LIPT 20 20;LIPT 0 20;LIPT 0 0"
+  south = "LIPT 0 -20;LIPT 20 -20;LIPT 20 0"
+  with_tool(() => {
+    // Where the other lines end there too, they come to the arc.
+    write_file("t.itf", transfer_with([arc, north, "STPT 0 0;{south}"], ["10 0.2", "10 -0.2"]))
+    var result = run_command("m.ili t.itf")
+    expect result.exit_code == 0
+    expect summary(result.stdout) == [("1", 399.9867, 1), ("1", 400.0133, 1)]
+
+    write_file("t.itf", transfer_with([arc, "{north};{south}"], ["10 0.2", "10 -0.2"]))
+    result = run_command("m.ili t.itf")
+    expect result.exit_code == 1 and summary(result.stdout) == []
+    expect result.stderr.starts_with(
+      "t.itf:10: this arc's end at (0 0.001) isn't joined to (0 0), since that would move its curve"
+        + " by more than the tolerance\n"
+    )
+  })
+}
+
+test "a parcel isn't written if an end in it was left unjoined" with scenarios {
+  arc = "STPT 0.001 0.001;ARCP 0.011 0.001;LIPT 20 0"
+  ring = "STPT 20 0;LIPT 20 20;LIPT 0 20;LIPT 0 0;LIPT 0 -20;LIPT 20 -20;LIPT 20 0"
+  with_tool(() => {
+    write_file("t.itf", transfer_with([arc, ring], ["10 10"]))
+    result = run_command("m.ili t.itf")
+    expect result.exit_code == 1 and summary(result.stdout) == []
+    expect result.stderr.contains(
+      "record 0 at (10 10) is in an area that a faulty boundary reaches"
+    )
+  })
+}
+
 // The rows of a line in the opposite direction. Each ARCP stays between the same two points.
 fn reversed_line(rows: [Text]) -> List<Text> {
   var points = rows.reversed().map(row => row.replace("STPT", "LIPT"))

@@ -95,6 +95,11 @@ fn describe(fault: Fault, line_numbers: [Int]) -> Remark {
     :loose_end(id, point) =>
       (id, "this boundary ends at ({point_text(point)}) without meeting another")
     :bridge(id) => (id, "this boundary has the same area on both sides")
+    :unjoined(id, end, target) => (
+      id,
+      "this arc's end at ({point_text(end)}) isn't joined to ({point_text(target)}),"
+        + " since that would move its curve by more than the tolerance",
+    )
   }
 
   Remark { line: line_numbers[id], message }

@@ -10,17 +10,21 @@ import ./tracing
 pub data Assembly {
   areas: Areas,
   faults: List<Fault>,
-  doubtful: Set<Size>,  // the areas that a faulty segment reaches, whose true shape is unknown
+  doubtful: Set<Size>,  // the areas that a fault reaches, whose true shape is unknown
 }
 
 pub fn assemble(lines: Linework, tolerance: Length, max_overlap: Length) -> Assembly {
-  network = Network(joining.join(lines, tolerance), max_overlap)
+  joined = joining.join(lines, tolerance)
+  network = Network(joined.segments, max_overlap)
   traced = tracing.trace_walks(network)
   areas = Areas(network, traced.walks)
   var doubtful = Set<Size>()
-  for end in network.faulty_ends() {
+  for end in network.faulty_ends().keys() + joined.gaps.map(gap => gap.end) {
     for (area, _) in areas.touching(end) { doubtful.add(area) }
   }
 
-  Assembly { areas, faults: network.faults + tracing.loose_faults(network, traced.loose), doubtful }
+  faults = joined.gaps.map(gap => Fault.unjoined(gap.arc, gap.end, gap.target))
+    + network.faults
+    + tracing.loose_faults(network, traced.loose)
+  Assembly { areas, faults, doubtful }
 }

@@ -8,3 +8,4 @@ pub type Fault =
   | crossing(SegmentId, SegmentId, Point)  // they cross, or touch where one of them has no point
   | loose_end(SegmentId, Point)            // nothing else ends there
   | bridge(SegmentId)                      // it has the same area on both sides
+  | unjoined(SegmentId, Point, Point)      // an arc would drift if this end moved to that point

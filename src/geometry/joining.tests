@@ -1,5 +1,5 @@
 import ./plane { metre }
-import ./shapes { at, nudged, path, square, straight }
+import ./shapes { at, linework_of, nudged, path, square, straight }
 
 // Joins segments that are each a line of their own.
 fn joined(lines: [Segment], tolerance: Length) -> List<Segment> {
@@ -9,7 +9,7 @@ fn joined(lines: [Segment], tolerance: Length) -> List<Segment> {
 // The joined segments, in the order and direction that they were given in.
 fn joined_lines(lines: [List<Segment>], tolerance: Length) -> List<Segment> {
   standard = Linework(lines)
-  moved = join(standard, tolerance)
+  moved = join(standard, tolerance).segments
   lines.flat_map(line => line.map(given => {
     at = standard.segments.find(linework.undirected(given)) else panic("no segment is lost")
     if standard.segments[at] == given { moved[at] } else { moved[at].reversed() }
@@ -77,4 +77,33 @@ test "an end that its line repeats is still joined" {
 test "segments that are shorter than the tolerance are kept" {
   lines = each(square(0, 0, 1), path([(0, 0), (90, 0), (90, 1), (90, 2), (0, 2), (0, 0)]))
   expect joined(lines, 5 * metre) == lines
+}
+
+// An arc from beside the origin, which swings by half a metre if that end moves there.
+fn touchy_arc() -> Segment {
+  start = nudged(at(0, 0), 0, metre / 1000)
+  Segment { start, through: nudged(start, metre / 100, 0), end: at(20, 0) }
+}
+
+test "other ends come to an arc whose curve would drift" {
+  corner = path([(-9, 20), (0, 0), (-9, -20)])
+  [arc, north, south] = joined([touchy_arc()] + corner, metre / 500) else panic("expected three")
+  expect arc == touchy_arc() and north.end == arc.start and south.start == arc.start
+}
+
+test "such an arc's end stays open if the other point can't move either" {
+  lines = Linework([[touchy_arc()], path([(-9, 20), (0, 0), (-9, -20)])])
+  expect join(lines, metre / 500) == Joined {
+    segments: lines.segments,
+    gaps: [Gap { arc: 2, end: touchy_arc().start, target: at(0, 0) }],
+  }
+}
+
+test "the moves at an arc's two ends are judged together" {
+  // This is most of a circle. Either move shifts it by 1.6 m, and the two together by 2.3 m.
+  wide = Segment { start: at(-15, -20), through: at(0, 25), end: at(15, -20) }
+  west = path([(-9, -90), (-14, -19), (-99, -90)])
+  east = path([(9, -90), (16, -21), (99, -90)])
+  expect join(Linework([[wide], each(west, east)]), 2 * metre).gaps == []
+  expect join(Linework([[wide], west, east]), 2 * metre).gaps.size == 1
 }
