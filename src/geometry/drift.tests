@@ -1,6 +1,6 @@
 import random
 import ./plane { metre }
-import ./shapes { arc, at, circle_of, nudged, straight, walk }
+import ./shapes { arc, at, centre_and_radius, nudged, straight, walk }
 
 const millimetre = metre / 1000
 
@@ -56,7 +56,7 @@ test "the verdict agrees with a walk along the moved arc" (seed: u64) {
     }
 
     if given.bulge_side() == 0 or moved.bulge_side() == 0 { continue }
-    (x, y, radius) = circle_of(start, through, end)
+    (x, y, radius) = centre_and_radius(start, through, end)
     distances = walk(moved).map(((east, north)) => ((east - x).hypot(north - y) - radius).abs())
     drift = (distances.max_by(it => it) else 0.0).to_int() else panic("a distance is in range")
     expect not keeps_to_curve(given, moved, drift * 99 / 100)

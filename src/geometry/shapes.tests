@@ -38,7 +38,7 @@ pub fn nudged(point: Point, east: Int, north: Int) -> Point {
 pub fn is_close(a: F64, b: F64) -> Bool { (a - b).abs() <= 1e-9 * b.abs() }
 
 // The centre and radius of the circle through three points, in nanometres.
-pub fn circle_of(start: Point, through: Point, end: Point) -> (F64, F64, F64) {
+pub fn centre_and_radius(start: Point, through: Point, end: Point) -> (F64, F64, F64) {
   (ax, ay) = (F64(start.x), F64(start.y))
   (bx, by) = (F64(through.x), F64(through.y))
   (cx, cy) = (F64(end.x), F64(end.y))
@@ -54,7 +54,7 @@ pub fn walk(segment: Segment) -> List<(F64, F64)> {
   (ax, ay) = (F64(segment.start.x), F64(segment.start.y))
   (cx, cy) = (F64(segment.end.x), F64(segment.end.y))
   through = segment.through else return [(ax, ay), (cx, cy)]
-  (x, y, radius) = circle_of(segment.start, through, segment.end)
+  (x, y, radius) = centre_and_radius(segment.start, through, segment.end)
   turn = (F64(through.x) - ax) * (cy - ay) - (F64(through.y) - ay) * (cx - ax)
   first = (ay - y).atan2(ax - x)
   var sweep = (cy - y).atan2(cx - x) - first
