@@ -1,9 +1,9 @@
 // Gives areas to the records whose reference points they hold, and words what's wrong.
-import ./geometry/areas { Area }
-import ./geometry/assembly
+import ./geometry/areas { Area, Areas, Place }
+import ./geometry/assembly { Assembly }
 import ./geometry/fault { Fault }
 import ./geometry/linework { Linework, undirected }
-import ./geometry/ownership
+import ./geometry/ownership { Verdict }
 import ./geometry/plane { Length, Point }
 import ./geometry/segment { Segment }
 import ./interlis/transfer { Line }
@@ -18,12 +18,91 @@ pub data Matching {
   problems: List<Remark>,
 }
 
+spec fn is_in(claimant: Claimant, areas: Areas, area: Int) -> Bool {
+  areas.locate(claimant.point) is :inside(found) and found == area
+}
+
+// Whether this claimant's point is in the area, and nobody else's is.
+spec fn is_alone_in(claimants: [Claimant], at: Int, areas: Areas, area: Int) -> Bool {
+  every i, claimant in claimants { is_in(claimant, areas, area) == (i == at) }
+}
+
+// Each parcel is an area that no fault reaches, and that holds its record's point and no other.
+spec fn has_no_guess(parcels: Map<Text, Area>, built: Assembly, claimants: [Claimant]) -> Bool {
+  every id, parcel in parcels {
+    any at in 0..claimants.size, area in 0..built.areas.all.size {
+      claimants[at].id == id
+        and identical(parcel, built.areas.all[area])
+        and is_alone_in(claimants, at, built.areas, area)
+        and not built.doubtful.has(area)
+    }
+  }
+}
+
+// Whether a problem is on the record's line, or names that line.
+pub spec fn is_reported(line: Int, problems: [Remark]) -> Bool {
+  any problem in problems {
+    problem.line == line or problem.message.contains(citation(line))
+  }
+}
+
+spec fn has_every_record(matching: Matching, claimants: [Claimant]) -> Bool {
+  every claimant in claimants {
+    matching.parcels.has(claimant.id) or is_reported(claimant.line, matching.problems)
+  }
+}
+
+// An area with one point and no fault becomes a parcel. Any other is reported, by the line of each
+// record that has its point there, or if there's none, by the line of one of its segments.
+spec fn has_every_area(
+  matching: Matching,
+  built: Assembly,
+  claimants: [Claimant],
+  line_numbers: [Int],
+) -> Bool {
+  every area in 0..built.areas.all.size {
+    (every at, claimant in claimants {
+      if is_in(claimant, built.areas, area) {
+        if is_alone_in(claimants, at, built.areas, area) and not built.doubtful.has(area) {
+          matching.parcels.has(claimant.id)
+        } else {
+          is_reported(claimant.line, matching.problems)
+        }
+      }
+    })
+      and ((any claimant in claimants { is_in(claimant, built.areas, area) })
+        or any problem in matching.problems {
+          line_numbers.get(built.areas.all[area].landmark) == problem.line
+        })
+  }
+}
+
+spec fn is_settled(
+  matching: Matching,
+  built: Assembly,
+  claimants: [Claimant],
+  line_numbers: [Int],
+) -> Bool {
+  has_no_guess(matching.parcels, built, claimants)
+    and has_every_record(matching, claimants)
+    and has_every_area(matching, built, claimants, line_numbers)
+    and every fault in built.faults { matching.problems.has(describe(fault, line_numbers)) }
+}
+
 pub fn match_areas(
   boundaries: [Line],
   claimants: [Claimant],
   tolerance: Length,
   max_overlap: Length,
 ) -> Matching {
+  claim if assembly.assemble(linework_of(boundaries), tolerance, max_overlap) returns built {
+    is_settled(result, built, claimants, first_lines(linework_of(boundaries), boundaries))
+  }
+
+  claim if assembly.assemble(linework_of(boundaries), tolerance, max_overlap) fails {
+    result.parcels.is_empty() and not result.problems.is_empty()
+  }
+
   lines = linework_of(boundaries)
   line_numbers = first_lines(lines, boundaries)
   built = assembly.assemble(lines, tolerance, max_overlap) catch tangle {
@@ -35,38 +114,155 @@ pub fn match_areas(
     }
   }
 
-  var matching = Matching {
-    parcels: Map(),
-    problems: built.faults.map(fault => describe(fault, line_numbers)),
-  }
+  settle(built, claimants, line_numbers)
+}
+
+fn settle(built: Assembly, claimants: [Claimant], line_numbers: [Int]) -> Matching {
+  claim is_settled(result, built, claimants, line_numbers)
 
   places = claimants.map(claimant => built.areas.locate(claimant.point))
-  for at, place in places {
-    match place {
-      :inside(_) => {}
-      :on_edge => matching.problems.push(claimants[at].remark("is on a boundary"))
-      :nowhere => matching.problems.push(claimants[at].remark("is in no closed area"))
+  verdicts = ownership.judge(places, built.areas.all.size)
+  matching = Matching {
+    parcels: owned_areas(built, verdicts, claimants),
+    problems: built.faults.map(fault => describe(fault, line_numbers))
+      + stray_points(places, claimants)
+      + unowned_areas(built, verdicts, claimants, line_numbers),
+  }
+
+  spec problems = matching.problems
+  prove every problem in stray_points(places, claimants) { problems.has(problem) }
+  prove every problem in unowned_areas(built, verdicts, claimants, line_numbers) {
+    problems.has(problem)
+  }
+
+  prove every area, verdict in verdicts {
+    is_explained(
+      problems,
+      verdict,
+      built.doubtful.has(area),
+      claimants,
+      line_numbers.get(built.areas.all[area].landmark),
+    )
+  }
+
+  prove every at, place in places {
+    place is :inside(_) or is_reported(claimants[at].line, problems)
+  }
+
+  prove every at, claimant in claimants, area in 0..verdicts.size {
+    if is_in(claimant, built.areas, area) {
+      (verdicts[area] is :owned(owner)
+          and owner == at
+          and is_alone_in(claimants, at, built.areas, area))
+        or (verdicts[area] is :contested(rivals)
+          and rivals.has(at)
+          and not is_alone_in(claimants, at, built.areas, area))
     }
   }
 
-  for id, verdict in ownership.judge(places, built.areas.all.size) {
+  prove has_every_area(matching, built, claimants, line_numbers)
+  prove has_every_record(matching, claimants)
+  matching
+}
+
+// This is given no line numbers of boundaries, so their order in the file can't affect it.
+fn owned_areas(built: Assembly, verdicts: [Verdict], claimants: [Claimant]) -> Map<Text, Area> {
+  claim every id, parcel in result {
+    any area in 0..verdicts.size {
+      verdicts[area] is :owned(owner)
+        and claimants.get(owner)?.id == id
+        and area < built.areas.all.size
+        and identical(parcel, built.areas.all[area])
+        and not built.doubtful.has(area)
+    }
+  }
+
+  claim every area, verdict in verdicts {
+    if verdict is :owned(owner) and not built.doubtful.has(area) {
+      owner < claimants.size and result.has(claimants[owner].id)
+    }
+  }
+
+  var parcels = Map<Text, Area>()
+  for area, verdict in verdicts {
+    if verdict is :owned(owner) and not built.doubtful.has(area) {
+      parcels[claimants[owner].id] = built.areas.all[area]
+    }
+  }
+
+  parcels
+}
+
+fn stray_points(places: [Place], claimants: [Claimant]) -> List<Remark> {
+  claim every at, place in places {
+    place is :inside(_) or (at < claimants.size and is_reported(claimants[at].line, result))
+  }
+
+  var problems = List<Remark>()
+  for at, place in places {
+    match place {
+      :inside(_) => {}
+      :on_edge => problems.push(claimants[at].remark("is on a boundary"))
+      :nowhere => problems.push(claimants[at].remark("is in no closed area"))
+    }
+  }
+
+  problems
+}
+
+spec fn is_explained(
+  problems: [Remark],
+  verdict: Verdict,
+  is_doubtful: Bool,
+  claimants: [Claimant],
+  landmark_line: Int?,
+) -> Bool {
+  match verdict {
+    :owned(owner) =>
+      not is_doubtful or (owner < claimants.size and is_reported(claimants[owner].line, problems))
+    :unclaimed => any problem in problems { landmark_line == problem.line }
+    :contested(rivals) => every at in rivals {
+      at < claimants.size and is_reported(claimants[at].line, problems)
+    }
+  }
+}
+
+fn unowned_areas(
+  built: Assembly,
+  verdicts: [Verdict],
+  claimants: [Claimant],
+  line_numbers: [Int],
+) -> List<Remark> {
+  claim every id, verdict in verdicts {
+    id < built.areas.all.size
+      and is_explained(
+        result,
+        verdict,
+        built.doubtful.has(id),
+        claimants,
+        line_numbers.get(built.areas.all[id].landmark),
+      )
+  }
+
+  var problems = List<Remark>()
+  for id, verdict in verdicts {
     area = built.areas.all[id]
     match verdict {
-      :owned(owner) if built.doubtful.has(id) => matching.problems.push(
+      :owned(owner) if built.doubtful.has(id) => problems.push(
         claimants[owner].remark(
           "is in an area that a faulty boundary reaches, so its parcel is left out"
         )
       )
-      :owned(owner) => matching.parcels[claimants[owner].id] = area
-      :unclaimed => matching.problems.push(Remark {
+      :owned(_) => {}
+      :unclaimed => problems.push(Remark {
         line: line_numbers[area.landmark],
         message: "{area_text(area)} has no reference point",
       })
-      :contested(rivals) => matching.problems.push(contest(area, rivals.map(at => claimants[at])))
+      :contested(rivals) => problems.push(contest(area, rivals.map(at => claimants[at])))
     }
   }
 
-  matching
+  problems
 }
 
 fn linework_of(boundaries: [Line]) -> Linework {
@@ -115,12 +311,20 @@ fn Claimant.remark(self, what: Str) -> Remark {
 }
 
 fn contest(area: Area, rivals: [Claimant]) -> Remark {
-  names = rivals.map(rival => "record {rival.id} (line {rival.line})").join(", ")
-  Remark {
-    line: rivals[0].line,
-    message: "{area_text(area)} has {rivals.size} reference points: {names}",
+  claim every rival in rivals { result.message.contains(citation(rival.line)) }
+
+  var message = "{area_text(area)} has {rivals.size} reference points:"
+  for at, rival in rivals {
+    invariant every named in rivals[..at] { message.contains(citation(named.line)) }
+
+    message.add("{if at == 0 { "" } else { "," }} record {rival.id} ")
+    message.add(citation(rival.line))
   }
+
+  Remark { line: rivals[0].line, message }
 }
+
+fn citation(line: Int) -> Text { "(line {line})" }
 
 fn area_text(area: Area) -> Text {
   "the area of {numbers.square_metres(area.size())} m² with a corner at ({point_text(area.shell.segments[0].start)})"

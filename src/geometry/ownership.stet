@@ -28,6 +28,11 @@ pub fn judge(places: [Place], area_count: Size) -> List<Verdict> {
   claim result.size == area_count
   claim every area in 0..area_count { is_fair(result[area], places, area) }
 
+  // No point is in an area that has no verdict.
+  claim every place in places {
+    if place is :inside(area) { area < area_count }
+  }
+
   // Nobody is given two areas.
   claim every a in 0..area_count, b in 0..a {
     if result[a] is :owned(first) and result[b] is :owned(second) { first != second }
