@@ -117,10 +117,43 @@ pub fn match_areas(
   settle(built, claimants, line_numbers)
 }
 
+// Shuffling or reversing the lines of a file changes no parcel, even if they have gaps or faults.
+pub proof fn order_and_direction_change_no_parcel(
+  a: [Line],
+  b: [Line],
+  claimants: [Claimant],
+  tolerance: Length,
+  max_overlap: Length,
+) {
+  require linework.all_among(shapes_of(a), shapes_of(b)),
+    linework.all_among(shapes_of(b), shapes_of(a))
+  claim if match_areas(a, claimants, tolerance, max_overlap) returns one
+      and match_areas(b, claimants, tolerance, max_overlap) returns other {
+    identical(one.parcels, other.parcels)
+  }
+
+  maps_go_by_entries()
+  linework.order_and_direction_are_forgotten(shapes_of(a), shapes_of(b))
+}
+
+fn places_of(claimants: [Claimant], areas: Areas) -> List<Place> {
+  claimants.map(claimant => areas.locate(claimant.point))
+}
+
 fn settle(built: Assembly, claimants: [Claimant], line_numbers: [Int]) -> Matching {
   claim is_settled(result, built, claimants, line_numbers)
 
-  places = claimants.map(claimant => built.areas.locate(claimant.point))
+  // The line numbers have no say in the parcels.
+  claim identical(
+    result.parcels,
+    owned_areas(
+      built,
+      ownership.judge(places_of(claimants, built.areas), built.areas.all.size),
+      claimants,
+    ),
+  )
+
+  places = places_of(claimants, built.areas)
   verdicts = ownership.judge(places, built.areas.all.size)
   matching = Matching {
     parcels: owned_areas(built, verdicts, claimants),
@@ -265,8 +298,14 @@ fn unowned_areas(
   problems
 }
 
-fn linework_of(boundaries: [Line]) -> Linework {
-  Linework(boundaries.map(boundary => boundary.map(piece => piece.segment)))
+fn linework_of(boundaries: [Line]) -> Linework { Linework(shapes_of(boundaries)) }
+
+// The lines, without their line numbers.
+fn shapes_of(boundaries: [Line]) -> List<List<Segment>> {
+  claim result.size == boundaries.size
+  claim every i, boundary in boundaries { result[i] == boundary.map(piece => piece.segment) }
+
+  boundaries.map(boundary => boundary.map(piece => piece.segment))
 }
 
 // For each segment of the linework, the first line of the file that gives it.
