@@ -18,6 +18,13 @@ pub data Matching {
   problems: List<Remark>,
 }
 
+const tangle_message =
+  "overlapping arcs near this segment turn an area inside out, so no area of its table is built"
+
+pub spec fn is_tangled(problems: [Remark]) -> Bool {
+  any problem in problems { problem.message == tangle_message }
+}
+
 spec fn is_in(claimant: Claimant, areas: Areas, area: Int) -> Bool {
   areas.locate(claimant.point) is :inside(found) and found == area
 }
@@ -100,17 +107,20 @@ pub fn match_areas(
   }
 
   claim if assembly.assemble(linework_of(boundaries), tolerance, max_overlap) fails {
-    result.parcels.is_empty() and not result.problems.is_empty()
+    result.parcels.is_empty() and is_tangled(result.problems)
+  }
+
+  claim has_every_record(result, claimants) or is_tangled(result.problems)
+  claim every id, _ in result.parcels {
+    any claimant in claimants { claimant.id == id }
   }
 
   lines = linework_of(boundaries)
   line_numbers = first_lines(lines, boundaries)
   built = assembly.assemble(lines, tolerance, max_overlap) catch tangle {
-    message =
-      "overlapping arcs near this segment turn an area inside out, so no area of its table is built"
     return Matching {
       parcels: Map(),
-      problems: [Remark { line: line_numbers[tangle.near], message }],
+      problems: [Remark { line: line_numbers[tangle.near], message: tangle_message }],
     }
   }
 

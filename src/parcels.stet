@@ -1,11 +1,11 @@
 // Turns the records of each table that has an AREA attribute into parcels.
 import ./geometry/areas { Area }
-import ./geometry/plane { Length }
+import ./geometry/plane { Length, Point }
 import ./interlis/kinds { Attribute, Lines }
 import ./interlis/model { Model, Table }
 import ./interlis/transfer { Basket, Record, Records, line_table_name }
 import ./interlis/values { Value }
-import ./matching { Claimant }
+import ./matching { Claimant, Matching, is_reported, is_tangled }
 import ./remark { Remark }
 
 // One AREA attribute. Its areas are assembled apart from any other's.
@@ -42,7 +42,40 @@ pub fn layers_of(model: Model) -> List<Layer> {
 // A layer can be chosen by its topic, its topic and table, or its whole name.
 pub fn Layer.is_named(self, name: Str) -> Bool { "{@name}.".starts_with("{name}.") }
 
+// Whether the survey has each parcel and each problem that matching found in the layer.
+spec fn has_all_of(found: Survey, layer: Layer, matched: Matching) -> Bool {
+  (every id, area in matched.parcels { has_parcel(found.parcels, layer, id, area) })
+    and every problem in matched.problems { found.problems.has(problem) }
+}
+
+spec fn has_parcel(parcels: [Parcel], layer: Layer, id: Text, area: Area) -> Bool {
+  any parcel in parcels {
+    parcel.layer == layer.name and parcel.id == id and identical(parcel.area, area)
+  }
+}
+
+spec fn is_from(parcel: Parcel, layer: Layer, matched: Matching) -> Bool {
+  parcel.layer == layer.name
+    and matched.parcels.get(parcel.id) is some(area)
+    and identical(parcel.area, area)
+}
+
 pub fn survey(baskets: [Basket], layers: [Layer], tolerance: Length) -> Survey {
+  claim every basket in baskets, layer in layers {
+    if layer.topic == basket.topic.name {
+      match_layer(basket, layer, tolerance) returns _
+        and has_all_of(result, layer, match_layer(basket, layer, tolerance))
+    }
+  }
+
+  claim every parcel in result.parcels {
+    any basket in baskets, layer in layers {
+      layer.topic == basket.topic.name
+        and match_layer(basket, layer, tolerance) returns _
+        and is_from(parcel, layer, match_layer(basket, layer, tolerance))
+    }
+  }
+
   var found = Survey { parcels: [], problems: [] }
   for basket in baskets {
     for layer in layers {
@@ -57,38 +90,126 @@ pub fn survey(baskets: [Basket], layers: [Layer], tolerance: Length) -> Survey {
 }
 
 fn Survey.add_layer(edit self, basket: Basket, layer: Layer, tolerance: Length) {
-  attribute = layer.owner.attributes[layer.column]
-  records = basket.records.get(layer.owner.name) else Records()
-  var claimants = List<Claimant>()
-  for id, record in records {
-    if record.values[layer.column] is :position(point, _) {
-      claimants.push(Claimant { id, line: record.line, point })
-    } else if not attribute.is_optional {
-      @problems.push(Remark {
-        line: record.line,
-        message: "record {id} has no reference point for {attribute.name}",
-      })
-    }
+  spec all = match_layer(basket, layer, tolerance)
+  claim match_layer(basket, layer, tolerance) returns _
+  claim has_all_of(self, layer, all)
+  claim every parcel in @parcels {
+    (any earlier in old @parcels { identical(parcel, earlier) }) or is_from(parcel, layer, all)
   }
 
-  boundaries = basket.boundaries.get(line_table_name(layer.owner, attribute)) else []
-  var matched = matching.match_areas(boundaries, claimants, tolerance, layer.lines.max_overlap)
+  claim every parcel in old @parcels {
+    any kept in @parcels { identical(kept, parcel) }
+  }
+
+  claim every problem in old @problems { @problems.has(problem) }
+
+  var matched = match_layer(basket, layer, tolerance)
   @problems.extend(matched.problems)
+  records = basket.records.get(layer.owner.name) else return
   for id, record in records {
+    invariant every key, area in all.parcels {
+      if _rest.has(key) {
+        matched.parcels.get(key) is some(left) and identical(left, area)
+      } else {
+        has_parcel(@parcels, layer, key, area)
+      }
+    }
+
+    invariant every key, left in matched.parcels {
+      all.parcels.get(key) is some(area) and identical(left, area)
+    }
+
     area = matched.parcels.swap_remove(id) else continue
-    properties = @properties_of(record, layer.owner, basket)
+    properties = properties_of(record, layer.owner, basket, edit @problems)
     @parcels.push(Parcel { layer: layer.name, id, area, properties })
   }
 }
 
+fn match_layer(basket: Basket, layer: Layer, tolerance: Length) -> Matching {
+  // A record has a parcel or is reported, unless it has no point and needs none.
+  claim if basket.records.get(layer.owner.name) is some(records) {
+    every id, record in records {
+      result.parcels.has(id)
+        or is_reported(record.line, result.problems)
+        or is_tangled(result.problems)
+        or (point_of(record, layer.column) is none
+          and layer.owner.attributes.get(layer.column)?.is_optional == true)
+    }
+  }
+
+  claim every id, _ in result.parcels { basket.records.get(layer.owner.name)?.has(id) == true }
+
+  attribute = layer.owner.attributes[layer.column]
+  records = basket.records.get(layer.owner.name) else Records()
+  claimants = claimants_of(records, layer.column)
+  boundaries = basket.boundaries.get(line_table_name(layer.owner, attribute)) else []
+  var matched = matching.match_areas(boundaries, claimants, tolerance, layer.lines.max_overlap)
+  spec before = matched
+  if not attribute.is_optional {
+    matched.problems.append(missing_points(records, layer.column, attribute))
+  }
+
+  prove every problem in before.problems { matched.problems.has(problem) }
+  prove if not attribute.is_optional {
+    every problem in missing_points(records, layer.column, attribute) {
+      matched.problems.has(problem)
+    }
+  }
+
+  matched
+}
+
+spec fn point_of(record: Record, column: Int) -> Point? {
+  if record.values.get(column) is some(:position(point, _)) { point } else { none }
+}
+
+fn claimants_of(records: Records, column: Int) -> List<Claimant> {
+  claim every id, record in records {
+    if point_of(record, column) is some(point) {
+      result.has(Claimant { id, line: record.line, point })
+    }
+  }
+
+  claim every claimant in result {
+    records.get(claimant.id) is some(record) and point_of(record, column) == claimant.point
+  }
+
+  var claimants = List<Claimant>()
+  for id, record in records {
+    if record.values[column] is :position(point, _) {
+      claimants.push(Claimant { id, line: record.line, point })
+    }
+  }
+
+  claimants
+}
+
+fn missing_points(records: Records, column: Int, attribute: Attribute) -> List<Remark> {
+  claim every _, record in records {
+    point_of(record, column) is not none or any problem in result { problem.line == record.line }
+  }
+
+  var problems = List<Remark>()
+  for id, record in records {
+    if record.values[column] is not :position(_, _) {
+      message = "record {id} has no reference point for {attribute.name}"
+      problems.push(Remark { line: record.line, message })
+    }
+  }
+
+  problems
+}
+
 // A record's own values, and those of the records that it refers to, named Reference.Attribute.
 // Swiss models keep a parcel's number in such a record.
-fn Survey.properties_of(
-  edit self,
+fn properties_of(
   record: Record,
   owner: Table,
   basket: Basket,
+  edit problems: List<Remark>,
 ) -> List<(Text, Value)> {
+  claim every problem in old problems { problems.has(problem) }
+
   var properties = List<(Text, Value)>()
   for column, attribute in owner.attributes {
     if not has_value(attribute) { continue }
@@ -99,7 +220,7 @@ fn Survey.properties_of(
     target = basket.topic.table(target_name) else panic("the model's references were checked")
     linked = basket.records.get(target_name)?.get(id) else {
       message = "{attribute.name} refers to record {id} of {target_name}, which isn't there"
-      @problems.push(Remark { line: record.line, message })
+      problems.push(Remark { line: record.line, message })
       continue
     }
 
