@@ -71,6 +71,22 @@ fn chosen_layers(declared: Model, wanted: Text?) -> List<Layer> {
 }
 
 fn run(options: Options) -> Exit {
+  // What's written is the survey's parcels, and each of its problems has been told by then.
+  claim before geojson.write(written, _, _) {
+    last parcels.survey returned surveyed
+      and identical(written, surveyed.parcels)
+      and every problem in surveyed.problems {
+        any tell(message) returned _ { message == located(options.transfer, problem) }
+      }
+  }
+
+  // The exit code is 0 only if the parcels were written and there was no problem.
+  claim if succeeds {
+    geojson.write returned _
+      and last parcels.survey returned surveyed
+      and (result == :complete) == surveyed.problems.is_empty()
+  }
+
   tolerance: Length = numbers.parse_length(options.tolerance)
     else fail refusal("--tolerance needs a length in metres, such as 0.002")
   declared = model.read_model(read_text(options.model)) catch Remark(remark) {
