@@ -64,5 +64,9 @@ pub fn Bounds.meets(self, other: Bounds) -> Bool {
   @west <= other.east and other.west <= @east and @south <= other.north and other.south <= @north
 }
 
+pub spec fn Bounds.covers(self, other: Bounds) -> Bool {
+  @west <= other.west and @south <= other.south and other.east <= @east and other.north <= @north
+}
+
 // The box's south-west corner, as a box of no size.
 pub fn Bounds.corner(self) -> Bounds { Bounds { ..self, east: @west, north: @south } }
