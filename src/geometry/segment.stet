@@ -1,5 +1,6 @@
 // The pieces of a boundary: straights and three-point arcs.
 import big { Integer }
+import ./box_proof { encloses, is_under }
 import ./circle_proof { equation, sign, square, wedge }
 import ./exact { Vector, step }
 import ./plane { Bounds, Length, Point, max_coordinate }
@@ -77,6 +78,67 @@ pub fn Segment.passes(self, point: Point) -> Bool {
   plane.side(@start, @end, point) == @bulge_side() and @circle_side(point) == 0
 }
 
+// A box around the segment. It's none for three points that make no arc, or one that's too large.
+pub fn Segment.bounds(self) -> Bounds? {
+  claim if result is some(box) { encloses(box, self) }
+
+  chord = @start.bounds().union(@end.bounds())
+  through = @through else return chord
+  sine = plane.cross(@start, through, @end).abs()
+  if sine == 0 { return none }
+
+  (wide, tall) = try overhang(
+    chord.east - chord.west,
+    chord.north - chord.south,
+    plane.dot(through, @start, @end),
+    sine,
+  )
+  box = Bounds {
+    west: chord.west - wide,
+    south: chord.south - tall,
+    east: chord.east + wide,
+    north: chord.north + tall,
+  }
+
+  if max(box.east, box.north) > max_coordinate { return none }
+  if min(box.west, box.south) < -max_coordinate { return none }
+
+  prove every point: Point {
+    if is_under(self, point) { box.meets(point.bounds()) }
+  } by {
+    box_proof.stays_in_box(self, through, point, wide, tall)
+  }
+
+  box
+}
+
+// How far an arc may reach past its chord's box, to the sides and up or down. `cosine` and `sine`
+// are in proportion to those of the angle between its ends, as seen from its middle point.
+fn overhang(width: Int, height: Int, cosine: i128, sine: i128) -> (Length, Length)? {
+  require width >= 0, height >= 0, sine > 0
+  claim if result is some((wide, tall)) {
+    box_proof.is_enough(wide, width, height, cosine, sine)
+      and box_proof.is_enough(tall, height, width, cosine, sine)
+  }
+
+  if cosine <= 0 {
+    // This is half a circle or less.
+    parts = max(2, 4 * (-cosine / sine))
+    return (try rounded_up(height, parts), try rounded_up(width, parts))
+  }
+
+  eighths = try rounded_up(8 * cosine, sine)
+  margin = try rounded_up(i128(width + height) * (4 + eighths), 8)
+  (margin, margin)
+}
+
+fn rounded_up(total: i128, parts: i128) -> Length? {
+  require total >= 0, parts > 0
+  claim if result is some(share) { share * parts >= total }
+
+  Length.of(try Int.of((total + parts - 1) / parts))
+}
+
 // The measures below are floats, so they're for sizes and drawing, and not for telling sides.
 
 // The angle that the segment turns through, which is positive for a left turn.
@@ -94,9 +156,6 @@ pub fn Segment.bulge(self) -> F64 {
   if cosine >= 0.0 { sine / (size + cosine) } else { (size - cosine) / sine }
 }
 
-// How far an arc rises above its chord.
-pub fn Segment.height(self) -> F64 { @bulge().abs() * plane.distance(@start, @end) / 2.0 }
-
 // The area between an arc and its chord, which is positive for a left turn.
 pub fn Segment.bulge_area(self) -> F64 {
   bulge = @bulge()
@@ -110,18 +169,4 @@ pub fn Segment.bulge_area(self) -> F64 {
   radius_per_chord = (1.0 + bulge * bulge) / (4.0 * bulge)
   sweep = @sweep()
   squared_chord * radius_per_chord * radius_per_chord * (sweep - sweep.sin()) / 2.0
-}
-
-// A box around the segment. It's none for three points that make no arc, or one that's too large.
-pub fn Segment.bounds(self) -> Bounds? {
-  if @through is none { return @start.bounds().union(@end.bounds()) }
-  if @bulge_side() == 0 { return none }
-
-  // No part of an arc is further from its chord than its height. The rest allows for rounding.
-  margin = try Length.of(try (@height() * 1.000001 + 2.0).to_int())
-  bounds = @start.bounds(margin).union(@end.bounds(margin))
-  if max(bounds.east, bounds.north) > max_coordinate { return none }
-  if min(bounds.west, bounds.south) < -max_coordinate { return none }
-
-  bounds
 }
