@@ -35,7 +35,9 @@ spec fn is_sound(nodes: [Node], at: Int, entries: [Entry], start: Int, end: Int)
 // Whether the tree has each of these boxes once, under its position, and no others.
 pub spec fn BoxTree.is_of(self, boxes: [Bounds]) -> Bool {
   (every entry in @entries { boxes.get(entry.id) == entry.bounds })
-    and (every id in 0..boxes.size { @entries.has(Entry { bounds: boxes[id], id }) })
+    and (every id in 0..boxes.size {
+      any entry in @entries { entry.id == id }
+    })
     and every j in 0..@entries.size, i in 0..j { @entries[i].id != @entries[j].id }
 }
 

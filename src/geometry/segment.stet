@@ -4,6 +4,7 @@ import ./box_proof { encloses, is_under }
 import ./circle_proof { equation, sign, square, wedge }
 import ./exact { Vector, step }
 import ./plane { Bounds, Length, Point, max_coordinate }
+import ./ring_proof
 
 // A straight, or if it has `through`, the circular arc that passes that point.
 pub data Segment { start: Point, end: Point, through: Point? = none }
@@ -73,6 +74,8 @@ pub fn Segment.circle_side(self, point: Point) -> Int {
 
 // Whether the point is on the segment, and isn't one of its ends.
 pub fn Segment.passes(self, point: Point) -> Bool {
+  claim result == ring_proof.is_partway_along(self, point)
+
   if @through is none { return plane.is_between(@start, @end, point) }
 
   plane.side(@start, @end, point) == @bulge_side() and @circle_side(point) == 0
