@@ -26,6 +26,7 @@ pub spec fn is_tangled(problems: [Remark]) -> Bool {
 }
 
 spec fn is_in(claimant: Claimant, areas: Areas, area: Int) -> Bool {
+  opaque
   areas.locate(claimant.point) is :inside(found) and found == area
 }
 
@@ -42,6 +43,7 @@ spec fn has_no_guess(parcels: Map<Text, Area>, built: Assembly, claimants: [Clai
         and identical(parcel, built.areas.all[area])
         and is_alone_in(claimants, at, built.areas, area)
         and not built.doubtful.has(area)
+        and built.areas.all[area].holds(claimants[at].point)
     }
   }
 }
@@ -190,6 +192,19 @@ fn settle(built: Assembly, claimants: [Claimant], line_numbers: [Int]) -> Matchi
 
   prove every at, place in places {
     place is :inside(_) or is_reported(claimants[at].line, problems)
+  }
+
+  prove every at, claimant in claimants, area in 0..verdicts.size {
+    is_in(claimant, built.areas, area) == (places[at] is :inside(found) and found == area)
+  }
+
+  prove every area, verdict in verdicts {
+    if verdict is :contested(rivals) {
+      rivals.size >= 2
+        and rivals[0] < rivals[1] < claimants.size
+        and is_in(claimants[rivals[0]], built.areas, area)
+        and is_in(claimants[rivals[1]], built.areas, area)
+    }
   }
 
   prove every at, claimant in claimants, area in 0..verdicts.size {

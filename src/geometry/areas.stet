@@ -1,9 +1,10 @@
 // Works out which rings are holes in which others, and which area a point is in.
-import ./box_tree { BoxTree }
+import ./box_tree { BoxTree, are_meeting }
 import ./fault { SegmentId }
 import ./network { Edge, Network }
 import ./plane { Point }
 import ./ring { Ring, Side }
+import ./ring_proof { true_side }
 import ./tracing { Walk }
 
 pub type Area {
@@ -12,8 +13,10 @@ pub type Area {
   pub readonly landmark: SegmentId,  // a segment of the shell, by which reports name the area
   hole_tree: BoxTree,
 }
+  claim @hole_tree.is_of(@holes.map(hole => hole.bounds))
 
 pub type Areas { pub readonly all: List<Area>, tree: BoxTree }
+  claim @tree.is_of(@all.map(area => area.shell.bounds))
 
 pub type Place = inside(Size) | on_edge | nowhere
 
@@ -111,8 +114,32 @@ fn likeliest_tangle(network: Network, walks: [List<Traced>]) -> SegmentId {
 // In square nanometres, without the holes.
 pub fn Area.size(self) -> F64 { @shell.signed_area + @holes.sum(hole => hole.signed_area) }
 
+// These two are about every hole of the area, and every segment of each ring.
+pub spec fn Area.holds(self, point: Point) -> Bool {
+  opaque
+  true_side(@shell, point) == :inside
+    and every hole in @holes { true_side(hole, point) == :outside }
+}
+
+pub spec fn Area.lacks(self, point: Point) -> Bool {
+  opaque
+  (any hole in @holes { true_side(hole, point) == :inside })
+    or (true_side(@shell, point) == :outside
+      and every hole in @holes { true_side(hole, point) == :outside })
+}
+
 pub fn Area.side_of(self, point: Point) -> Side {
+  claim (result == :inside) == @holds(point)
+  claim (result == :outside) == @lacks(point)
+
   nearby = @hole_tree.meeting(point.bounds())
+  prove are_meeting(nearby, @holes.map(hole => hole.bounds), point.bounds())
+  prove every id, hole in @holes {
+    if not nearby.has(id) { true_side(hole, point) == :outside }
+  } by {
+    ring.is_outside_beyond_bounds(hole, point)
+  }
+
   side_with_holes(@shell.side_of(point), nearby.map(id => @holes[id].side_of(point)))
 }
 
@@ -124,13 +151,55 @@ fn side_with_holes(shell: Side, holes: [Side]) -> Side {
 
 // Each area that the point is in or on the edge of.
 pub fn Areas.touching(self, point: Point) -> List<(Size, Side)> {
-  sides = @tree.meeting(point.bounds()).map(id => (Size(id), @all[id].side_of(point)))
+  claim every (id, side) in result {
+    id < @all.size and not @all[id].lacks(point) and (side == :inside) == @all[id].holds(point)
+  }
+
+  claim every id, area in @all {
+    if true_side(area.shell, point) != :outside and not area.lacks(point) {
+      any found in result { found.0 == id }
+    }
+  }
+
+  claim every j in 0..result.size, i in 0..j { result[i].0 != result[j].0 }
+
+  nearby = @tree.meeting(point.bounds())
+  prove are_meeting(nearby, @all.map(area => area.shell.bounds), point.bounds())
+  prove every id, area in @all {
+    if not nearby.has(id) { true_side(area.shell, point) == :outside }
+  } by {
+    ring.is_outside_beyond_bounds(area.shell, point)
+  }
+
+  sides = nearby.map(id => (Size(id), @all[id].side_of(point)))
   sides.filter(((_, side)) => side != :outside)
 }
 
 // Only the sliver of an overlap is inside two areas at once, and it counts as their edge.
 pub fn Areas.locate(self, point: Point) -> Place {
-  match @touching(point) {
+  // A point is given to an area only if it's inside the shell, outside all its holes, and in no
+  // other area.
+  claim if result is :inside(found) {
+    found < @all.size and every id, area in @all { area.holds(point) == (id == found) }
+  }
+
+  // A point that one area holds, and that's clear of all the others, is given to that one.
+  claim every id, area in @all {
+    if area.holds(point) and (every i, other in @all { i == id or other.lacks(point) }) {
+      result is :inside(found) and found == id
+    }
+  }
+
+  claim if every area in @all { area.lacks(point) } { result == :nowhere }
+
+  touched = @touching(point)
+  prove if touched.size >= 2 {
+    touched[0].0 != touched[1].0
+      and not @all[touched[0].0].lacks(point)
+      and not @all[touched[1].0].lacks(point)
+  }
+
+  match touched {
     [] => :nowhere
     [(id, :inside)] => :inside(id)
     else => :on_edge

@@ -69,6 +69,7 @@ spec fn total_turns(segments: [Segment], point: Point) -> Int {
 }
 
 pub spec fn true_side(ring: Ring, point: Point) -> Side {
+  opaque
   turns = total_turns(ring.segments, point)
   if any segment in ring.segments { is_on(segment, point) } { return :on_edge }
   if turns == 0 { return :outside }
