@@ -1,8 +1,10 @@
 import random
 import ./areas { Place }
+import ./boards { random_board }
+import ./exact { step }
 import ./plane { Point, metre }
 import ./segment { Segment }
-import ./shapes { arc, at, linework_of, nudged, path, square, straight }
+import ./shapes { at, linework_of, nudged, path, square, straight }
 
 test "only the areas that a crossing reaches are doubtful" {
   lines = square(0, 0, 10) + square(50, 0, 10) + path([(2, 2), (8, 8)]) + path([(2, 8), (8, 2)])
@@ -10,79 +12,6 @@ test "only the areas that a crossing reaches are doubtful" {
   :inside(crossed) = assembly.areas.locate(at(1, 5)) else panic("expected an area")
   expect assembly.areas.all.size == 2 and assembly.doubtful == Set.of([crossed])
 }
-
-// The model is a board of cells in three colours, with a boundary between cells that differ.
-// Colour 0 is also the world outside. A flood fill says which cells make up one area.
-const cells = 6
-const cell = 80
-
-// Some boundaries bulge 10 m to the east or north, as arcs with a radius of 85 m.
-data Board { colours: Map<(Int, Int), Int>, bulges: Set<((Int, Int), (Int, Int))> }
-
-fn random_board(edit rng: random.Rng) -> Board {
-  var board = Board { colours: Map(), bulges: Set() }
-  usual = rng.below(3)
-  for x in 0..cells {
-    for y in 0..cells {
-      board.colours[(x, y)] = if rng.chance(0.5) { usual } else { rng.below(3) }
-    }
-  }
-
-  for pair in board.borders() {
-    if rng.chance(0.4) { board.bulges.add(pair) }
-  }
-
-  board
-}
-
-fn Board.colour(self, place: (Int, Int)) -> Int { @colours.get(place) else 0 }
-
-// Each pair of neighbours that differ, with the western or southern one first.
-fn Board.borders(self) -> List<((Int, Int), (Int, Int))> {
-  var pairs = List<((Int, Int), (Int, Int))>()
-  for x in -1..cells {
-    for y in -1..cells { pairs.extend([((x, y), (x + 1, y)), ((x, y), (x, y + 1))]) }
-  }
-
-  pairs.filter(((a, b)) => @colour(a) != @colour(b))
-}
-
-fn Board.lines(self) -> List<Segment> {
-  @borders().map(((a, b)) => {
-    (x, y) = (b.0 * cell, b.1 * cell)
-    match (a.0 == b.0, @bulges.has((a, b))) {
-      (true, true) => arc(x, y, x + 40, y + 10, x + cell, y)
-      (true, false) => straight(x, y, x + cell, y)
-      (false, true) => arc(x, y, x + 10, y + 40, x, y + cell)
-      (false, false) => straight(x, y, x, y + cell)
-    }
-  })
-}
-
-fn Board.flood(self, start: (Int, Int)) -> Set<(Int, Int)> {
-  var reached = Set.of([start]), pending: List<(Int, Int)> = [start]
-  while pending.pop() is some((x, y)) {
-    for next in [(x + 1, y), (x - 1, y), (x, y + 1), (x, y - 1)] {
-      if -1 <= next.0 <= cells
-          and -1 <= next.1 <= cells
-          and @colour(next) == @colour(start)
-          and not reached.has(next) {
-        reached.add(next)
-        pending.push(next)
-      }
-    }
-  }
-
-  reached
-}
-
-fn Board.size_of(self, region: Set<(Int, Int)>) -> F64 {
-  bulge = 85.0 * 85.0 * (40.0 / 85.0).asin() - 40.0 * 75.0
-  gained = @bulges.count(((a, _)) => region.has(a)) - @bulges.count(((_, b)) => region.has(b))
-  F64(region.size * cell * cell) + F64(gained) * bulge
-}
-
-fn centre(place: (Int, Int)) -> Point { at(place.0 * cell + 40, place.1 * cell + 40) }
 
 test "areas agree with a flood fill of a board" (seed: u64) {
   set_time_limit(120s)
@@ -92,27 +21,79 @@ test "areas agree with a flood fill of a board" (seed: u64) {
   areas = assembly.areas
   expect assembly.faults == [] and assembly.doubtful.is_empty()
 
-  var seen = board.flood((-1, -1)), found = List<Place>()
-  expect seen.all(place => areas.locate(centre(place)) == :nowhere)
-  for place, _ in board.colours {
-    if seen.has(place) { continue }
-    region = board.flood(place)
-    seen.add_all(region)
-    :inside(id) = areas.locate(centre(place)) else panic("a region has an area")
-    expect region.all(other => areas.locate(centre(other)) == :inside(id))
+  var found = List<Place>()
+  expect board.flood((-1, -1)).all(place => areas.locate(board.centre(place)) == :nowhere)
+  for region in board.regions() {
+    :inside(id) = areas.locate(board.centre(region.keys()[0])) else panic("a region has an area")
+    expect region.all(other => areas.locate(board.centre(other)) == :inside(id))
     expect (areas.all[id].size() / 1e18 - board.size_of(region)).abs() < 1e-6
     found.push_unique(:inside(id))
   }
 
   expect found.size == areas.all.size
 
-  // One nanometre to either side of an arc's top is in the cell on that side.
-  for (a, b) in board.bulges {
-    (east, north) = (b.0 - a.0, b.1 - a.1)
-    top = nudged(centre(a), east * 50 * metre, north * 50 * metre)
-    expect areas.locate(nudged(top, -east, -north)) == areas.locate(centre(a))
-    expect areas.locate(nudged(top, east, north)) == areas.locate(centre(b))
-    expect areas.locate(top) == :on_edge
+  // All along an arc, a few nanometres to either side of it is in the cell on that side.
+  for (a, b), _ in board.bulges {
+    (east, north) = board.tilted(b.0 - a.0, b.1 - a.1)
+    sides = [a, b].map(place => areas.locate(board.centre(place)))
+    for station in boards.stations {
+      point = board.beside((a, b), station)
+      expect [-1, 1].map(way => areas.locate(nudged(point, way * east, way * north))) == sides
+      expect areas.locate(point) == :on_edge
+    }
+  }
+}
+
+// The model compares a point's distance from the centre with the radius, in exact fractions.
+fn versus_radius(curved: Segment, through: Point, point: Point) -> Int {
+  [b, c, p] = [through, curved.end, point].map(to => step(curved.start, to)) else panic("has three")
+  scale = b.cross(c).mul_int(2)
+  centre = c.scaled(b.dot(b)).minus(b.scaled(c.dot(c))).turned().negated()
+  offset = p.scaled(scale).minus(centre)
+  offset.dot(offset).compare(centre.dot(centre))
+}
+
+// Three points anywhere in a box, which is often so low that the arc is almost straight.
+fn random_arc(edit rng: random.Rng) -> (Point, Point, Point) {
+  (width, height) = (100 * metre, if rng.chance(0.3) { metre / 10 } else { 100 * metre })
+  (east, north) = (rng.between(-3, 3), rng.between(1, 3))
+  points = List.filled_by(3, _ => {
+    (x, y) = (rng.below(width), rng.below(height))
+    nudged(at(2_600_000, 1_200_000), x * east - y * north, x * north + y * east)
+  })
+
+  (points[0], points[1], points[2])
+}
+
+test "a point beside a hole's arc is on its true side, whatever the arc's shape" (seed: u64) {
+  var rng = random.new(seed)
+  (start, through, end) = random_arc(edit rng)
+  curved = Segment { start, through, end }
+  world = square(-100_000_000, -100_000_000, 200_000_000)
+  box = curved.bounds() else return
+  if box.east - box.west > 10_000_000 * metre { return }  // It has to fit in the world.
+
+  areas = assemble(linework_of(world + [curved, Segment { start, end }]), 0, 0).areas
+  hole = areas.all.find_where(area => area.holes.is_empty()) else panic("expected a hole")
+  expect areas.all.size == 2
+
+  // Each search ends with two points a nanometre apart, on either side of the circle. They're
+  // beside the arc itself, or beside the rest of its circle.
+  for _ in 0..8 {
+    var inner = Point { x: (start.x + end.x) / 2, y: (start.y + end.y) / 2 }
+    far = box.east - box.west + box.north - box.south
+    var outer = nudged(inner, rng.between(-far, far), rng.between(-far, far))
+    while max((outer.x - inner.x).abs(), (outer.y - inner.y).abs()) > 1 {
+      middle = nudged(inner, (outer.x - inner.x) / 2, (outer.y - inner.y) / 2)
+      if versus_radius(curved, through, middle) < 0 { inner = middle } else { outer = middle }
+    }
+
+    for point in [inner, outer] {
+      (side, versus) = (plane.side(start, end, point), versus_radius(curved, through, point))
+      if side == 0 or versus == 0 { continue }
+      is_in_hole = side == plane.side(start, end, through) and versus < 0
+      expect areas.locate(point) == :inside(if is_in_hole { hole } else { 1 - hole })
+    }
   }
 }
 
