@@ -2,6 +2,11 @@
 import json
 import random
 import server/scenarios { CommandResult, run_command, start_command, write_file }
+import ./deliveries { Polyline, line_of_record }
+import ./geometry/boards { Board, random_board }
+import ./geometry/plane { Point }
+import ./geometry/segment { Segment }
+import ./geometry/shapes { nudged }
 import ./village
 
 // The machine starts with the example's model as m.ili, and its transfer as t.itf.
@@ -140,6 +145,157 @@ test "shuffling and reversing the lines doesn't change a byte of the output" (se
   with_tool(() => {
     expected = run_command("m.ili t.itf")
     expect run_changed(rows[13..37].join("\n"), objects.join("\n")) == expected
+  })
+}
+
+fn run_drawn(lines: [Polyline], points: [Point?]) -> CommandResult {
+  write_file("t.itf", deliveries.transfer_text(lines, points))
+  run_command("m.ili t.itf")
+}
+
+// Each feature's record and area.
+fn written_areas(output: Str) -> List<(Int, F64)> {
+  json.parse(output)
+    .at("features")
+    .list(
+      f: feature => (
+        feature.at("properties").at("_id").text().to_int() else panic("an id is a number"),
+        feature.at("properties").at("_area").float(),
+      )
+    )
+}
+
+// Each report's line and message.
+fn reports(errors: Str) -> List<(Int, Text)> {
+  errors.lines().map(row => {
+    (line, some(message)) = row.trim_prefix("t.itf:").cut(':') else panic("a report has a line")
+    (line.to_int() else panic("a line is a number"), "{message}")
+  })
+}
+
+fn names_record(report: (Int, Text), id: Int) -> Bool {
+  line = line_of_record(id)
+  report.0 == line or report.1.contains("record {id} (line {line})")
+}
+
+// A record's point, and the region that the model says it's in.
+data Drawn { point: Point?, region: Int? = none }
+
+// Most regions get one point, and the others none or several. Some records have a point in no area,
+// on a boundary, or none at all.
+fn random_records(board: Board, edit rng: random.Rng) -> List<Drawn> {
+  var records = List<Drawn>()
+  for region, cells in board.regions() {
+    count = if rng.chance(0.7) { 1 } else { rng.below(4) }
+    for _ in 0..count {
+      place = rng.choice(cells.keys()) else panic("a region has cells")
+      records.push(Drawn { point: board.centre(place), region })
+    }
+  }
+
+  if rng.chance(0.2) { records.push(Drawn { point: none }) }
+  if rng.chance(0.2) { records.push(Drawn { point: board.centre((-1, 2)) }) }
+  if rng.chance(0.2) and rng.choice(board.lines().filter_map(line => line.through)) is some(point) {
+    records.push(Drawn { point })
+  }
+
+  rng.shuffle(edit records)
+  records
+}
+
+test "a drawn board's parcels and reports are those of a flood fill" (seed: u64) with scenarios {
+  set_time_limit(120s)
+  var rng = random.new(seed)
+  board = random_board(edit rng)
+  records = random_records(board, edit rng)
+  var lines = deliveries.chained(board.lines(), edit rng)
+  gap = rng.below(2)
+  deliveries.open_gaps(edit lines, gap, edit rng)
+
+  regions = board.regions()
+  counts = List.filled_by(regions.size, region => records.count(record => record.region == region))
+  ids = List.filled_by(records.size, id => Int(id))
+  owners = ids.filter(id => records[id].region is some(region) and counts[region] == 1)
+  with_tool(() => {
+    result = run_drawn(lines, records.map(record => record.point))
+    (written, told) = (written_areas(result.stdout), reports(result.stderr))
+    expect written.map(((id, _)) => id) == owners
+
+    // A gap shifts a border by up to 2 mm, and a border is up to 340 m long.
+    for (id, size) in written {
+      cells = regions[records[id].region else panic("an owner is in a region")]
+      expect (size - board.size_of(cells)).abs()
+        <= 0.0001 + F64(gap * 4 * cells.size) * 0.002 * 340.0
+    }
+
+    for id in ids {
+      expect told.count(report => names_record(report, id)) == if owners.has(id) { 0 } else { 1 }
+    }
+
+    expect told.count(((_, message)) => message.ends_with("has no reference point"))
+      == counts.count(count => count == 0)
+    expect told.size
+      == counts.count(count => count != 1) + records.count(record => record.region is none)
+    expect result.exit_code == if told.is_empty() { 0 } else { 1 }
+  })
+}
+
+// Leaves a segment out, repeats one, or adds a bad arc, an arc that swings easily or any straight.
+fn damage(edit segments: List<Segment>, board: Board, edit rng: random.Rng) {
+  if segments.is_empty() { return }
+  at = rng.below(segments.size)
+  Segment { start, end, .. } = segments[at]
+  inland = board.centre((rng.below(6), rng.below(6)))
+  match rng.below(5) {
+    0 => _ = segments.remove(at)
+    1 => segments.push(segments[at])
+    2 => segments.push(Segment { start, through: inland, end: start })
+    3 => segments[at].through = nudged(start, (end.x - start.x) / 1000, (end.y - start.y) / 1000)
+    else => segments.push(Segment { start, end: inland })
+  }
+}
+
+// The reports, without the line numbers of boundaries, which shuffling changes.
+fn wordings(errors: Str) -> List<Text> {
+  reports(errors)
+    .map(((_, message)) => {
+      (before, some(after)) = message.cut_text("the one on line ") else return message
+      "{before}{after.cut(' ').1 else ""}"
+    })
+    .sorted()
+}
+
+test "with gaps and faults, no record goes missing, and order and direction change nothing" (
+  seed: u64,
+) with scenarios {
+  set_time_limit(120s)
+  var rng = random.new(seed)
+  board = random_board(edit rng)
+  points = random_records(board, edit rng).map(record => record.point)
+  var segments = board.lines()
+  for _ in 0..rng.below(4) { damage(edit segments, board, edit rng) }
+  var lines = deliveries.chained(segments, edit rng)
+  deliveries.open_gaps(edit lines, rng.below(3), edit rng)
+  others = deliveries.shuffled(lines, edit rng)
+  with_tool(() => {
+    result = run_drawn(lines, points)
+    (written, told) = (written_areas(result.stdout), reports(result.stderr))
+    expect result.exit_code == if told.is_empty() { 0 } else { 1 }
+    for id in 0..points.size {
+      expect written.count(parcel => parcel.0 == id)
+          + told.count(report => names_record(report, id))
+        == 1
+    }
+
+    // Any other report is on a row that gives a segment.
+    rows = deliveries.transfer_text(lines, points).lines().map(row => "{row}")
+    for (line, _) in told.filter(report => report.0 >= line_of_record(points.size)) {
+      expect rows[line - 1].starts_with("LIPT") or rows[line - 1].starts_with("ARCP")
+    }
+
+    other = run_drawn(others, points)
+    expect other.stdout == result.stdout and other.exit_code == result.exit_code
+    expect wordings(other.stderr) == wordings(result.stderr)
   })
 }
 
