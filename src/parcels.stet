@@ -126,6 +126,17 @@ fn Survey.add_layer(edit self, basket: Basket, layer: Layer, tolerance: Length) 
 }
 
 fn match_layer(basket: Basket, layer: Layer, tolerance: Length) -> Matching {
+  spec in_layer = matching.match_areas(
+    basket.boundaries.get(line_table_name(layer.owner, layer.owner.attributes[layer.column]))
+      else [],
+    claimants_of(basket.records.get(layer.owner.name) else Records(), layer.column),
+    tolerance,
+    layer.lines.max_overlap,
+  )
+
+  claim identical(result.parcels, in_layer.parcels)
+  claim every problem in in_layer.problems { result.problems.has(problem) }
+
   // A record has a parcel or is reported, unless it has no point and needs none.
   claim if basket.records.get(layer.owner.name) is some(records) {
     every id, record in records {
@@ -174,8 +185,12 @@ fn claimants_of(records: Records, column: Int) -> List<Claimant> {
     records.get(claimant.id) is some(record) and point_of(record, column) == claimant.point
   }
 
+  claim every j in 0..result.size, i in 0..j { result[i].id != result[j].id }
+
   var claimants = List<Claimant>()
   for id, record in records {
+    invariant every claimant in claimants { not _rest.has(claimant.id) }
+
     if record.values[column] is :position(point, _) {
       claimants.push(Claimant { id, line: record.line, point })
     }
