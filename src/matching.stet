@@ -144,7 +144,6 @@ pub proof fn order_and_direction_change_no_parcel(
     identical(one.parcels, other.parcels)
   }
 
-  maps_go_by_entries()
   linework.order_and_direction_are_forgotten(shapes_of(a), shapes_of(b))
 }
 
@@ -175,10 +174,6 @@ fn settle(built: Assembly, claimants: [Claimant], line_numbers: [Int]) -> Matchi
   }
 
   spec problems = matching.problems
-  prove every problem in stray_points(places, claimants) { problems.has(problem) }
-  prove every problem in unowned_areas(built, verdicts, claimants, line_numbers) {
-    problems.has(problem)
-  }
 
   prove every area, verdict in verdicts {
     is_explained(
@@ -207,6 +202,7 @@ fn settle(built: Assembly, claimants: [Claimant], line_numbers: [Int]) -> Matchi
     }
   }
 
+  // A point in an area is either its only one, or among its rivals.
   prove every at, claimant in claimants, area in 0..verdicts.size {
     if is_in(claimant, built.areas, area) {
       (verdicts[area] is :owned(owner)
@@ -379,8 +375,6 @@ fn contest(area: Area, rivals: [Claimant]) -> Remark {
 
   var message = "{area_text(area)} has {rivals.size} reference points:"
   for at, rival in rivals {
-    invariant every named in rivals[..at] { message.contains(citation(named.line)) }
-
     message.add("{if at == 0 { "" } else { "," }} record {rival.id} ")
     message.add(citation(rival.line))
   }

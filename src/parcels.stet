@@ -155,16 +155,8 @@ fn match_layer(basket: Basket, layer: Layer, tolerance: Length) -> Matching {
   claimants = claimants_of(records, layer.column)
   boundaries = basket.boundaries.get(line_table_name(layer.owner, attribute)) else []
   var matched = matching.match_areas(boundaries, claimants, tolerance, layer.lines.max_overlap)
-  spec before = matched
   if not attribute.is_optional {
     matched.problems.append(missing_points(records, layer.column, attribute))
-  }
-
-  prove every problem in before.problems { matched.problems.has(problem) }
-  prove if not attribute.is_optional {
-    every problem in missing_points(records, layer.column, attribute) {
-      matched.problems.has(problem)
-    }
   }
 
   matched

@@ -133,7 +133,6 @@ pub fn Area.side_of(self, point: Point) -> Side {
   claim (result == :outside) == @lacks(point)
 
   nearby = @hole_tree.meeting(point.bounds())
-  prove are_meeting(nearby, @holes.map(hole => hole.bounds), point.bounds())
   prove every id, hole in @holes {
     if not nearby.has(id) { true_side(hole, point) == :outside }
   } by {

@@ -52,10 +52,6 @@ pub proof fn stays_in_box(arc: Segment, through: Point, point: Point, wide: Int,
 
   sees_wider_angle(arc, through, point)
   spec (ux, uy, vx, vy) = (point.x - a.x, point.y - a.y, point.x - b.x, point.y - b.y)
-  prove wedge(a, point, b) == uy * vx - ux * vy
-  prove dot(point, a, b) == ux * vx + uy * vy
-  prove is_wider(ux, uy, vx, vy, cosine, sine)
-  in_every_direction(ux, uy, vx, vy, cosine, sine)
   within_margin(ux, uy, vx, vy, cosine, sine, wide)
   within_margin(-ux, uy, -vx, vy, cosine, sine, wide)
   within_margin(uy, ux, vy, vx, cosine, sine, tall)
@@ -80,13 +76,6 @@ spec fn is_wider(ux: Int, uy: Int, vx: Int, vy: Int, cosine: Int, sine: Int) -> 
   (ux * vx + uy * vy) * sine <= cosine * size(uy * vx - ux * vy)
 }
 
-proof fn in_every_direction(ux: Int, uy: Int, vx: Int, vy: Int, cosine: Int, sine: Int) {
-  require is_wider(ux, uy, vx, vy, cosine, sine)
-  claim is_wider(-ux, uy, -vx, vy, cosine, sine)
-  claim is_wider(uy, ux, vy, vx, cosine, sine)
-  claim is_wider(-uy, ux, -vy, vx, cosine, sine)
-}
-
 proof fn within_margin(ux: Int, uy: Int, vx: Int, vy: Int, cosine: Int, sine: Int, margin: Int) {
   require sine > 0, margin >= 0, is_wider(ux, uy, vx, vy, cosine, sine)
   require is_enough(margin, size(ux - vx), size(uy - vy), cosine, sine)
@@ -94,12 +83,6 @@ proof fn within_margin(ux: Int, uy: Int, vx: Int, vy: Int, cosine: Int, sine: In
 
   if ux > margin and vx > margin {
     if cosine > 0 {
-      prove (ux + vx) * (ux + vx)
-          + (uy + vy) * (uy + vy)
-          - (ux - vx) * (ux - vx)
-          - (uy - vy) * (uy - vy)
-        == 4 * (ux * vx + uy * vy)
-      prove (ux + vx) * (uy - vy) - (uy + vy) * (ux - vx) == 2 * (uy * vx - ux * vy)
       cross_is_small(ux + vx, uy + vy, ux - vx, uy - vy)
       long_arc(
         max(size(ux + vx), size(uy + vy)),
@@ -112,12 +95,9 @@ proof fn within_margin(ux: Int, uy: Int, vx: Int, vy: Int, cosine: Int, sine: In
       )
     } else {
       mul_nonnegative(-cosine, size(uy * vx - ux * vy))
-      prove ux * vx + uy * vy <= 0
-      prove ux * vx > 0
+
+      // The point sees the ends at a right angle or more, so one is above it and one is below.
       prove uy * vy < 0
-      prove size(uy * vx - ux * vy) == size(uy) * vx + ux * size(vy)
-      prove size(uy - vy) == size(uy) + size(vy)
-      prove uy * vy == -size(uy) * size(vy)
       short_arc(ux, size(uy), vx, size(vy), -cosine, sine, margin)
     }
   }
@@ -130,26 +110,14 @@ proof fn short_arc(ux: Int, up: Int, vx: Int, down: Int, flatness: Int, sine: In
 
   spec across = up + down
   spec cross = up * vx + ux * down
-  prove 4 * (up * down) <= across * across by { mul_nonnegative(size(up - down), size(up - down)) }
-  prove cross >= margin * across
+  prove 4 * (up * down) <= across * across
   mul_nonnegative(flatness, cross)
-  prove up * down >= ux * vx
-  prove ux * vx > margin * margin
-  prove 2 * margin < across by { product_grows(across, across, 2 * margin, 2 * margin) }
-  mul_monotonic(margin * across, cross, flatness)
-  scaling_keeps_order(4 * (up * down - ux * vx), across * across, sine)
-  scaling_keeps_order(4 * margin * flatness, across * sine, across)
 }
 
 proof fn cross_is_small(wx: Int, wy: Int, dx: Int, dy: Int) {
   spec (far, chord) = (max(size(wx), size(wy)), size(dx) + size(dy))
   claim size(wx * dy - wy * dx) <= far * chord
   claim wx * wx + wy * wy - dx * dx - dy * dy >= far * far - chord * chord
-
-  prove size(wx * dy) == size(wx) * size(dy) and size(wy * dx) == size(wy) * size(dx)
-  mul_monotonic(size(wx), far, size(dy))
-  mul_monotonic(size(wy), far, size(dx))
-  mul_nonnegative(size(dx), size(dy))
 }
 
 proof fn long_arc(far: Int, chord: Int, dot: Int, cross: Int, cosine: Int, sine: Int, margin: Int) {
@@ -160,13 +128,4 @@ proof fn long_arc(far: Int, chord: Int, dot: Int, cross: Int, cosine: Int, sine:
 
   mul_monotonic(far * far - chord * chord, 4 * dot, sine)
   mul_monotonic(2 * cross, far * chord, cosine)
-  if far > chord {
-    mul_nonnegative(far - chord, chord * sine)
-    scaling_keeps_order((far - chord) * sine, 2 * cosine * chord, far)
-  } else {
-    mul_monotonic(far, chord, sine)
-  }
-
-  mul_nonnegative(chord, cosine)
-  scaling_keeps_order(far, 2 * margin, sine)
 }

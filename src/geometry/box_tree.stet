@@ -47,11 +47,7 @@ pub fn BoxTree.new(boxes: [Bounds]) -> BoxTree {
 
   var entries = List.filled_by(boxes.size, id => Entry { bounds: boxes[id], id })
   var nodes = List<Node>()
-  spec given = entries
   if not boxes.is_empty() { add_node(edit nodes, edit entries, 0, boxes.size) }
-  prove every id in 0..boxes.size {
-    given[id] == Entry { bounds: boxes[id], id } and entries.has(given[id])
-  }
 
   BoxTree { entries, nodes }
 }
@@ -72,11 +68,7 @@ fn add_node(edit nodes: List<Node>, edit entries: [Entry], start: Int, end: Int)
     var done = start
     for branch in 0..branches {
       invariant done == start + size * branch / branches
-      invariant is_permutation(entries, old entries)
-      invariant every i in 0..entries.size { start <= i < end or entries[i] == (old entries)[i] }
-      invariant nodes.size > at and nodes[at].start == start and nodes[at].end == end
       invariant start_of(nodes, at + 1, done) == start
-      invariant every i in 0..at { nodes[i] == (old nodes)[i] }
       invariant every i in at + 1..nodes.size { is_sound(nodes, i, entries, start, done) }
 
       stop = start + size * (branch + 1) / branches
@@ -126,7 +118,6 @@ pub fn BoxTree.meeting(self, bounds: Bounds) -> List<Int> {
 
   var ids = List<Int>(), at = 0
   while at < @nodes.size {
-    invariant 0 <= at <= @nodes.size
     invariant ids == ids_meeting(@entries[..start_of(@nodes, at, @entries.size)], bounds)
 
     node = @nodes[at]

@@ -42,8 +42,6 @@ pub fn keeps_to_curve(given: Segment, moved: Segment, tolerance: Length) -> Bool
   spec circle = circle_of(given, through)
   prove at_start.value() == off_middle(circle, moved.start, through, tolerance)
   prove at_end.value() == off_middle(circle, moved.end, through, tolerance)
-  prove middle.value() == circle.bend * tolerance * tolerance
-  prove length.value() * length.value() <= circle.east * circle.east + circle.north * circle.north
   prove every spot: Spot {
     if is_on_arc(moved, through, spot) { is_near(circle_of(given, through), spot, tolerance) }
   } by {

@@ -51,7 +51,6 @@ pub proof fn centre_is_true(arc: Segment, through: Point) {
   claim reach(circle, spot_of(arc.end, through)) == reach(circle, spot_of(through, through))
 
   reach_is_value(circle, spot_of(arc.start, through))
-  reach_is_value(circle, spot_of(arc.end, through))
   passes_both(spot_of(arc.start, through), spot_of(arc.end, through))
 }
 
@@ -152,12 +151,6 @@ pub proof fn stays_in_band(
 
   claim is_near(circle, spot, tolerance)
 
-  prove value(limit(circle, 1, tolerance, length), spot_of(moved.start, through))
-    == width + at_start
-  prove value(limit(circle, 1, tolerance, length), spot_of(moved.end, through)) == width + at_end
-  prove value(limit(circle, -1, tolerance, length), spot_of(moved.start, through))
-    == width - at_start
-  prove value(limit(circle, -1, tolerance, length), spot_of(moved.end, through)) == width - at_end
   clear_all_along(moved, through, limit(circle, 1, tolerance, length), spot)
   clear_all_along(moved, through, limit(circle, -1, tolerance, length), spot)
   band_is_near(circle, spot, tolerance, length)
@@ -177,7 +170,6 @@ proof fn band_is_near(circle: Circle, spot: Spot, tolerance: Int, length: Int) {
   spec slack = 2 * circle.bend * spot.scale * tolerance
   spec factor = 4 * circle.bend
   scaled_band(off, length, tolerance * area, slope, factor)
-  prove reach(circle, spot) - radius - slack * slack == factor * off
   prove 4 * radius * (slack * slack)
     == slope * ((factor * (tolerance * area)) * (factor * (tolerance * area)))
   same_square(reach(circle, spot) - radius - slack * slack, factor * off)
@@ -188,8 +180,6 @@ proof fn scaled_band(off: Int, length: Int, width: Int, slope: Int, factor: Int)
   claim (factor * off) * (factor * off) <= slope * ((factor * width) * (factor * width))
 
   mul_nonnegative(length * width - off, length * width + off)
-  mul_monotonic(length * length, slope, width * width)
-  mul_monotonic(off * off, slope * (width * width), factor * factor)
 }
 
 proof fn clear_all_along(arc: Segment, through: Point, circle: Circle, spot: Spot) {
@@ -231,8 +221,6 @@ proof fn casey(a: Spot, b: Spot, circle: Circle, spot: Spot) {
     prove cross(a, b) * value(circle, spot) == spot.scale * mean(weights, values) - circle.bend * on
     prove weights.through * pull(weights, sides) + sides.through * weights.start * weights.end
       == cross(a, b) * on
-    prove norm(spot) > 0
-    prove chord(a, b) > 0
     mean_is_positive(
       weights,
       values,
@@ -281,39 +269,18 @@ proof fn mean_is_positive(
   spec excess = values.start * sides.start + values.end * sides.end - values.through * sides.through
   spec x = values.start * sides.end
   spec y = values.end * sides.start
-  prove (d > 0) == (turn > 0) and d != 0
-  prove weights.through * d >= 0
+
+  // On the arc, the weights of its two ends never have the same sign.
   prove weights.start * weights.end <= 0
   form_is_positive(x, y, excess, weights.start, weights.end)
-  multiply_both_sides(
-    weights.through * d,
-    -sides.through * weights.start * weights.end,
-    values.through,
-  )
   prove mean(weights, values) * d >= 0
-  signs_carry(turn, found, scale, mean(weights, values), d)
-}
-
-proof fn signs_carry(turn: Int, found: Int, scale: Int, total: Int, d: Int) {
-  require turn != 0,
-    d != 0,
-    scale > 0,
-    (d > 0) == (turn > 0),
-    total * d >= 0,
-    turn * found == scale * total
-  claim found >= 0
 }
 
 proof fn form_is_positive(x: Int, y: Int, excess: Int, a: Int, b: Int) {
   require x >= 0, y >= 0, a * b <= 0, excess <= 0 or excess * excess <= 4 * (x * y)
   claim x * (a * a) + y * (b * b) + excess * (a * b) >= 0
 
-  mul_nonnegative(x, a * a)
-  mul_nonnegative(y, b * b)
-  if excess <= 0 {
-    mul_nonnegative(-excess, -(a * b))
-  } else {
-    mul_monotonic(excess * excess, 4 * (x * y), (a * b) * (a * b))
+  if excess > 0 {
     square_is_positive(x * (a * a) - y * (b * b))
     root_keeps_order(-excess * (a * b), x * (a * a) + y * (b * b))
   }

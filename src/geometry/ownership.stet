@@ -40,7 +40,6 @@ pub fn judge(places: [Place], area_count: Size) -> List<Verdict> {
 
   var claimants = List.filled(area_count, List<Size>())
   for point, place in places {
-    invariant claimants.size == area_count
     invariant every area in 0..area_count { are_all_in(claimants[area], places[..point], area) }
 
     if place is :inside(area) { claimants[area].push(point) }

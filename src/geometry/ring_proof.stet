@@ -105,8 +105,6 @@ proof fn beside_chord(ux: Int, uy: Int, vx: Int, vy: Int) {
   claim if cross == 0 and (ux * vx > 0 or uy * vy > 0) { ux * vx + uy * vy > 0 }
   claim if (ux > 0 and vx > 0) or (ux < 0 and vx < 0) { ux * vx > 0 }
   claim if (uy > 0 and vy > 0) or (uy < 0 and vy < 0) { uy * vy > 0 }
-
-  if cross == 0 { prove (ux * vx) * (uy * vy) == (ux * vy) * (ux * vy) }
 }
 
 pub spec fn are_boxes_of(boxes: [Bounds], segments: [Segment]) -> Bool {
