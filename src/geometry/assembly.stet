@@ -4,7 +4,8 @@ import ./fault { Fault }
 import ./joining
 import ./linework { Linework }
 import ./network { Network }
-import ./plane { Length }
+import ./plane { Length, Point }
+import ./ring_proof { true_side }
 import ./tracing
 
 pub data Assembly {
@@ -13,18 +14,45 @@ pub data Assembly {
   doubtful: Set<Size>,  // the areas that a fault reaches, whose true shape is unknown
 }
 
+// Whether each area that the point is in or on is doubtful.
+spec fn is_doubted(point: Point, areas: Areas, doubtful: Set<Size>) -> Bool {
+  opaque
+  every id, area in areas.all {
+    if true_side(area.shell, point) != :outside and not area.lacks(point) { doubtful.has(id) }
+  }
+}
+
 pub fn assemble(lines: Linework, tolerance: Length, max_overlap: Length) -> Assembly {
+  // Each fault is passed on, and makes the areas at its ends doubtful.
+  spec closed = joining.join(lines, tolerance)
+  spec checked = Network(closed.segments, max_overlap)
+  claim if succeeds {
+    (every fault in checked.faults { result.faults.has(fault) })
+      and (every end in checked.faulty_ends() { is_doubted(end, result.areas, result.doubtful) })
+      and every gap in closed.gaps {
+        result.faults.has(:unjoined(gap.arc, gap.end, gap.target))
+          and is_doubted(gap.end, result.areas, result.doubtful)
+      }
+  }
+
   joined = joining.join(lines, tolerance)
   network = Network(joined.segments, max_overlap)
   traced = tracing.trace_walks(network)
   areas = Areas(network, traced.walks)
-  var doubtful = Set<Size>()
-  for end in network.faulty_ends().keys() + joined.gaps.map(gap => gap.end) {
-    for (area, _) in areas.touching(end) { doubtful.add(area) }
-  }
-
+  doubtful = areas_at(network.faulty_ends().keys() + joined.gaps.map(gap => gap.end), areas)
   faults = joined.gaps.map(gap => Fault.unjoined(gap.arc, gap.end, gap.target))
     + network.faults
     + tracing.loose_faults(network, traced.loose)
   Assembly { areas, faults, doubtful }
+}
+
+fn areas_at(points: [Point], areas: Areas) -> Set<Size> {
+  claim every point in points { is_doubted(point, areas, result) }
+
+  var found = Set<Size>()
+  for point in points {
+    for (area, _) in areas.touching(point) { found.add(area) }
+  }
+
+  found
 }

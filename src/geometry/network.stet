@@ -17,6 +17,15 @@ pub type Network {
   pub readonly overlapping: Set<SegmentId>,  // the segments that have an allowed overlap
   statuses: List<Status>,
 }
+  // No segment is set aside as faulty without a fault that names it.
+  claim every id, status in @statuses {
+    status != :faulty or any fault in @faults { is_about(fault, id) }
+  }
+
+spec fn is_about(fault: Fault, id: Int) -> Bool {
+  (fault is :bad_arc(arc) and arc == id)
+    or (fault is :crossing(first, second, _) and (first == id or second == id))
+}
 
 // A segment is `redundant` if it has no length, or repeats another.
 type Status = sound | redundant | faulty
