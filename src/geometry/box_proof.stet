@@ -94,8 +94,6 @@ proof fn within_margin(ux: Int, uy: Int, vx: Int, vy: Int, cosine: Int, sine: In
         margin,
       )
     } else {
-      mul_nonnegative(-cosine, size(uy * vx - ux * vy))
-
       // The point sees the ends at a right angle or more, so one is above it and one is below.
       prove uy * vy < 0
       short_arc(ux, size(uy), vx, size(vy), -cosine, sine, margin)
@@ -108,9 +106,7 @@ proof fn short_arc(ux: Int, up: Int, vx: Int, down: Int, flatness: Int, sine: In
   require (up * down - ux * vx) * sine >= flatness * (up * vx + ux * down)
   claim 2 * margin < up + down and 4 * margin * flatness < (up + down) * sine
 
-  spec across = up + down
   spec cross = up * vx + ux * down
-  prove 4 * (up * down) <= across * across
   mul_nonnegative(flatness, cross)
 }
 
