@@ -124,6 +124,27 @@ test "a parcel isn't written if an end in it was left unjoined" with scenarios {
   })
 }
 
+// Moving this arc's end down by 2 mm would turn it about its middle point, and over both points.
+// The first is 0.7 mm south of the arc as it's given, and the second is 0.1 mm north of it.
+test "joining never swaps the owners on either side of an arc" with scenarios {
+  arc = "STPT -25 0.002;ARCP 0 10;LIPT 25 0"
+  north = "STPT 25 0;LIPT 25 40;LIPT -25 40;LIPT -25 0"
+  south = "LIPT -25 -20;LIPT 25 -20;LIPT 25 0"
+  points: List<Text> = ["-20 3.984", "12.003 7.955"]
+  with_tool(() => {
+    // Where the other lines end there too, they come to the arc.
+    write_file("t.itf", transfer_with([arc, north, "STPT -25 0;{south}"], points))
+    var result = run_command("m.ili t.itf")
+    expect result.exit_code == 0
+    expect written_areas(result.stdout).map(((id, size)) => (id, size.round()))
+      == [(0, 1344.0), (1, 1656.0)]
+
+    write_file("t.itf", transfer_with([arc, "{north};{south}"], points))
+    result = run_command("m.ili t.itf")
+    expect result.exit_code == 1 and written_areas(result.stdout) == []
+  })
+}
+
 // The rows of a line in the opposite direction. Each ARCP stays between the same two points.
 fn reversed_line(rows: [Text]) -> List<Text> {
   var points = rows.reversed().map(row => row.replace("STPT", "LIPT"))
