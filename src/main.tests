@@ -4,9 +4,9 @@ import random
 import server/scenarios { CommandResult, run_command, start_command, write_file }
 import ./deliveries { Polyline, line_of_record }
 import ./geometry/boards { Board, random_board }
-import ./geometry/plane { Point }
+import ./geometry/plane { Point, metre }
 import ./geometry/segment { Segment }
-import ./geometry/shapes { nudged }
+import ./geometry/shapes { nudged, path }
 import ./village
 
 // The machine starts with the example's model as m.ili, and its transfer as t.itf.
@@ -258,6 +258,56 @@ test "a drawn board's parcels and reports are those of a flood fill" (seed: u64)
     expect told.size
       == counts.count(count => count != 1) + records.count(record => record.region is none)
     expect result.exit_code == if told.is_empty() { 0 } else { 1 }
+  })
+}
+
+// A point that's from a micrometre to 2 mm north of a border, or south of it if `way` is -1.
+fn point_beside(border: Segment, way: Int, edit rng: random.Rng) -> Point {
+  x = rng.between(-24 * metre, 24 * metre)
+  y = if border.through is some(through) {
+    (centre_x, centre_y, radius) = shapes.centre_and_radius(border.start, through, border.end)
+    centre_y + (radius.powi(2) - (F64(x) - centre_x).powi(2)).sqrt()
+  } else {
+    share = F64(x - border.start.x) / F64(border.end.x - border.start.x)
+    F64(border.start.y) + share * F64(border.end.y - border.start.y)
+  }
+
+  distance = rng.between(1000, 2_000_000) / rng.between(1, 10) + 1000
+  Point { x, y: (y.to_int() else panic("a border is finite")) + way * distance }
+}
+
+test "whatever is joined, a record gets the field on its side of the border as given" (seed: u64)
+    with scenarios {
+  set_time_limit(120s)
+  var rng = random.new(seed)
+  through: Point? = if rng.chance(0.7) {
+    shapes.at(rng.between(-9, 9), rng.between(1, 15))
+  } else {
+    none
+  }
+
+  gaps = [rng.between(-2, 2), rng.between(-2, 2)]
+  border = Segment {
+    start: nudged(shapes.at(-25, 0), 0, gaps[0] * metre / 1000),
+    through,
+    end: nudged(shapes.at(25, 0), 0, gaps[1] * metre / 1000),
+  }
+
+  // The southern field has less than 2000 m², and the northern one has more.
+  south = path([(25, 0), (25, -20), (-25, -20), (-25, 0)])
+  north = path([(-25, 0), (-25, 80), (25, 80), (25, 0)])
+  can_give_way = rng.chance(0.6)
+  frame: List<Polyline> = if can_give_way { [south, north] } else { [south + north] }
+  points: List<Point?> = [point_beside(border, -1, edit rng), point_beside(border, 1, edit rng)]
+  with_tool(() => {
+    result = run_drawn(frame + [[border]], points)
+    owners = written_areas(result.stdout).map(((id, size)) => (id, size > 2000.0))
+    if gaps == [0, 0] or (can_give_way and gaps.has(0)) { expect result.exit_code == 0 }
+    if result.exit_code == 0 {
+      expect owners == [(0, false), (1, true)]
+    } else {
+      expect result.exit_code == 1 and owners == [] and result.stderr.contains("isn't joined to")
+    }
   })
 }
 
