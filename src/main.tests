@@ -142,6 +142,10 @@ test "joining never swaps the owners on either side of an arc" with scenarios {
     write_file("t.itf", transfer_with([arc, "{north};{south}"], points))
     result = run_command("m.ili t.itf")
     expect result.exit_code == 1 and written_areas(result.stdout) == []
+    expect result.stderr.starts_with(
+      "t.itf:10: this segment's end at (-25 0.002) isn't joined to (-25 0), since that would move"
+        + " it across the reference point at (-20 3.984)\n"
+    )
   })
 }
 

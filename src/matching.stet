@@ -1,7 +1,7 @@
 // Gives areas to the records whose reference points they hold, and words what's wrong.
 import ./geometry/areas { Area, Areas, Place }
 import ./geometry/assembly { Assembly }
-import ./geometry/fault { Fault }
+import ./geometry/fault { Fault, Gap }
 import ./geometry/linework { Linework, undirected }
 import ./geometry/ownership { Verdict }
 import ./geometry/plane { Length, Point }
@@ -104,11 +104,17 @@ pub fn match_areas(
   tolerance: Length,
   max_overlap: Length,
 ) -> Matching {
-  claim if assembly.assemble(linework_of(boundaries), tolerance, max_overlap) returns built {
+  spec markers = claimants.map(claimant => claimant.point)
+  claim if assembly.assemble(
+    linework_of(boundaries),
+    tolerance,
+    max_overlap,
+    markers,
+  ) returns built {
     is_settled(result, built, claimants, first_lines(linework_of(boundaries), boundaries))
   }
 
-  claim if assembly.assemble(linework_of(boundaries), tolerance, max_overlap) fails {
+  claim if assembly.assemble(linework_of(boundaries), tolerance, max_overlap, markers) fails {
     result.parcels.is_empty() and is_tangled(result.problems)
   }
 
@@ -119,7 +125,8 @@ pub fn match_areas(
 
   lines = linework_of(boundaries)
   line_numbers = first_lines(lines, boundaries)
-  built = assembly.assemble(lines, tolerance, max_overlap) catch tangle {
+  points = claimants.map(claimant => claimant.point)
+  built = assembly.assemble(lines, tolerance, max_overlap, points) catch tangle {
     return Matching {
       parcels: Map(),
       problems: [Remark { line: line_numbers[tangle.near], message: tangle_message }],
@@ -351,14 +358,18 @@ fn describe(fault: Fault, line_numbers: [Int]) -> Remark {
     :loose_end(id, point) =>
       (id, "this boundary ends at ({point_text(point)}) without meeting another")
     :bridge(id) => (id, "this boundary has the same area on both sides")
-    :unjoined(id, end, target) => (
-      id,
-      "this arc's end at ({point_text(end)}) isn't joined to ({point_text(target)}),"
-        + " since that would move its curve by more than the tolerance",
-    )
+    :unjoined(gap) => (gap.segment, gap_text(gap))
   }
 
   Remark { line: line_numbers[id], message }
+}
+
+fn gap_text(gap: Gap) -> Text {
+  what = "end at ({point_text(gap.end)}) isn't joined to ({point_text(gap.target)})"
+  match gap.obstacle {
+    :drift => "this arc's {what}, since that would move its curve by more than the tolerance"
+    :marker(point) => "this segment's {what}, since that would move it across the reference point at ({point_text(point)})"
+  }
 }
 
 fn millimetres(point: Point) -> Text { point_text(point.rounded(plane.metre / 1000)) }

@@ -22,25 +22,30 @@ spec fn is_doubted(point: Point, areas: Areas, doubtful: Set<Size>) -> Bool {
   }
 }
 
-pub fn assemble(lines: Linework, tolerance: Length, max_overlap: Length) -> Assembly {
+// Joining moves no boundary across any of the `markers`.
+pub fn assemble(
+  lines: Linework,
+  tolerance: Length,
+  max_overlap: Length,
+  markers: [Point] = [],
+) -> Assembly {
   // Each fault is passed on, and makes the areas at its ends doubtful.
-  spec closed = joining.join(lines, tolerance)
+  spec closed = joining.join(lines, tolerance, markers)
   spec checked = Network(closed.segments, max_overlap)
   claim if succeeds {
     (every fault in checked.faults { result.faults.has(fault) })
       and (every end in checked.faulty_ends() { is_doubted(end, result.areas, result.doubtful) })
       and every gap in closed.gaps {
-        result.faults.has(:unjoined(gap.arc, gap.end, gap.target))
-          and is_doubted(gap.end, result.areas, result.doubtful)
+        result.faults.has(:unjoined(gap)) and is_doubted(gap.end, result.areas, result.doubtful)
       }
   }
 
-  joined = joining.join(lines, tolerance)
+  joined = joining.join(lines, tolerance, markers)
   network = Network(joined.segments, max_overlap)
   traced = tracing.trace_walks(network)
   areas = Areas(network, traced.walks)
   doubtful = areas_at(network.faulty_ends().keys() + joined.gaps.map(gap => gap.end), areas)
-  faults = joined.gaps.map(gap => Fault.unjoined(gap.arc, gap.end, gap.target))
+  faults = joined.gaps.map(gap => Fault.unjoined(gap))
     + network.faults
     + tracing.loose_faults(network, traced.loose)
   Assembly { areas, faults, doubtful }

@@ -8,4 +8,11 @@ pub type Fault =
   | crossing(SegmentId, SegmentId, Point)  // they cross, or touch where one of them has no point
   | loose_end(SegmentId, Point)            // nothing else ends there
   | bridge(SegmentId)                      // it has the same area on both sides
-  | unjoined(SegmentId, Point, Point)      // an arc would drift if this end moved to that point
+  | unjoined(Gap)
+
+// An end that wasn't moved to `target`, because of what that would do to a segment that ends there.
+pub data Gap { segment: SegmentId, end: Point, target: Point, obstacle: Obstacle }
+
+pub type Obstacle =
+  | drift          // an arc's curve would move by more than the tolerance
+  | marker(Point)  // the segment would move across this reference point

@@ -2,9 +2,11 @@
 import graph
 import ./box_tree { BoxTree }
 import ./drift { keeps_to_curve }
-import ./fault { SegmentId }
+import ./fault { Gap, Obstacle, SegmentId }
 import ./linework { Linework, is_partway }
+import ./markers { Markers }
 import ./plane { Length, Point }
+import ./ring_proof { keeps_side }
 import ./segment { Segment }
 
 spec fn is_fair_move(from: Point, to: Point, anchors: [Point], tolerance: Int) -> Bool {
@@ -12,28 +14,33 @@ spec fn is_fair_move(from: Point, to: Point, anchors: [Point], tolerance: Int) -
     and (to == from or not anchors.has(from))
 }
 
+spec fn is_harmless(given: Segment, moved: Segment, markers: [Point], tolerance: Length) -> Bool {
+  opaque
+  keeps_to_curve(given, moved, tolerance)
+    and every marker in markers { keeps_side(given, moved, marker) }
+}
+
 pub data Joined { segments: List<Segment>, gaps: List<Gap> }
 
-// An end that wasn't moved to `target`, since the curve of an arc that ends there would drift.
-pub data Gap { arc: SegmentId, end: Point, target: Point }
-
 // Returns the same segments, with the lines' ends moved onto other points within the tolerance.
-pub fn join(lines: Linework, tolerance: Length) -> Joined {
+// None of them is moved across a marker.
+pub fn join(lines: Linework, tolerance: Length, markers: [Point] = []) -> Joined {
   claim result.segments.size == lines.segments.size
   claim every i, given in lines.segments {
     is_fair_move(given.start, result.segments[i].start, lines.anchors, tolerance)
       and is_fair_move(given.end, result.segments[i].end, lines.anchors, tolerance)
       and result.segments[i].through == given.through
-      and keeps_to_curve(given, result.segments[i], tolerance)
+      and is_harmless(given, result.segments[i], markers, tolerance)
   }
 
-  Plan { moves, gaps } = plan_moves(lines, tolerance)
+  Plan { moves, gaps } = plan_moves(lines, Markers(markers), tolerance)
   Joined { segments: lines.segments.map(segment => moved(segment, moves)), gaps }
 }
 
 // A point partway along any line stays where it is, even if another line ends there.
-pub proof fn only_ends_move(lines: [List<Segment>], tolerance: Length) {
-  claim if Linework.new(lines) returns standard and join(standard, tolerance) returns joined {
+pub proof fn only_ends_move(lines: [List<Segment>], tolerance: Length, markers: [Point]) {
+  claim if Linework.new(lines) returns standard
+      and join(standard, tolerance, markers) returns joined {
     every line in lines, i in 0..joined.segments.size {
       given = standard.segments[i]
       (joined.segments[i].start == given.start or not is_partway(line, given.start))
@@ -54,24 +61,32 @@ fn moved(segment: Segment, moves: Moves) -> Segment {
   }
 }
 
+// The segment after `moves`, and one more.
+fn moved_also(segment: Segment, moves: Moves, from: Point, to: Point) -> Segment {
+  var trial = moved(segment, moves)
+  if segment.start == from { trial.start = to }
+  if segment.end == from { trial.end = to }
+  trial
+}
+
 // An anchor is fixed. Each end in turn either moves to the nearest fixed point, or becomes one, so
 // a row of ends can't drag each other past the tolerance.
-fn plan_moves(lines: Linework, tolerance: Length) -> Plan {
+fn plan_moves(lines: Linework, markers: Markers, tolerance: Length) -> Plan {
   claim every from, to in result.moves { is_fair_move(from, to, lines.anchors, tolerance) }
   claim every given in lines.segments {
-    keeps_to_curve(given, moved(given, result.moves), tolerance)
+    is_harmless(given, moved(given, result.moves), markers.points, tolerance)
   }
 
   var fixed = Set.of(lines.anchors), moves = Moves(), gaps = List<Gap>()
-  for end in ends_in_turn(lines, fixed, tolerance) {
+  for end in ends_in_turn(lines, fixed, markers, tolerance) {
     invariant every from, to in moves { is_fair_move(from, to, lines.anchors, tolerance) }
     invariant every given in lines.segments {
-      keeps_to_curve(given, moved(given, moves), tolerance)
+      is_harmless(given, moved(given, moves), markers.points, tolerance)
     }
 
     if end.targets.first_where(point => fixed.has(point)) is some(target) {
-      if end.drifting_arc(target, lines.segments, moves, tolerance) is some(arc) {
-        gaps.push(Gap { arc, end: end.point, target })
+      if end.held_back(target, lines.segments, moves, markers, tolerance) is some(gap) {
+        gaps.push(gap)
       } else {
         moves[end.point] = target
         continue
@@ -87,34 +102,67 @@ fn plan_moves(lines: Linework, tolerance: Length) -> Plan {
 // A line's end that has other points within the tolerance.
 data End {
   point: Point,
-  targets: List<Point>,   // those points, with the nearest first
-  count: Int,             // how many segments end here
-  arcs: List<SegmentId>,  // those of them that are arcs
+  targets: List<Point>,       // those points, with the nearest first
+  segments: List<SegmentId>,  // those that end here
 }
 
-// An arc whose curve would drift too far if this end went to the target, on top of `moves`.
-fn End.drifting_arc(
+// The gap that has to stay, if this end can't go to the target on top of `moves`.
+fn End.held_back(
   self,
   target: Point,
   segments: [Segment],
   moves: Moves,
+  markers: Markers,
   tolerance: Length,
-) -> SegmentId? {
-  @arcs.first_where(id => {
-    var trial = moved(segments[id], moves)
-    if segments[id].start == @point { trial.start = target }
-    if segments[id].end == @point { trial.end = target }
-    not keeps_to_curve(segments[id], trial, tolerance)
-  })
+) -> Gap? {
+  claim if result is none {
+    every id, given in segments {
+      if @segments.has(id) {
+        is_harmless(given, moved_also(given, moves, @point, target), markers.points, tolerance)
+      }
+    }
+  }
+
+  for at, id in @segments {
+    invariant every done in @segments[..at] {
+      0 <= done < segments.size
+        and is_harmless(
+          segments[done],
+          moved_also(segments[done], moves, @point, target),
+          markers.points,
+          tolerance,
+        )
+    }
+
+    trial = moved_also(segments[id], moves, @point, target)
+    if obstacle_to(segments[id], trial, markers, tolerance) is some(obstacle) {
+      return Gap { segment: id, end: @point, target, obstacle }
+    }
+  }
+
+  none
 }
 
-// The ends that an arc holds back go first, so that other ends come to them. Then come those where
+fn obstacle_to(given: Segment, moved: Segment, markers: Markers, tolerance: Length) -> Obstacle? {
+  claim (result is none) == is_harmless(given, moved, markers.points, tolerance)
+
+  if not keeps_to_curve(given, moved, tolerance) { return :drift }
+
+  :marker(try markers.crossed(given, moved))
+}
+
+// The ends that are held back go first, so that other ends come to them. Then come those where
 // most segments meet, so that a stray end comes to them.
-fn ends_in_turn(lines: Linework, anchors: Set<Point>, tolerance: Length) -> List<End> {
+fn ends_in_turn(
+  lines: Linework,
+  anchors: Set<Point>,
+  markers: Markers,
+  tolerance: Length,
+) -> List<End> {
   claim every end in result {
     not anchors.has(end.point)
       and (every target in end.targets { is_within(end.point, target, tolerance) })
-      and has_all_arcs(end, lines.segments)
+      and has_all_segments(end, lines.segments)
   }
 
   var ends = ends_near_others(lines.segments, anchors, tolerance)
@@ -123,28 +171,27 @@ fn ends_in_turn(lines: Linework, anchors: Set<Point>, tolerance: Length) -> List
       end.point == point
         and not anchors.has(point)
         and (every target in end.targets { is_within(point, target, tolerance) })
-        and has_all_arcs(end, lines.segments[..id])
+        and has_all_segments(end, lines.segments[..id])
     }
 
-    if segment.through is none { continue }
-    if edit ends.get(segment.start) is some(end) { end.arcs.push(id) }
-    if edit ends.get(segment.end) is some(end) { end.arcs.push(id) }
+    if edit ends.get(segment.start) is some(end) { end.segments.push(id) }
+    if edit ends.get(segment.end) is some(end) { end.segments.push(id) }
   }
 
   ends.values().sorted_by(end => {
     is_free =
-      end.targets.all(to => end.drifting_arc(to, lines.segments, Moves(), tolerance) is none)
-    (is_free, -end.count, end.point)
+      end.targets.all(to => end.held_back(to, lines.segments, Moves(), markers, tolerance) is none)
+    (is_free, -end.segments.size, end.point)
   })
 }
 
-spec fn has_all_arcs(end: End, segments: [Segment]) -> Bool {
+spec fn has_all_segments(end: End, segments: [Segment]) -> Bool {
   every id, segment in segments {
-    if segment.through is not none and segment.has_end(end.point) { end.arcs.has(id) }
+    if segment.has_end(end.point) { end.segments.has(id) }
   }
 }
 
-// Their arcs aren't filled in yet.
+// Their segments aren't filled in yet.
 fn ends_near_others(
   segments: [Segment],
   anchors: Set<Point>,
@@ -167,7 +214,7 @@ fn ends_near_others(
       .sorted_by(target => (plane.squared_distance(point, target), target))
       .filter(target => is_within(point, target, tolerance))
     if targets.is_empty() { continue }
-    ends[point] = End { point, targets, count: nodes.counts[id], arcs: [] }
+    ends[point] = End { point, targets, segments: [] }
   }
 
   ends
@@ -180,22 +227,18 @@ fn is_within(a: Point, b: Point, tolerance: Length) -> Bool {
 // The points where segments end.
 data Nodes {
   points: List<Point>,
-  counts: List<Int>,  // how many segments end at each
 
   // Points that very short segments connect share a cluster. There's no gap between them to close.
   clusters: List<Size>,
 }
 
 fn Nodes.new(segments: [Segment], tolerance: Length) -> Nodes {
-  var ids = Map<Point, Size>(), counts = List<Int>(), clusters = graph.UnionFind.new()
+  var ids = Map<Point, Size>(), clusters = graph.UnionFind.new()
   for segment in segments {
     start = ids.get_or_insert(segment.start, ids.size)
     end = ids.get_or_insert(segment.end, ids.size)
-    counts.grow_to(ids.size, 0)
-    counts[start] += 1
-    counts[end] += 1
     if is_within(segment.start, segment.end, tolerance) { _ = clusters.union(start, end) }
   }
 
-  Nodes { points: ids.keys(), counts, clusters: clusters.labels(ids.size) }
+  Nodes { points: ids.keys(), clusters: clusters.labels(ids.size) }
 }

@@ -53,7 +53,7 @@ pub fn Ring.side_of(self, point: Point) -> Side {
     invariant every i in ids[..at] { not is_on(@segments[i], point) }
 
     segment = @segments[id]
-    if segment.has_end(point) or segment.passes(point) { return :on_edge }
+    if segment.touches(point) { return :on_edge }
     turns += winding(segment, point)
   }
 
@@ -80,7 +80,7 @@ pub proof fn is_outside_beyond_bounds(ring: Ring, point: Point) {
 
 // How often the segment crosses a ray that runs east from the point: northward less southward.
 // An arc counts as its chord, and one more turn if the point lies between the two.
-fn winding(segment: Segment, point: Point) -> Int {
+pub fn winding(segment: Segment, point: Point) -> Int {
   claim result == turns_around(segment, point)
 
   side = chord_side(segment, point)

@@ -77,6 +77,17 @@ pub spec fn true_side(ring: Ring, point: Point) -> Side {
   if turns == (if ring.signed_area > 0.0 { 1 } else { -1 }) { :inside } else { :on_edge }
 }
 
+// Whether every ring has the point on the same side if `moved` takes the place of `given` and of
+// the straights that bridge the gaps at its ends.
+pub spec fn keeps_side(given: Segment, moved: Segment, point: Point) -> Bool {
+  is_on(moved, point) == is_on(given, point)
+    and (is_on(given, point)
+      or turns_around(moved, point)
+        == turns_around(Segment { start: moved.start, end: given.start }, point)
+          + turns_around(given, point)
+          + turns_around(Segment { start: given.end, end: moved.end }, point))
+}
+
 pub spec fn is_closed(segments: [Segment]) -> Bool {
   segments.size > 0
     and segments[0].start == segments[segments.size - 1].end
@@ -95,6 +106,16 @@ pub proof fn misses_box(segment: Segment, box: Bounds, point: Point) {
   if segment.through is some(through) { prove wedge(a, through, b) == -wedge(a, b, through) }
   prove wedge(a, b, point) == (a.x - point.x) * (b.y - point.y) - (a.y - point.y) * (b.x - point.x)
   beside_chord(a.x - point.x, a.y - point.y, b.x - point.x, b.y - point.y)
+}
+
+pub proof fn keeps_side_beyond(given: Segment, moved: Segment, box: Bounds, point: Point) {
+  require encloses(box, given), encloses(box, moved), not box.meets(point.bounds())
+  claim keeps_side(given, moved, point)
+
+  misses_box(given, box, point)
+  misses_box(moved, box, point)
+  misses_box(Segment { start: moved.start, end: given.start }, box, point)
+  misses_box(Segment { start: given.end, end: moved.end }, box, point)
 }
 
 // The steps from a point to a chord's two ends are u and v.

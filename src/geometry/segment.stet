@@ -81,6 +81,8 @@ pub fn Segment.passes(self, point: Point) -> Bool {
   plane.side(@start, @end, point) == @bulge_side() and @circle_side(point) == 0
 }
 
+pub fn Segment.touches(self, point: Point) -> Bool { @has_end(point) or @passes(point) }
+
 // A box around the segment. It's none for three points that make no arc, or one that's too large.
 pub fn Segment.bounds(self) -> Bounds? {
   claim if result is some(box) { encloses(box, self) }
