@@ -111,6 +111,16 @@ test "joining never swings an arc past a reference point" with scenarios {
   })
 }
 
+test "an arc whose points are in a row is joined as a straight" with scenarios {
+  ring = "STPT 20 0.001;LIPT 20 20;LIPT 0 20;LIPT 0 0;LIPT 0 -20;LIPT 20 -20;LIPT 20 0.001"
+  with_tool(() => {
+    border = "STPT 0 0.001;ARCP 1 0.001;LIPT 20 0.001"
+    write_file("t.itf", transfer_with([border, ring], ["10 5", "10 -5"]))
+    result = run_command("m.ili t.itf")
+    expect result.exit_code == 0 and written_areas(result.stdout) == [(0, 399.99), (1, 400.01)]
+  })
+}
+
 test "a parcel isn't written if an end in it was left unjoined" with scenarios {
   arc = "STPT 0.001 0.001;ARCP 0.011 0.001;LIPT 20 0"
   ring = "STPT 20 0;LIPT 20 20;LIPT 0 20;LIPT 0 0;LIPT 0 -20;LIPT 20 -20;LIPT 20 0"
