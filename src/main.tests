@@ -275,6 +275,31 @@ test "a drawn board's parcels and reports are those of a flood fill" (seed: u64)
   })
 }
 
+test "writing straights as arcs with their points in a row changes no parcel" (seed: u64)
+    with scenarios {
+  set_time_limit(120s)
+  var rng = random.new(seed)
+  board = random_board(edit rng)
+  points = random_records(board, edit rng).map(record => record.point)
+  var lines = deliveries.chained(board.lines(), edit rng)
+  deliveries.open_gaps(edit lines, rng.below(2), edit rng)
+  var as_arcs = copy lines
+  for edit line in as_arcs {
+    for edit segment in line {
+      if segment.through is not none { continue }
+      Segment { start, end, .. } = segment
+      share = rng.between(1, 999)
+      segment.through =
+        nudged(start, (end.x - start.x) / 1000 * share, (end.y - start.y) / 1000 * share)
+    }
+  }
+
+  with_tool(() => {
+    (expected, result) = (run_drawn(lines, points), run_drawn(as_arcs, points))
+    expect result.exit_code == expected.exit_code and result.stdout == expected.stdout
+  })
+}
+
 // A point that's from a micrometre to 2 mm north of a border, or south of it if `way` is -1.
 fn point_beside(border: Segment, way: Int, edit rng: random.Rng) -> Point {
   x = rng.between(-24 * metre, 24 * metre)
