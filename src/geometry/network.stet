@@ -35,7 +35,7 @@ data Overlap { first: SegmentId, second: SegmentId, lens: Lens }
 // An arc may overlap a segment that it shares an end with, by up to `max_overlap`.
 pub fn Network.new(given: [Segment], max_overlap: Length) -> Network {
   var network = Network {
-    segments: given.map(straightened),
+    segments: given.map(segment => segment.straightened()),
     fans: Map(),
     faults: [],
     overlapping: Set(),
@@ -61,15 +61,6 @@ pub fn Network.faulty_ends(self) -> Set<Point> {
   }
 
   ends
-}
-
-// An arc that's so flat that its three points are in a row is a straight.
-fn straightened(segment: Segment) -> Segment {
-  if segment.through is some(through) and plane.is_between(segment.start, segment.end, through) {
-    return Segment { ..segment, through: none }
-  }
-
-  segment
 }
 
 // Marks the redundant and faulty segments, and returns the overlaps that are allowed, by node.

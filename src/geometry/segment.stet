@@ -16,6 +16,15 @@ pub fn Segment.leaving(self, node: Point) -> Segment {
   if @start == node { self } else { @reversed() }
 }
 
+// An arc that's so flat that its three points are in a row is a straight.
+pub fn Segment.straightened(self) -> Segment {
+  if @through is some(through) and plane.is_between(@start, @end, through) {
+    return Segment { ..self, through: none }
+  }
+
+  self
+}
+
 pub fn Segment.ends(self) -> [Point; 2] { [@start, @end] }
 
 pub fn Segment.has_end(self, point: Point) -> Bool { point == @start or point == @end }

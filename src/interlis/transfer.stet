@@ -161,7 +161,9 @@ fn read_piece(edit rows: Rows, start: Point, dimensions: Dimensions) -> Piece {
     through = point_in(row, if row.fields.size == 2 { 2 } else { dimensions })
   }
 
-  Piece { segment: Segment { start, through, end: point_in(rows.next("LIPT"), dimensions) }, line }
+  // This comes before joining, which would bend an arc whose points are in a row.
+  segment = Segment { start, through, end: point_in(rows.next("LIPT"), dimensions) }.straightened()
+  Piece { segment, line }
 }
 
 fn point_in(row: Row, dimensions: Dimensions) -> Point {
