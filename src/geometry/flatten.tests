@@ -23,6 +23,12 @@ test "neighbours get the same points for the arc between them" {
   expect one == other.reversed()
 }
 
+test "an arc that reaches the edge of the range is drawn" {
+  (radius, edge) = (2_317_374, 1_000_000_000)
+  points = points_between(arc(-radius, edge - radius, 0, edge, radius, edge - radius))
+  expect points.has(at(0, edge))
+}
+
 test "an arc that's almost straight keeps a point in its middle" {
   flat = Segment { start: at(0, 0), through: nudged(at(900, 0), 0, 1), end: at(1000, 0) }
   expect points_between(flat) == [at(500, 0)]
