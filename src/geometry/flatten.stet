@@ -1,4 +1,6 @@
 // Draws arcs as short straights, for formats that have no curves. No decision depends on this.
+must only panic explicitly
+
 import ./linework { undirected }
 import ./plane { Point, metre }
 import ./ring { Ring }
