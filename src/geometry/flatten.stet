@@ -2,7 +2,7 @@
 must only panic explicitly
 
 import ./linework { undirected }
-import ./plane { Point, metre }
+import ./plane { Coordinate, Point, max_coordinate, metre }
 import ./ring { Ring }
 import ./segment { Segment }
 
@@ -45,12 +45,14 @@ fn points_between(segment: Segment) -> List<Point> {
     scale = (angle / 2.0).sin() / half_sweep_sine
     turn = (angle - sweep) / 2.0
     Point {
-      x: segment.start.x + nanometres(scale * (east * turn.cos() - north * turn.sin())),
-      y: segment.start.y + nanometres(scale * (east * turn.sin() + north * turn.cos())),
+      x: shifted(segment.start.x, scale * (east * turn.cos() - north * turn.sin())),
+      y: shifted(segment.start.y, scale * (east * turn.sin() + north * turn.cos())),
     }.rounded(grid)
   })
 }
 
-fn nanometres(length: F64) -> Int {
-  length.round().to_int() else panic("an arc stays in its box")
+// An arc is in range, but rounding can put a point that's at the very edge just past it.
+fn shifted(from: Coordinate, length: F64) -> Coordinate {
+  step = length.round().to_int() else panic("an arc stays in its box")
+  from + step.clamp(-max_coordinate - from, max_coordinate - from)
 }
