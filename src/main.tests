@@ -121,6 +121,22 @@ test "an arc whose points are in a row is joined as a straight" with scenarios {
   })
 }
 
+test "an arc that's given again with another middle point costs no parcel" with scenarios {
+  lines: List<Text> = [
+    "STPT 0 0;ARCP 23.444 0.037;LIPT 100 0",
+    "STPT 0 0;ARCP 32.191 0.045;LIPT 100 0",
+    "STPT 0 0;LIPT 0 50;LIPT 100 50;LIPT 100 0;LIPT 100 -50;LIPT 0 -50;LIPT 0 0",
+  ]
+
+  with_tool(() => {
+    write_file("t.itf", transfer_with(lines, ["50 20", "50 -20"]))
+    result = run_command("m.ili t.itf")
+    expect written_areas(result.stdout) == [(0, 4996.5641), (1, 5003.4359)]
+    expect result.stderr
+      == "t.itf:15: the area of 0.0000 m² with a corner at (0 0) has no reference point\n"
+  })
+}
+
 test "a parcel isn't written if an end in it was left unjoined" with scenarios {
   arc = "STPT 0.001 0.001;ARCP 0.011 0.001;LIPT 20 0"
   ring = "STPT 20 0;LIPT 20 20;LIPT 0 20;LIPT 0 0;LIPT 0 -20;LIPT 20 -20;LIPT 20 0"
