@@ -1,4 +1,5 @@
 import math { pi }
+import random
 import ./shapes { arc, at, is_close, nudged, straight }
 
 const circle = [
@@ -63,4 +64,17 @@ test "a point in the sliver of an overlap is on the edge" {
   ring = Ring([arc(-3, 4, 0, 5, 5, 0), straight(5, 0, 30, 4), straight(30, 4, -3, 4)])
   expect ring.side_of(nudged(at(0, 4), 0, 1)) == :on_edge
   expect ring.side_of(at(7, 3)) == :inside
+}
+
+test "a sliver between two arcs runs the right way around, however flat they are" (seed: u64) {
+  var rng = random.new(seed)
+
+  // The heights differ in their 14th digit, and the chord is from a tenth to 20,000 times as long.
+  height = rng.between(10_000_000_000_000, 20_000_000_000_000)
+  reach = height / 1000 * rng.between(50, 1000) * 10.pow(rng.below(5))
+  (start, end) = (Point { x: -reach, y: 0 }, Point { x: reach, y: 0 })
+  lower = Segment { start, through: Point { x: 0, y: height }, end }
+  upper = Segment { start, through: Point { x: 0, y: height + 1 }, end }
+  expect Ring([lower, upper.reversed()]).signed_area > 0.0
+  expect Ring([upper, lower.reversed()]).signed_area < 0.0
 }
