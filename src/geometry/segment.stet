@@ -172,12 +172,20 @@ pub fn Segment.bulge(self) -> F64 {
 
 // The area between an arc and its chord, which is positive for a left turn.
 pub fn Segment.bulge_area(self) -> F64 {
+  if @through is none { return 0.0 }
+
   bulge = @bulge()
   squared_chord = F64(plane.squared_distance(@start, @end))
 
-  // The full formula loses its digits on a flat arc, where the start of its series is exact enough.
-  if bulge.abs() < 0.001 {
-    return squared_chord * bulge * (1.0 + bulge * bulge / 5.0) / 3.0
+  // The full formula loses digits on a flat arc, and a sliver's direction depends on all of them.
+  // There it's summed as its series, b/3 + b³/15 - b⁵/105 + b⁷/315 and so on.
+  if bulge.abs() < 0.25 {
+    var series = 0.0
+    for n in reverse 0..12 {
+      series = -1.0 / F64((2 * n - 1) * (2 * n + 1) * (2 * n + 3)) - bulge * bulge * series
+    }
+
+    return squared_chord * bulge * series
   }
 
   radius_per_chord = (1.0 + bulge * bulge) / (4.0 * bulge)
