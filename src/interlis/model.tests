@@ -19,6 +19,11 @@ test "the example's topics, tables and attributes" {
   ) == ["Nummer Flurname Gueltigkeit Eintrag", "Liegenschaft_von Geometrie Flaechenmass"]
 }
 
+test "a model from DOS may end with a Ctrl-Z, as a transfer may" {
+  source = village.model_text()
+  expect read_model(source + each("\u{1a}", "\u{1a}\r\n")) == read_model(source)
+}
+
 test "a model may choose its special characters" {
   source = village.model_text()
     .replace("BLANK = DEFAULT", "BLANK = 0x7E")
