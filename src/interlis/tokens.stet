@@ -13,7 +13,9 @@ pub type Tokens { all: List<Token>, at: Int }
 const word_bytes = ascii_set_where(c => c is 'a'..='z' | 'A'..='Z' | '0'..='9' | '_')
 
 pub fn Tokens.new(source: Str) -> Tokens {
-  var all = List<Token>(), rest = source.trim_prefix("\u{feff}"), line = 1
+  // Files from DOS end with a Ctrl-Z.
+  var rest = source.trim_prefix("\u{feff}").trim_end().trim_suffix("\u{1a}")
+  var all = List<Token>(), line = 1
   while not rest.is_empty() {
     (kind, size) = first_token(rest)
     if kind is some(found) { all.push(Token { kind: found, text: rest[..size], line }) }
