@@ -25,6 +25,18 @@ pub data Survey {
 }
 
 pub fn layers_of(model: Model) -> List<Layer> {
+  // No AREA attribute is passed over.
+  claim every topic in model.topics, owner in topic.tables, column, attribute in owner.attributes {
+    if attribute.kind is :area(lines) {
+      any layer in result {
+        layer.topic == topic.name
+          and layer.owner == owner
+          and layer.column == column
+          and layer.lines == lines
+      }
+    }
+  }
+
   var layers = List<Layer>()
   for topic in model.topics {
     for owner in topic.tables {

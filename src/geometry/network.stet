@@ -55,6 +55,11 @@ pub fn Network.segment_of(self, edge: Edge) -> Segment {
 
 // The ends of the segments that were set aside as faulty.
 pub fn Network.faulty_ends(self) -> Set<Point> {
+  claim every point: Point {
+    result.has(point)
+      == any id, segment in @segments { @statuses.get(id) == :faulty and segment.has_end(point) }
+  }
+
   var ends = Set<Point>()
   for id, segment in @segments {
     if @statuses[id] == :faulty { ends.extend(segment.ends()) }
