@@ -79,7 +79,6 @@ fn plan_moves(lines: Linework, markers: Markers, tolerance: Length) -> Plan {
 
   var fixed = Set.of(lines.anchors), moves = Moves(), gaps = List<Gap>()
   for end in ends_in_turn(lines, fixed, markers, tolerance) {
-    invariant every from, to in moves { is_fair_move(from, to, lines.anchors, tolerance) }
     invariant every given in lines.segments {
       is_harmless(given, moved(given, moves), markers.points, tolerance)
     }

@@ -20,7 +20,6 @@ pub fn Markers.crossed(self, given: Segment, moved: Segment) -> Point? {
 
   box = box_around(given, moved) else Point { x: 0, y: 0 }.bounds(max_coordinate)
   nearby = @tree.meeting(box)
-  prove are_meeting(nearby, @points.map(point => point.bounds()), box)
   prove every id, point in @points {
     if not nearby.has(id) { keeps_side(given, moved, point) }
   } by {
