@@ -1,5 +1,5 @@
 // The reference points, as joining sees them: no boundary may be moved across one.
-import ./box_tree { BoxTree, are_meeting }
+import ./box_tree { BoxTree }
 import ./plane { Bounds, Point, max_coordinate }
 import ./ring { winding }
 import ./ring_proof { keeps_side }
