@@ -1,21 +1,12 @@
 # Notes
 
 ## Open questions
-- The spec says that an area with no reference point, or several, is reported. It doesn't say
-  whether the sound parcels of the same file are still written. They are, and the exit code is 1.
-- The spec doesn't say whom a point exactly on a boundary belongs to. It belongs to neither side,
-  and is reported.
 - Should an area with a loose boundary in it be written? It is, and the boundary is reported. So if
   a hole's ring has a gap of 3 mm, and only the hole has a point, that record gets the hole and all
   that's around it. Leaving such areas out would also cost each parcel that has a harmless stub.
 - Should a sliver that's inside out cost its whole layer? It does, so an allowed overlap of 3 cm on
   a wedge that's 5 mm wide leaves even distant parcels unwritten. The alternative is to set its
   segments aside as if they crossed, and write the rest.
-- Should ends in a row meet at the middle one? With three ends 1.5 mm apart, the middle one goes to
-  the western one, and the eastern one is reported as loose. A larger `--tolerance` joins them all.
-- Neither the INTERLIS 1 standard nor a real transfer was at hand, so both formats are written from
-  memory. Try a real delivery first. It's assumed that an AREA's reference point stands in its
-  attribute's place in the OBJE row, and has a height if the boundaries do.
 
 ## Rules that must always hold
 1. An area gets an owner only if exactly one reference point lies in it. Every other area is
@@ -30,9 +21,15 @@
 6. No parcel goes missing in silence: what can't be read or assembled is reported with its line.
 
 ## Other rules
+- Sound parcels are written even if others have problems, and the exit code is then 1.
+- A point exactly on a boundary belongs to neither side, and is reported.
+- An AREA's reference point stands in its attribute's place in the OBJE row, and has a height if the
+  boundaries do.
 - Ends take turns. Each joins the nearest point that's partway along a line or has already stayed
   put, or else stays put itself. Ends that are held back go first, then those where more segments
   meet, and then those further west. No end joins the middle of a segment.
+- Ends in a row needn't meet at the middle one. With three ends 1.5 mm apart, the middle one goes to
+  the western one, and the eastern one is reported as loose. A larger `--tolerance` joins them all.
 - An end is held back if moving it would break rule 3 or 5, or turn an arc around. If the other point
   can't come to it, it's reported, and no area that it's in or on is written.
 - Points that are connected by segments within the tolerance aren't joined, so tiny segments stay.
