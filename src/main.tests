@@ -175,6 +175,66 @@ test "joining never swaps the owners on either side of an arc" with scenarios {
   })
 }
 
+// Each written record with its area, and the reports, of a run that has problems.
+fn faulty_run(lines: [Text], points: [Text]) -> (List<(Int, F64)>, List<Text>) {
+  write_file("t.itf", transfer_with(lines, points))
+  result = run_command("m.ili t.itf")
+  expect result.exit_code == 1
+  (written_areas(result.stdout), result.stderr.lines().map(row => "{row.trim_prefix("t.itf:")}"))
+}
+
+fn left_out(line: Int, id: Int, point: Str) -> Text {
+  "{line}: the reference point of record {id} at ({point}) is in an area that a faulty boundary"
+    + " reaches, so its parcel is left out"
+}
+
+const field = "STPT 0 0;LIPT 30 0;LIPT 30 30;LIPT 0 30;LIPT 0 0"
+const next_field = "STPT 30 0;LIPT 60 0;LIPT 60 30;LIPT 30 30"
+const pond = "STPT 10 10;LIPT 20 10;LIPT 20 20;LIPT 10 20;LIPT 10 10"
+
+test "a hole whose ring has a gap isn't given the land around it" with scenarios {
+  with_tool(() => {
+    (written, told) = faulty_run([field, "{pond}.003", next_field], ["15 15", "45 15"])
+    expect written == [(1, 900.0)]
+    expect told == [
+      "17: this boundary ends at (10 10) without meeting another",
+      "20: this boundary ends at (10 10.003) without meeting another",
+      left_out(30, 0, "15 15"),
+    ]
+  })
+}
+
+test "a stub costs the parcel that it's in, and none that it touches from outside" with scenarios {
+  stubs: List<Text> = ["STPT 30 0;LIPT 25 5", "STPT 60 30;LIPT 65 35"]
+  with_tool(() => {
+    (written, told) = faulty_run(stubs + [field, next_field], ["15 15", "45 15"])
+    expect written == [(1, 900.0)]
+    expect told == [
+      "10: this boundary ends at (25 5) without meeting another",
+      "14: this boundary ends at (65 35) without meeting another",
+      left_out(31, 0, "15 15"),
+    ]
+  })
+}
+
+test "a line from a parcel's edge to its hole costs just that parcel" with scenarios {
+  lines: List<Text> = [field, pond, next_field, "STPT 30 0;LIPT 20 10"]
+  with_tool(() => {
+    (written, told) = faulty_run(lines, ["5 5", "15 15", "45 15"])
+    expect written == [(1, 100.0), (2, 900.0)]
+    expect told == ["30: this boundary has the same area on both sides", left_out(34, 0, "5 5")]
+  })
+}
+
+test "a stub in a hole doesn't cost the parcel around the hole" with scenarios {
+  with_tool(() => {
+    (written, told) = faulty_run([field, pond, "STPT 10 10;LIPT 12 12"], ["5 5", "15 15"])
+    expect written == [(0, 800.0)]
+    expect told
+      == ["24: this boundary ends at (12 12) without meeting another", left_out(29, 1, "15 15")]
+  })
+}
+
 // The rows of a line in the opposite direction. Each ARCP stays between the same two points.
 fn reversed_line(rows: [Text]) -> List<Text> {
   var points = rows.reversed().map(row => row.replace("STPT", "LIPT"))
