@@ -40,6 +40,13 @@ pub fn assemble(
       }
   }
 
+  // No area is trusted if a boundary is reported to end in it.
+  claim if succeeds {
+    every fault in result.faults {
+      if fault is :loose_end(_, end) { is_doubted(end, result.areas, result.doubtful) }
+    }
+  }
+
   joined = joining.join(lines, tolerance, markers)
   network = Network(joined.segments, max_overlap)
   traced = tracing.trace_walks(network)

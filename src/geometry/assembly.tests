@@ -44,6 +44,22 @@ test "areas agree with a flood fill of a board" (seed: u64) {
   }
 }
 
+test "an area is doubtful just if a boundary has it on both sides" (seed: u64) {
+  set_time_limit(120s)
+  var rng = random.new(seed)
+  var board = random_board(edit rng)
+  board.add_fences(edit rng)
+  assembly = assemble(linework_of(board.lines()), 0, 0)
+  expect assembly.areas.all.size == board.regions().size
+  for region in board.regions() {
+    :inside(id) =
+      assembly.areas.locate(board.centre(region.keys()[0])) else panic("a region has an area")
+    has_loose = board.borders().any(((a, b)) => region.has(a) and region.has(b))
+    expect assembly.doubtful.has(id) == has_loose
+    expect (assembly.areas.all[id].size() / 1e18 - board.size_of(region)).abs() < 1e-6
+  }
+}
+
 // The model compares a point's distance from the centre with the radius, in exact fractions.
 fn versus_radius(curved: Segment, through: Point, point: Point) -> Int {
   [b, c, p] = [through, curved.end, point].map(to => step(curved.start, to)) else panic("has three")

@@ -20,6 +20,7 @@ pub data Board {
   // the `stations` is each one's middle point.
   bulges: Map<Border, Int>,
 
+  fences: Set<Border> = Set(),  // further borders, between cells of one colour
   tilt: (Int, Int),  // where a step east on the board leads on the map, which turns and scales it
 }
 
@@ -43,16 +44,32 @@ pub fn random_board(edit rng: random.Rng) -> Board {
   board
 }
 
+// Some of these divide an area. The others lead nowhere, or only from one ring to another.
+pub fn Board.add_fences(edit self, edit rng: random.Rng) {
+  share = 0.3 * rng.float()
+  for (x, y), colour in copy @colours {
+    for next in [(x + 1, y), (x, y + 1)] {
+      if @colour(next) != colour or not rng.chance(share) { continue }
+      @fences.add(((x, y), next))
+      if rng.chance(0.4) { @bulges[((x, y), next)] = rng.between(1, 3) }
+    }
+  }
+}
+
 fn Board.colour(self, place: Cell) -> Int { @colours.get(place) else 0 }
 
-// The borders between cells that differ.
+// Whether there's a border between two neighbours.
+fn Board.parts(self, a: Cell, b: Cell) -> Bool {
+  @colour(a) != @colour(b) or @fences.has((a, b)) or @fences.has((b, a))
+}
+
 pub fn Board.borders(self) -> List<Border> {
   var pairs = List<Border>()
   for x in -1..cells {
     for y in -1..cells { pairs.extend([((x, y), (x + 1, y)), ((x, y), (x, y + 1))]) }
   }
 
-  pairs.filter(((a, b)) => @colour(a) != @colour(b))
+  pairs.filter(((a, b)) => @parts(a, b))
 }
 
 pub fn Board.tilted(self, x: Int, y: Int) -> (Int, Int) {
@@ -89,7 +106,7 @@ pub fn Board.flood(self, start: Cell) -> Set<Cell> {
     for next in [(x + 1, y), (x - 1, y), (x, y + 1), (x, y - 1)] {
       if -1 <= next.0 <= cells
           and -1 <= next.1 <= cells
-          and @colour(next) == @colour(start)
+          and not @parts((x, y), next)
           and not reached.has(next) {
         reached.add(next)
         pending.push(next)
