@@ -1,9 +1,6 @@
 # Notes
 
 ## Open questions
-- Should an area with a loose boundary in it be written? It is, and the boundary is reported. So if
-  a hole's ring has a gap of 3 mm, and only the hole has a point, that record gets the hole and all
-  that's around it. Leaving such areas out would also cost each parcel that has a harmless stub.
 - Should a sliver that's inside out cost its whole layer? It does, so an allowed overlap of 3 cm on
   a wedge that's 5 mm wide leaves even distant parcels unwritten. The alternative is to set its
   segments aside as if they crossed, and write the rest.
@@ -39,6 +36,9 @@
 - A hole may touch its outer ring, or another hole, at a point.
 - A point in the sliver of an allowed overlap counts as on a boundary, unless the sliver is part of
   just one area, as where a hole pokes out of the outermost ring.
+- A boundary is loose if it leads nowhere, or has the same area on both sides. An area that has one
+  in it isn't written, and its record is reported. An area that it only touches from outside is
+  written, and so is the parcel around a hole that has one in it.
 - Crossing segments and bad arcs are set aside. No area that one of their ends is in or on is
   written, and lines that this leaves loose aren't reported again.
 - If an allowed overlap is larger than the area that it belongs to, so that the areas can't be told

@@ -60,8 +60,11 @@ test "faults in the lines are reported by line" {
     "2: this boundary ends at (1 0) without meeting another",
   ]
 
-  expect outcome(ring_and_hole() + path([(0, 0), (4, 4)]), [at(5, 5), at(9, 1)])
-    == ["b has 96.0000", "a has 4.0000", "9: this boundary has the same area on both sides"]
+  expect outcome(ring_and_hole() + path([(0, 0), (4, 4)]), [at(5, 5), at(9, 1)]) == [
+    "a has 4.0000",
+    "9: this boundary has the same area on both sides",
+    "102: the reference point of record b at (9 1) is in an area that a faulty boundary reaches, so its parcel is left out",
+  ]
 }
 
 test "a tangle builds nothing" {

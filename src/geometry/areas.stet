@@ -11,6 +11,7 @@ pub type Area {
   pub readonly shell: Ring,          // runs counterclockwise
   pub readonly holes: List<Ring>,    // each runs clockwise
   pub readonly landmark: SegmentId,  // a segment of the shell, by which reports name the area
+  pub readonly has_loose: Bool,      // whether a loose boundary leads into it from one of its rings
   hole_tree: BoxTree,
 }
   claim @hole_tree.is_of(@holes.map(hole => hole.bounds))
@@ -26,7 +27,7 @@ pub data Tangle { near: SegmentId }
 // A ring, and the segments that it was made of.
 data Traced { ring: Ring, ids: List<SegmentId> }
 
-data Draft { shell: Traced, holes: List<Ring> }
+data Draft { shell: Traced, holes: List<Ring>, has_loose: Bool }
 
 // A walk with a counterclockwise ring goes around the inside of an area, and its other rings are
 // holes that touch that one. Any other walk goes around the outside of an island of connected
@@ -35,24 +36,26 @@ pub fn Areas.new(network: Network, walks: [Walk]) -> Areas {
   traced = walks.map(walk => walk.rings.map(edges => ring_of(network, edges)))
   if not is_flat(network, traced) { fail Tangle { near: likeliest_tangle(network, traced) } }
 
-  var drafts = List<Draft>(), outlines = List<Ring>()
-  for rings in take traced {
+  var drafts = List<Draft>(), outlines = List<(Ring, Bool)>()
+  for at, rings in take traced {
+    has_loose = walks[at].has_loose
     holes = rings.filter(part => not part.is_shell()).map(part => part.ring)
     if rings.first_where(part => part.is_shell()) is some(shell) {
-      drafts.push(Draft { shell, holes })
+      drafts.push(Draft { shell, holes, has_loose })
     } else {
-      outlines.append(holes)
+      for hole in take holes { outlines.push((hole, has_loose)) }
     }
   }
 
   tree = BoxTree(drafts.map(draft => draft.shell.ring.bounds))
-  for outline in take outlines {
+  for (outline, has_loose) in take outlines {
     // An island touches no lines but its own, so any one of its points tells where it is.
     point = outline.segments[0].start
     around =
       tree.meeting(point.bounds()).filter(id => drafts[id].shell.ring.side_of(point) == :inside)
     if around.min_by(id => drafts[id].shell.ring.signed_area) is some(id) {
       drafts[id].holes.push(outline)
+      if has_loose { drafts[id].has_loose = true }
     }
   }
 
@@ -62,9 +65,9 @@ pub fn Areas.new(network: Network, walks: [Walk]) -> Areas {
 }
 
 fn Area.new(take draft: Draft) -> Area {
-  Draft { shell, holes } = take draft
+  Draft { shell, holes, has_loose } = take draft
   hole_tree = BoxTree(holes.map(hole => hole.bounds))
-  Area { landmark: shell.ids[0], shell: take shell.ring, holes, hole_tree }
+  Area { landmark: shell.ids[0], shell: take shell.ring, holes, has_loose, hole_tree }
 }
 
 // The ring starts at its westernmost node.

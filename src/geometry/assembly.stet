@@ -51,11 +51,22 @@ pub fn assemble(
   network = Network(joined.segments, max_overlap)
   traced = tracing.trace_walks(network)
   areas = Areas(network, traced.walks)
-  doubtful = areas_at(network.faulty_ends().keys() + joined.gaps.map(gap => gap.end), areas)
   faults = joined.gaps.map(gap => Fault.unjoined(gap))
     + network.faults
     + tracing.loose_faults(network, traced.loose)
+
+  // A loose boundary that touches no ring is found by its ends, and any other by its walk.
+  ends = network.faulty_ends().keys() + joined.gaps.map(gap => gap.end) + loose_ends(faults)
+  var doubtful = areas_at(ends, areas)
+  for id, area in areas.all {
+    if area.has_loose { doubtful.add(id) }
+  }
+
   Assembly { areas, faults, doubtful }
+}
+
+fn loose_ends(faults: [Fault]) -> List<Point> {
+  faults.filter_map(fault => if fault is :loose_end(_, end) { end } else { none })
 }
 
 fn areas_at(points: [Point], areas: Areas) -> Set<Size> {

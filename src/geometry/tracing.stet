@@ -6,7 +6,10 @@ import ./plane { Point }
 
 // One walk along the edges, keeping an area on the left, until it's back at its first edge. It has
 // several rings if it comes to a node twice, as it does where a hole touches an outer boundary.
-pub data Walk { rings: List<List<Edge>> }
+pub data Walk {
+  rings: List<List<Edge>>,
+  has_loose: Bool,  // whether it also runs along both sides of a segment
+}
 
 pub data Tracing {
   walks: List<Walk>,
@@ -55,7 +58,7 @@ fn Tracing.add_walk(edit self, network: Network, edges: [Edge]) {
     if ring == [edge.opposite(), edge] { @loose.push(edge.id) } else { rings.push(ring) }
   }
 
-  @walks.push(Walk { rings })
+  @walks.push(Walk { rings, has_loose: rings.sum(ring => ring.size) < edges.size })
 }
 
 // Reports each run of loose segments at its free ends, or once if it has none. A run that leads to
