@@ -235,6 +235,96 @@ test "a stub in a hole doesn't cost the parcel around the hole" with scenarios {
   })
 }
 
+// The lines that slivers are reported by.
+fn sliver_lines(told: [Text]) -> List<Int> {
+  told
+    .filter(report => report.contains("inside out"))
+    .filter_map(report => report.cut(':').0.to_int())
+}
+
+// A border from (0 0) to the east, which is given twice, and a field on either side of it.
+fn doubled_border(east: Str, first: Str, second: Str) -> List<Text> {
+  [
+    "STPT 0 0;{first};LIPT {east} 0",
+    "STPT 0 0;{second};LIPT {east} 0",
+    "STPT 0 0;LIPT 0 30;LIPT {east} 30;LIPT {east} 0",
+    "STPT 0 0;LIPT 0 -30;LIPT {east} -30;LIPT {east} 0",
+  ]
+}
+
+// Its first arc is on line 10, and the others are on lines 15 and 17.
+fn split_border() -> List<Text> {
+  doubled_border(
+    "16.651",
+    "ARCP 8.325 0.358",
+    "ARCP 4.149 0.268;LIPT 8.298 0.358;ARCP 12.474 0.269",
+  )
+}
+
+test "a border that's given whole and split costs just the parcels at its ends" with scenarios {
+  beyond = "STPT 0 30;LIPT 0 50;LIPT 16.651 50;LIPT 16.651 30"
+  with_tool(() => {
+    (written, told) = faulty_run(split_border() + [beyond], ["5 20", "5 -20", "5 40"])
+    expect written == [(2, 333.02)]
+    expect sliver_lines(told) is [10 | 15 | 17] and told.size == 2
+    expect told[1].ends_with("2 reference points: record 0 (line 40), record 1 (line 41)")
+  })
+}
+
+test "each sliver is reported, and an overlap that does no harm stays allowed" with scenarios {
+  others: List<Text> = [
+    "STPT 40 0;LIPT 60 0;LIPT 60 -0.005",
+    "STPT 40 0;ARCP 50 0.028;LIPT 60 -0.005",
+    "STPT 40 0;LIPT 40 30;LIPT 60 30;LIPT 60 0",
+    "STPT 40 0;LIPT 40 -30;LIPT 60 -30;LIPT 60 -0.005",
+    "STPT 100 0;LIPT 110 0;LIPT 110 0.2",
+    "STPT 100 0;ARCP 101 -0.002;LIPT 110 0.2",
+  ]
+
+  points: List<Text> = ["109 0.05", "5 20", "5 -20", "50 20", "50 -20"]
+  with_tool(() => {
+    (written, told) = faulty_run(split_border() + others, points)
+    expect written == [(0, 0.5925)]
+    expect sliver_lines(told) is [10 | 15 | 17, 34 | 39] and told.size == 4
+    expect told[2].ends_with("record 1 (line 67), record 2 (line 68)")
+    expect told[3].ends_with("record 3 (line 69), record 4 (line 70)")
+  })
+}
+
+test "a sliver that reaches a hole's ring costs the parcel around it, and no other hole"
+    with scenarios {
+  island = doubled_border("12.991", "ARCP 6.495 0.037", "LIPT 8.937 0.048")
+  others: List<Text> = [
+    "STPT -50 -50;LIPT 80 -50;LIPT 80 50;LIPT -50 50;LIPT -50 -50",
+    "STPT 40 0;LIPT 50 0;LIPT 50 10;LIPT 40 10;LIPT 40 0",
+  ]
+
+  with_tool(() => {
+    (written, told) = faulty_run(island + others, ["5 20", "5 -20", "-40 0", "45 5"])
+    expect written == [(3, 100.0)]
+    expect sliver_lines(told) is [10 | 15] and told.size == 3
+    expect told[1].ends_with("record 0 (line 46), record 1 (line 47)")
+    expect told[2] == left_out(48, 2, "-40 0")
+  })
+}
+
+test "two arcs that are too close to tell apart cost no parcel that they don't reach"
+    with scenarios {
+  lines: List<Text> = [
+    "STPT -30 0;ARCP 0 10;LIPT 30 0",
+    "STPT -30 0;ARCP 7.000358807 9.507524444;LIPT 30 0",
+    "STPT 100 0;LIPT 110 0;LIPT 110 10;LIPT 100 10;LIPT 100 0",
+  ]
+
+  fields = "STPT 30 0;LIPT 30 30;LIPT -30 30;LIPT -30 0;LIPT 30 0"
+  with_tool(() => {
+    (written, told) =
+      faulty_run(if each(false, true) { lines + [fields] } else { lines }, ["105 5"])
+    expect written == [(0, 100.0)]
+    expect sliver_lines(told) is [10 | 15]
+  })
+}
+
 // The rows of a line in the opposite direction. Each ARCP stays between the same two points.
 fn reversed_line(rows: [Text]) -> List<Text> {
   var points = rows.reversed().map(row => row.replace("STPT", "LIPT"))
