@@ -21,10 +21,6 @@ pub data Matching {
 const tangle_message =
   "overlapping arcs near this segment turn an area inside out, so no area of its table is built"
 
-pub spec fn is_tangled(problems: [Remark]) -> Bool {
-  any problem in problems { problem.message == tangle_message }
-}
-
 spec fn is_in(claimant: Claimant, areas: Areas, area: Int) -> Bool {
   opaque
   areas.locate(claimant.point) is :inside(found) and found == area
@@ -114,11 +110,7 @@ pub fn match_areas(
     is_settled(result, built, claimants, first_lines(linework_of(boundaries), boundaries))
   }
 
-  claim if assembly.assemble(linework_of(boundaries), tolerance, max_overlap, markers) fails {
-    result.parcels.is_empty() and is_tangled(result.problems)
-  }
-
-  claim has_every_record(result, claimants) or is_tangled(result.problems)
+  claim has_every_record(result, claimants)
   claim every id, _ in result.parcels {
     any claimant in claimants { claimant.id == id }
   }

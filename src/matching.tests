@@ -1,18 +1,24 @@
+import random
+import ./geometry/boards { Board, Border, random_board }
+import ./geometry/ring { Ring }
 import ./geometry/plane { metre }
-import ./geometry/shapes { arc, at, path, square }
+import ./geometry/shapes { arc, at, nudged, path, square }
 import ./interlis/transfer { Piece }
 
-// The segments are on lines 1, 2 and so on, and the records a, b and c are on lines 101 to 103.
-fn outcome(segments: [Segment], points: [Point], max_overlap: Length = 0) -> List<Text> {
+fn record_id(position: Int) -> Text { "{Char(u8(97 + position))}" }
+
+// The segments are on lines 1, 2 and so on, and the records a, b and so on are on lines from 101.
+fn matched(segments: [Segment], points: [Point], max_overlap: Length) -> Matching {
   lines: List<Line> =
     List.filled_by(segments.size, i => [Piece { segment: segments[i], line: i + 1 }])
-  claimants = List.filled_by(points.size, i => Claimant {
-    id: "abc"[i..i + 1],
-    line: 101 + i,
-    point: points[i],
-  })
+  claimants =
+    List.filled_by(points.size, i => Claimant { id: record_id(i), line: 101 + i, point: points[i] })
 
-  matching = match_areas(lines, claimants, 0, max_overlap)
+  match_areas(lines, claimants, 0, max_overlap)
+}
+
+fn outcome(segments: [Segment], points: [Point], max_overlap: Length = 0) -> List<Text> {
+  matching = matched(segments, points, max_overlap)
   matching.parcels.map((id, area) => "{id} has {numbers.square_metres(area.size())}")
     + matching.problems.map(problem => "{problem.line}: {problem.message}")
 }
@@ -74,4 +80,66 @@ test "a tangle builds nothing" {
   expect outcome(wedge + north + south, [at(0, 90)], 11 * metre) == [
     "3: overlapping arcs near this segment turn an area inside out, so no area of its table is built",
   ]
+}
+
+// The border again, as two arcs whose inner points are up to 2 mm off.
+fn split_copy(board: Board, border: Border, whole: Segment, edit rng: random.Rng) -> List<Segment> {
+  inner = boards.stations[1..4].map(((along, above)) => {
+    point = board.beside(border, (along, if whole.through is none { 0 } else { above }))
+    nudged(point, rng.between(-2_000_000, 2_000_000), rng.between(-2_000_000, 2_000_000))
+  })
+
+  [
+    Segment { start: whole.start, through: inner[0], end: inner[1] },
+    Segment { start: inner[1], through: inner[2], end: whole.end },
+  ]
+}
+
+// Whether the copy lies mostly on one side of the border, and is split on the other.
+fn is_inside_out(whole: Segment, halves: [Segment]) -> Bool {
+  split = halves[0].end
+  side = if whole.through is none {
+    plane.side(whole.start, whole.end, split)
+  } else {
+    whole.circle_side(split) * whole.bulge_side()
+  }
+
+  F64(side) * Ring(halves + [whole.reversed()]).signed_area > 0.0
+}
+
+test "a sliver costs the parcels at its ends, and the rest are as they'd be without it" (
+  seed: u64,
+) {
+  set_time_limit(120s)
+  var rng = random.new(seed)
+  board = random_board(edit rng)
+  (borders, lines, regions) = (board.borders(), board.lines(), board.regions())
+  var harmless = List<Segment>(), harmful = List<Segment>()
+  for i, whole in lines {
+    if not rng.chance(0.15) { continue }
+    halves = split_copy(board, borders[i], whole, edit rng)
+    if is_inside_out(whole, halves) { harmful.append(halves) } else { harmless.append(halves) }
+  }
+
+  var reached = Set<boards.Cell>()
+  for i, line in lines {
+    if harmful.any(half => line.has_end(half.start) or line.has_end(half.end)) {
+      reached.extend([borders[i].0, borders[i].1])
+    }
+  }
+
+  points = regions.map(region => board.centre(region.keys()[0]))
+  without = matched(lines + harmless, points, metre / 20)
+  result = matched(lines + harmless + harmful, points, metre / 20)
+  expect result.problems.count(problem => problem.message.contains("inside out"))
+    == harmful.size / 2
+  for i, region in regions {
+    expect without.parcels.has(record_id(i))
+    if region.has_any(reached) {
+      expect not result.parcels.has(record_id(i))
+      expect result.problems.any(problem => problem.message.contains("record {record_id(i)} "))
+    } else {
+      expect result.parcels.get(record_id(i)) == without.parcels.get(record_id(i))
+    }
+  }
 }

@@ -5,7 +5,7 @@ import ./interlis/kinds { Attribute, Lines }
 import ./interlis/model { Model, Table }
 import ./interlis/transfer { Basket, Record, Records, line_table_name }
 import ./interlis/values { Value }
-import ./matching { Claimant, Matching, is_reported, is_tangled }
+import ./matching { Claimant, Matching, is_reported }
 import ./remark { Remark }
 
 // One AREA attribute. Its areas are assembled apart from any other's.
@@ -154,7 +154,6 @@ fn match_layer(basket: Basket, layer: Layer, tolerance: Length) -> Matching {
     every id, record in records {
       result.parcels.has(id)
         or is_reported(record.line, result.problems)
-        or is_tangled(result.problems)
         or (point_of(record, layer.column) is none
           and layer.owner.attributes.get(layer.column)?.is_optional == true)
     }
