@@ -1,9 +1,9 @@
 # Notes
 
 ## Open questions
-- Should a sliver that's inside out cost its whole layer? It does, so an allowed overlap of 3 cm on
-  a wedge that's 5 mm wide leaves even distant parcels unwritten. The alternative is to set its
-  segments aside as if they crossed, and write the rest.
+- Should a ring that meets no other count as inside out, if its overlap is larger than the rest of
+  it? It doesn't, since it has no neighbour to disagree with, and it never cost its layer. Its area
+  is the overlap less the rest, and the parcel around it is written.
 
 ## Rules that must always hold
 1. An area gets an owner only if exactly one reference point lies in it. Every other area is
@@ -11,11 +11,13 @@
 2. A point inside a hole doesn't belong to the parcel around the hole.
 3. A point near an arc is judged against the true curve, however close it is. Joining never moves a
    boundary over a reference point, onto one or off one.
-4. Shuffling or reversing the boundary lines never changes the parcels.
+4. Shuffling or reversing the boundary lines never changes the parcels, even if they have faults.
 5. Joining moves only the ends of lines, and none of them by more than the tolerance. A point that's
    partway along any line stays put, even if another line ends there. No part of an arc ends up
    further than the tolerance from the circle that the file gave it.
 6. No parcel goes missing in silence: what can't be read or assembled is reported with its line.
+   Every record that should have a parcel is either written or reported with its own line.
+7. A sliver or a loose boundary never costs or changes a parcel that it doesn't reach.
 
 ## Other rules
 - Sound parcels are written even if others have problems, and the exit code is then 1.
@@ -41,8 +43,11 @@
   written, and so is the parcel around a hole that has one in it.
 - Crossing segments and bad arcs are set aside. No area that one of their ends is in or on is
   written, and lines that this leaves loose aren't reported again.
-- If an allowed overlap is larger than the area that it belongs to, so that the areas can't be told
-  apart, that alone is reported, and nothing is written for that layer of that TOPI section.
+- A sliver is inside out if the allowed overlaps between its own sides are larger than the rest of
+  it. The segments of all those overlaps are set aside as if they crossed, and the sliver is reported
+  once, by the line of one of them. Other overlaps stay allowed, even those with one of its sides.
+- Two arcs between the same ends may be too close to tell apart. If their sliver comes out with no
+  area or inside out, both are set aside and reported in the same way.
 - A record whose AREA is OPTIONAL and undefined has no parcel, and that isn't a problem.
 - Each TOPI section is assembled by itself, even if its topic comes again.
 - A value that doesn't fit its type, a wrong number of fields or a repeated record id refuses the

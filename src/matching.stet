@@ -18,9 +18,6 @@ pub data Matching {
   problems: List<Remark>,
 }
 
-const tangle_message =
-  "overlapping arcs near this segment turn an area inside out, so no area of its table is built"
-
 spec fn is_in(claimant: Claimant, areas: Areas, area: Int) -> Bool {
   opaque
   areas.locate(claimant.point) is :inside(found) and found == area
@@ -118,13 +115,7 @@ pub fn match_areas(
   lines = linework_of(boundaries)
   line_numbers = first_lines(lines, boundaries)
   points = claimants.map(claimant => claimant.point)
-  built = assembly.assemble(lines, tolerance, max_overlap, points) catch tangle {
-    return Matching {
-      parcels: Map(),
-      problems: [Remark { line: line_numbers[tangle.near], message: tangle_message }],
-    }
-  }
-
+  built = assembly.assemble(lines, tolerance, max_overlap, points)
   settle(built, claimants, line_numbers)
 }
 
@@ -351,6 +342,10 @@ fn describe(fault: Fault, line_numbers: [Int]) -> Remark {
       (id, "this boundary ends at ({point_text(point)}) without meeting another")
     :bridge(id) => (id, "this boundary has the same area on both sides")
     :unjoined(gap) => (gap.segment, gap_text(gap))
+    :inside_out(sliver) => (
+      sliver.segments[0],
+      "this segment and the one on line {line_numbers[sliver.segments[1]]} turn a sliver inside out near ({millimetres(sliver.near)})",
+    )
   }
 
   Remark { line: line_numbers[id], message }

@@ -73,12 +73,13 @@ test "faults in the lines are reported by line" {
   ]
 }
 
-test "a tangle builds nothing" {
+test "a sliver that's inside out is reported, and so is the record beside it" {
   wedge = path([(-30, 40), (40, 40), (40, 30)]) + [arc(-30, 40, 0, 50, 40, 30)]
   north = path([(-30, 40), (-30, 99), (40, 99), (40, 40)])
   south = path([(-30, 40), (-30, -99), (40, -99), (40, 30)])
   expect outcome(wedge + north + south, [at(0, 90)], 11 * metre) == [
-    "3: overlapping arcs near this segment turn an area inside out, so no area of its table is built",
+    "3: this segment and the one on line 1 turn a sliver inside out near (30 40)",
+    "101: the reference point of record a at (0 90) is in an area that a faulty boundary reaches, so its parcel is left out",
   ]
 }
 
@@ -105,6 +106,11 @@ fn is_inside_out(whole: Segment, halves: [Segment]) -> Bool {
   }
 
   F64(side) * Ring(halves + [whole.reversed()]).signed_area > 0.0
+}
+
+fn rings_of(matching: Matching, id: Text) -> List<Ring>? {
+  area = try matching.parcels.get(id)
+  [area.shell] + area.holes
 }
 
 test "a sliver costs the parcels at its ends, and the rest are as they'd be without it" (
@@ -139,7 +145,7 @@ test "a sliver costs the parcels at its ends, and the rest are as they'd be with
       expect not result.parcels.has(record_id(i))
       expect result.problems.any(problem => problem.message.contains("record {record_id(i)} "))
     } else {
-      expect result.parcels.get(record_id(i)) == without.parcels.get(record_id(i))
+      expect rings_of(result, record_id(i)) == rings_of(without, record_id(i))
     }
   }
 }

@@ -1,10 +1,11 @@
 // Works out which rings are holes in which others, and which area a point is in.
 import ./box_tree { BoxTree, are_meeting }
-import ./fault { SegmentId }
+import ./fault { SegmentId, Sliver }
 import ./network { Edge, Network }
 import ./plane { Point }
 import ./ring { Ring, Side }
 import ./ring_proof { true_side }
+import ./slivers
 import ./tracing { Walk }
 
 pub type Area {
@@ -21,29 +22,31 @@ pub type Areas { pub readonly all: List<Area>, tree: BoxTree }
 
 pub type Place = inside(Size) | on_edge | nowhere
 
-// Overlaps near this segment turn a ring inside out, so that there's no telling the areas apart.
-pub data Tangle { near: SegmentId }
+// There's no telling the areas apart until these slivers' segments are set aside.
+pub data Tangle { slivers: List<Sliver> }
 
 // A ring, and the segments that it was made of.
 data Traced { ring: Ring, ids: List<SegmentId> }
 
 data Draft { shell: Traced, holes: List<Ring>, has_loose: Bool }
 
-// A walk with a counterclockwise ring goes around the inside of an area, and its other rings are
-// holes that touch that one. Any other walk goes around the outside of an island of connected
-// lines, which is a hole in the smallest area around it.
+// A walk with a positive size goes around the inside of an area. Its largest ring is the shell, and
+// the others are holes that touch that one. Any other walk goes around the outside of an island of
+// connected lines, which is a hole in the smallest area around it.
 pub fn Areas.new(network: Network, walks: [Walk]) -> Areas {
   traced = walks.map(walk => walk.rings.map(edges => ring_of(network, edges)))
-  if not is_flat(network, traced) { fail Tangle { near: likeliest_tangle(network, traced) } }
+  sizes = traced.map(rings => rings.sum(part => part.ring.signed_area))
+  inside_out = slivers.inside_out(network, walks, sizes)
+  if not inside_out.is_empty() { fail Tangle { slivers: inside_out } }
 
   var drafts = List<Draft>(), outlines = List<(Ring, Bool)>()
   for at, rings in take traced {
     has_loose = walks[at].has_loose
-    holes = rings.filter(part => not part.is_shell()).map(part => part.ring)
-    if rings.first_where(part => part.is_shell()) is some(shell) {
-      drafts.push(Draft { shell, holes, has_loose })
+    if sizes[at] > 0.0 and rings.find_max_by(part => part.ring.signed_area) is some(largest) {
+      holes = (rings[..largest] + rings[largest + 1..]).map(part => part.ring)
+      drafts.push(Draft { shell: rings[largest], holes, has_loose })
     } else {
-      for hole in take holes { outlines.push((hole, has_loose)) }
+      for part in rings { outlines.push((part.ring, has_loose)) }
     }
   }
 
@@ -78,40 +81,6 @@ fn ring_of(network: Network, edges: [Edge]) -> Traced {
     ring: Ring(turned.map(edge => network.segment_of(edge))),
     ids: turned.map(edge => edge.id),
   }
-}
-
-fn Traced.is_shell(self) -> Bool { @ring.signed_area > 0.0 }
-
-// Whether the walks divide up a plane. They always do, unless some of their edges overlap.
-fn is_flat(network: Network, walks: [List<Traced>]) -> Bool {
-  var islands = 0
-  for rings in walks {
-    shells = rings.count(part => part.is_shell())
-    if shells == 0 {
-      islands += 1
-    } else if shells > 1 or rings.sum(part => part.ring.signed_area) <= 0.0 {
-      return false
-    }
-  }
-
-  // This is Euler's formula, which holds for each island.
-  edges = network.fans.values().sum(fan => fan.size) / 2
-  network.fans.size - edges + walks.size == 2 * islands
-}
-
-// A ring is turned inside out by an overlap that outweighs it, so suspect the smallest with one.
-fn likeliest_tangle(network: Network, walks: [List<Traced>]) -> SegmentId {
-  var suspects = List<(Bool, F64, SegmentId)>()
-  for rings in walks {
-    for part in rings {
-      for id in part.ids {
-        suspects.push((not network.overlapping.has(id), part.ring.signed_area.abs(), id))
-      }
-    }
-  }
-
-  (_, _, id) = suspects.min() else panic("walks that have no rings are flat")
-  id
 }
 
 // In square nanometres, without the holes.

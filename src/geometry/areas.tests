@@ -64,7 +64,8 @@ test "an overlap that outweighs its area is a tangle" {
   wedge = path([(-30, 40), (40, 40), (40, 30)]) + [arc(-30, 40, 0, 50, 40, 30)]
   north = path([(-30, 40), (-30, 99), (40, 99), (40, 40)])
   south = path([(-30, 40), (-30, -99), (40, -99), (40, 30)])
-  expect areas_of(wedge + north + south, 11 * metre) fails Tangle { near: 0 }
+  sliver = Sliver { segments: [0, 2], near: at(30, 40) }
+  expect areas_of(wedge + north + south, 11 * metre) fails Tangle { slivers: [sliver] }
 }
 
 // Adds random segments to a small grid, keeping those that cross nothing.

@@ -1,6 +1,6 @@
 // The whole way from loose segments to areas.
 import ./areas { Areas }
-import ./fault { Fault }
+import ./fault { Fault, SegmentId }
 import ./joining
 import ./linework { Linework }
 import ./network { Network }
@@ -32,28 +32,23 @@ pub fn assemble(
   // Each fault is passed on, and makes the areas at its ends doubtful.
   spec closed = joining.join(lines, tolerance, markers)
   spec checked = Network(closed.segments, max_overlap)
-  claim if succeeds {
-    (every fault in checked.faults { result.faults.has(fault) })
-      and (every end in checked.faulty_ends() { is_doubted(end, result.areas, result.doubtful) })
-      and every gap in closed.gaps {
-        result.faults.has(:unjoined(gap)) and is_doubted(gap.end, result.areas, result.doubtful)
-      }
+  claim every fault in checked.faults { result.faults.has(fault) }
+  claim every end in checked.faulty_ends() { is_doubted(end, result.areas, result.doubtful) }
+  claim every gap in closed.gaps {
+    result.faults.has(:unjoined(gap)) and is_doubted(gap.end, result.areas, result.doubtful)
   }
 
   // No area is trusted if a boundary is reported to end in it.
-  claim if succeeds {
-    every fault in result.faults {
-      if fault is :loose_end(_, end) { is_doubted(end, result.areas, result.doubtful) }
-    }
+  claim every fault in result.faults {
+    if fault is :loose_end(_, end) { is_doubted(end, result.areas, result.doubtful) }
   }
 
   joined = joining.join(lines, tolerance, markers)
-  network = Network(joined.segments, max_overlap)
-  traced = tracing.trace_walks(network)
-  areas = Areas(network, traced.walks)
+  var network = Network(joined.segments, max_overlap)
+  (areas, loose) = untangle(edit network)
   faults = joined.gaps.map(gap => Fault.unjoined(gap))
     + network.faults
-    + tracing.loose_faults(network, traced.loose)
+    + tracing.loose_faults(network, loose)
 
   // A loose boundary that touches no ring is found by its ends, and any other by its walk.
   ends = network.faulty_ends().keys() + joined.gaps.map(gap => gap.end) + loose_ends(faults)
@@ -63,6 +58,20 @@ pub fn assemble(
   }
 
   Assembly { areas, faults, doubtful }
+}
+
+// Returns the areas and the loose segments, once no sliver is inside out. Setting some aside joins
+// the areas beside them, which may make another sliver, and each round leaves fewer segments.
+fn untangle(edit network: Network) -> (Areas, List<SegmentId>) {
+  loop {
+    traced = tracing.trace_walks(network)
+    areas = Areas(network, traced.walks) catch tangle {
+      network.set_aside(tangle.slivers)
+      continue
+    }
+
+    return (areas, traced.loose)
+  }
 }
 
 fn loose_ends(faults: [Fault]) -> List<Point> {

@@ -4,13 +4,44 @@ import ./boards { random_board }
 import ./exact { step }
 import ./plane { Point, metre }
 import ./segment { Segment }
-import ./shapes { at, linework_of, nudged, path, square, straight }
+import ./shapes { arc, at, linework_of, nudged, path, square, straight }
 
 test "only the areas that a crossing reaches are doubtful" {
   lines = square(0, 0, 10) + square(50, 0, 10) + path([(2, 2), (8, 8)]) + path([(2, 8), (8, 2)])
   assembly = assemble(linework_of(lines), 0, 0)
   :inside(crossed) = assembly.areas.locate(at(1, 5)) else panic("expected an area")
   expect assembly.areas.all.size == 2 and assembly.doubtful == Set.of([crossed])
+}
+
+// This arc rises 10 m over the straight from (-30 40) to the east, and comes down through (30 40).
+fn bow() -> Segment { arc(-30, 40, 0, 50, 40, 30) }
+
+// Its lens is far larger than the rest of it.
+fn wedge() -> List<Segment> { path([(-30, 40), (40, 40), (40, 30)]) + [bow()] }
+
+// Where slivers are reported, and which of the points are in areas that are trusted.
+fn slivers_and_trust(lines: [Segment], points: [Point]) -> (List<Point>, List<Bool>) {
+  built = assemble(linework_of(lines + square(-99, -99, 200)), 0, 11 * metre)
+  (
+    built.faults.filter_map(fault => if fault is :inside_out(sliver) { sliver.near } else { none }),
+    points.map(point => built.areas.locate(point) is :inside(id) and not built.doubtful.has(id)),
+  )
+}
+
+test "a sliver is told from the outside of its island, even if it outweighs the rest" {
+  lines = wedge() + square(40, 40, 2) + square(42, 42, 2)
+  expect slivers_and_trust(lines, [at(41, 41), at(43, 43), at(0, 0)])
+    == ([at(30, 40)], [false, true, false])
+}
+
+test "a hole that pokes out of its ring may turn the sliver between them inside out" {
+  lines = path([(-30, 40), (41, 40), (41, 29), (-30, 40), (40, 30)]) + [bow()]
+  expect slivers_and_trust(lines, [at(0, 0)]) == ([at(30, 40)], [false])
+}
+
+test "a ring that stands alone is taken as it is, but a stub on it still costs the area around it" {
+  expect slivers_and_trust(wedge(), [at(0, 0)]) == ([], [true])
+  expect slivers_and_trust(wedge() + [straight(40, 30, 50, 20)], [at(0, 0)]) == ([], [false])
 }
 
 test "areas agree with a flood fill of a board" (seed: u64) {
@@ -156,10 +187,6 @@ fn scribble(edit rng: random.Rng) -> List<Segment> {
   lines + square(-9, -9, 20)
 }
 
-fn outcome(lines: [Segment], tolerance: Length, max_overlap: Length) -> Assembly? {
-  assemble(linework_of(lines), tolerance, max_overlap) catch _ { none }
-}
-
 test "even faulty lines give the same result in any order and direction" (seed: u64) {
   var rng = random.new(seed)
   tolerance = rng.below(2) * metre
@@ -167,7 +194,6 @@ test "even faulty lines give the same result in any order and direction" (seed: 
   lines = scribble(edit rng)
   var shuffled = lines.map(line => if rng.chance(0.5) { line.reversed() } else { line })
   rng.shuffle(edit shuffled)
-  expected = outcome(lines, tolerance, max_overlap)
-  expect outcome(shuffled, tolerance, max_overlap) == expected
-  expect expected is not none or max_overlap > 0
+  expect assemble(linework_of(shuffled), tolerance, max_overlap)
+    == assemble(linework_of(lines), tolerance, max_overlap)
 }

@@ -2,7 +2,7 @@
 import big { Integer }
 import ./exact { Vector, step }
 import ./plane { Coordinate, Point }
-import ./segment { Segment }
+import ./segment { Segment, area_of_bulge }
 
 pub type Contact =
   | apart            // they have no point in common, except for ends that they share
@@ -161,14 +161,21 @@ fn rounded_coordinate(origin: Int, offset: Integer, divisor: Integer) -> Coordin
 }
 
 fn lens(a: Segment, b: Segment, node: Point, tip: Point) -> Lens {
-  height = signed_height(a.leaving(node), tip) - signed_height(b.leaving(node), tip)
+  half_chord = plane.distance(node, tip) / 2.0
+  height = half_chord * bulge_to(a.leaving(node), tip) - half_chord * bulge_to(b.leaving(node), tip)
   Lens { node, tip, height: height.abs() }
 }
 
-// How far the part of a segment from its start to `tip` rises to the left of that part's chord.
-fn signed_height(segment: Segment, tip: Point) -> F64 {
+// The lens's area, as a ring from its node out along one of its segments, and back along the other.
+pub fn Lens.signed_area(self, out: Segment, back: Segment) -> F64 {
+  squared_chord = F64(plane.squared_distance(@node, @tip))
+  area_of_bulge(bulge_to(out.leaving(@node), @tip), squared_chord)
+    - area_of_bulge(bulge_to(back.leaving(@node), @tip), squared_chord)
+}
+
+// The bulge of the part of a segment from its start to `tip`, which is positive for a left turn.
+fn bulge_to(segment: Segment, tip: Point) -> F64 {
   if segment.through is none { return 0.0 }
 
-  angle = step(segment.start, tip).angle_to(segment.curve().heading)
-  plane.distance(segment.start, tip) / 2.0 * (angle / 2.0).tan()
+  -(step(segment.start, tip).angle_to(segment.curve().heading) / 2.0).tan()
 }

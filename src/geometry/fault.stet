@@ -9,6 +9,10 @@ pub type Fault =
   | loose_end(SegmentId, Point)            // nothing else ends there
   | bridge(SegmentId)                      // it has the same area on both sides
   | unjoined(Gap)
+  | inside_out(Sliver)
+
+// A thin area that's inside out, with the two or more segments that turn it so.
+pub data Sliver { segments: List<SegmentId>, near: Point }
 
 // An end that wasn't moved to `target`, because of what that would do to a segment that ends there.
 pub data Gap { segment: SegmentId, end: Point, target: Point, obstacle: Obstacle }

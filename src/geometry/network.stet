@@ -1,7 +1,7 @@
 // Sets aside the segments that can't be boundaries, and orders the rest around each node.
 import ./box_tree { BoxTree }
 import ./contact { Lens, contact }
-import ./fault { Fault, SegmentId }
+import ./fault { Fault, SegmentId, Sliver }
 import ./plane { Length, Point }
 import ./segment { Curve, Segment }
 
@@ -14,7 +14,7 @@ pub type Network {
   pub readonly segments: List<Segment>,
   pub readonly fans: Map<Point, List<Edge>>,  // the edges that leave each node, counterclockwise
   pub readonly faults: List<Fault>,
-  pub readonly overlapping: Set<SegmentId>,  // the segments that have an allowed overlap
+  pub readonly overlaps: List<Overlap>,  // those that were allowed
   statuses: List<Status>,
 }
   // No segment is set aside as faulty without a fault that names it.
@@ -25,12 +25,13 @@ pub type Network {
 spec fn is_about(fault: Fault, id: Int) -> Bool {
   (fault is :bad_arc(arc) and arc == id)
     or (fault is :crossing(first, second, _) and (first == id or second == id))
+    or (fault is :inside_out(sliver) and sliver.segments.has(id))
 }
 
 // A segment is `redundant` if it has no length, or repeats another.
 type Status = sound | redundant | faulty
 
-data Overlap { first: SegmentId, second: SegmentId, lens: Lens }
+pub data Overlap { first: SegmentId, second: SegmentId, lens: Lens }
 
 // An arc may overlap a segment that it shares an end with, by up to `max_overlap`.
 pub fn Network.new(given: [Segment], max_overlap: Length) -> Network {
@@ -38,7 +39,7 @@ pub fn Network.new(given: [Segment], max_overlap: Length) -> Network {
     segments: given.map(segment => segment.straightened()),
     fans: Map(),
     faults: [],
-    overlapping: Set(),
+    overlaps: [],
     statuses: List.filled(given.size, Status.sound),
   }
 
@@ -51,6 +52,21 @@ pub fn Network.new(given: [Segment], max_overlap: Length) -> Network {
 
 pub fn Network.segment_of(self, edge: Edge) -> Segment {
   if edge.is_reversed { @segments[edge.id].reversed() } else { @segments[edge.id] }
+}
+
+// The edge that runs along a segment from one of its ends.
+pub fn Network.edge_from(self, end: Point, id: SegmentId) -> Edge {
+  Edge { id, is_reversed: @segments[id].start != end }
+}
+
+// Treats the segments that turn these slivers inside out as if they crossed.
+pub fn Network.set_aside(edit self, slivers: [Sliver]) {
+  for sliver in slivers {
+    @faults.push(:inside_out(sliver))
+    for id in sliver.segments { @statuses[id] = :faulty }
+  }
+
+  @drop_faulty_edges()
 }
 
 // The ends of the segments that were set aside as faulty.
@@ -155,7 +171,7 @@ fn Network.uncross(edit self, node: Point, overlaps: [Overlap]) {
   while pending.find_where(overlap => @place_of(overlap, fan) is not none) is some(index) {
     overlap = pending.remove(index)
     at = @place_of(overlap, fan) else panic("this overlap was just found")
-    @overlapping.extend([overlap.first, overlap.second])
+    @overlaps.push(overlap)
     fan.swap(at, (at + 1) % fan.size)
   }
 

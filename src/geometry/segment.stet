@@ -174,9 +174,10 @@ pub fn Segment.bulge(self) -> F64 {
 pub fn Segment.bulge_area(self) -> F64 {
   if @through is none { return 0.0 }
 
-  bulge = @bulge()
-  squared_chord = F64(plane.squared_distance(@start, @end))
+  area_of_bulge(@bulge(), F64(plane.squared_distance(@start, @end)))
+}
 
+pub fn area_of_bulge(bulge: F64, squared_chord: F64) -> F64 {
   // The full formula loses digits on a flat arc, and a sliver's direction depends on all of them.
   // There it's summed as its series, b/3 + b³/15 - b⁵/105 + b⁷/315 and so on.
   if bulge.abs() < 0.25 {
@@ -189,6 +190,6 @@ pub fn Segment.bulge_area(self) -> F64 {
   }
 
   radius_per_chord = (1.0 + bulge * bulge) / (4.0 * bulge)
-  sweep = @sweep()
+  sweep = 4.0 * bulge.atan()
   squared_chord * radius_per_chord * radius_per_chord * (sweep - sweep.sin()) / 2.0
 }

@@ -41,7 +41,8 @@ pub fn trace_walks(network: Network) -> Tracing {
   tracing
 }
 
-fn slot(edge: Edge) -> Int {
+// Numbers the edges from 0, with the two of each segment side by side.
+pub fn slot(edge: Edge) -> Int {
   2 * edge.id + (if edge.is_reversed { 1 } else { 0 })
 }
 
