@@ -29,9 +29,9 @@ pub fn assemble(
   max_overlap: Length,
   markers: [Point] = [],
 ) -> Assembly {
-  // Each fault is passed on, and makes the areas at its ends doubtful.
+  // Each fault is passed on, and makes the areas at its ends doubtful. Slivers are faults too.
   spec closed = joining.join(lines, tolerance, markers)
-  spec checked = Network(closed.segments, max_overlap)
+  spec checked = untangle(Network(closed.segments, max_overlap)).network
   claim every fault in checked.faults { result.faults.has(fault) }
   claim every end in checked.faulty_ends() { is_doubted(end, result.areas, result.doubtful) }
   claim every gap in closed.gaps {
@@ -44,8 +44,7 @@ pub fn assemble(
   }
 
   joined = joining.join(lines, tolerance, markers)
-  var network = Network(joined.segments, max_overlap)
-  (areas, loose) = untangle(edit network)
+  Untangled { network, areas, loose } = untangle(Network(joined.segments, max_overlap))
   faults = joined.gaps.map(gap => Fault.unjoined(gap))
     + network.faults
     + tracing.loose_faults(network, loose)
@@ -60,17 +59,23 @@ pub fn assemble(
   Assembly { areas, faults, doubtful }
 }
 
-// Returns the areas and the loose segments, once no sliver is inside out. Setting some aside joins
-// the areas beside them, which may make another sliver, and each round leaves fewer segments.
-fn untangle(edit network: Network) -> (Areas, List<SegmentId>) {
+data Untangled { network: Network, areas: Areas, loose: List<SegmentId> }
+
+// Sets slivers aside until none is inside out. That merges the areas beside them, which may make
+// another sliver, but each round leaves fewer segments.
+fn untangle(take network: Network) -> Untangled {
+  claim result.network.keeps_faults_of(old network)
+
   loop {
+    invariant network.keeps_faults_of(old network)
+
     traced = tracing.trace_walks(network)
     areas = Areas(network, traced.walks) catch tangle {
       network.set_aside(tangle.slivers)
       continue
     }
 
-    return (areas, traced.loose)
+    return Untangled { network, areas, loose: traced.loose }
   }
 }
 

@@ -61,12 +61,27 @@ pub fn Network.edge_from(self, end: Point, id: SegmentId) -> Edge {
 
 // Treats the segments that turn these slivers inside out as if they crossed.
 pub fn Network.set_aside(edit self, slivers: [Sliver]) {
+  claim @keeps_faults_of(old self)
+  claim every sliver in slivers {
+    @faults.has(:inside_out(sliver))
+      and every id in sliver.segments { @statuses.get(id) == :faulty }
+  }
+
   for sliver in slivers {
     @faults.push(:inside_out(sliver))
     for id in sliver.segments { @statuses[id] = :faulty }
   }
 
   @drop_faulty_edges()
+}
+
+// Whether all that was faulty in the earlier network still is, and is still reported.
+pub spec fn Network.keeps_faults_of(self, earlier: Network) -> Bool {
+  @segments == earlier.segments
+    and (every fault in earlier.faults { @faults.has(fault) })
+    and every id, status in earlier.statuses {
+      if status == :faulty { @statuses.get(id) == :faulty }
+    }
 }
 
 // The ends of the segments that were set aside as faulty.
