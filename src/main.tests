@@ -516,17 +516,32 @@ test "whatever is joined, a record gets the field on its side of the border as g
   })
 }
 
-// Leaves a segment out, repeats one, or adds a bad arc, an arc that swings easily or any straight.
+// Two arcs that stay within a few millimetres of a straight, and often make a sliver with it.
+fn wavy_copy(start: Point, end: Point, edit rng: random.Rng) -> List<Segment> {
+  inner = List.filled_by(3, i => {
+    point = nudged(start, (end.x - start.x) / 4 * (i + 1), (end.y - start.y) / 4 * (i + 1))
+    nudged(point, rng.between(-3, 3) * metre / 1000, rng.between(-3, 3) * metre / 1000)
+  })
+
+  [
+    Segment { start, through: inner[0], end: inner[1] },
+    Segment { start: inner[1], through: inner[2], end },
+  ]
+}
+
+// Leaves a segment out, repeats one exactly or roughly, or adds a bad arc, an arc that swings
+// easily or any straight.
 fn damage(edit segments: List<Segment>, board: Board, edit rng: random.Rng) {
   if segments.is_empty() { return }
   at = rng.below(segments.size)
   Segment { start, end, .. } = segments[at]
   inland = board.centre((rng.below(6), rng.below(6)))
-  match rng.below(5) {
+  match rng.below(6) {
     0 => _ = segments.remove(at)
     1 => segments.push(segments[at])
     2 => segments.push(Segment { start, through: inland, end: start })
     3 => segments[at].through = nudged(start, (end.x - start.x) / 1000, (end.y - start.y) / 1000)
+    4 => segments.append(wavy_copy(start, end, edit rng))
     else => segments.push(Segment { start, end: inland })
   }
 }
