@@ -67,8 +67,6 @@ fn untangle(take network: Network) -> Untangled {
   claim result.network.keeps_faults_of(old network)
 
   loop {
-    invariant network.keeps_faults_of(old network)
-
     traced = tracing.trace_walks(network)
     areas = Areas(network, traced.walks) catch tangle {
       network.set_aside(tangle.slivers)
