@@ -1,23 +1,32 @@
 # Notes
 
 ## Open questions
-- Should a ring that meets no other count as inside out, if its overlap is larger than the rest of
-  it? It doesn't, since it has no neighbour to disagree with, and it never cost its layer. Its area
-  is the overlap less the rest, and the parcel around it is written.
+- Should an undefined line be reported if its record is undefined or isn't there? It isn't, since it
+  counts as no line, and no geometry is lost with it.
+- Is a surface's line whose points are all the same a stray line? It isn't, since a repeated point is
+  ignored, as for an AREA. But it's still a line, so a record that has no others is reported, even
+  if its SURFACE is OPTIONAL.
 
 ## Rules that must always hold
+Areas, parcels and reference points are those of an AREA attribute, and surfaces those of a SURFACE.
+
 1. An area gets an owner only if exactly one reference point lies in it. Every other area is
    reported, and nobody guesses whose it is.
 2. A point inside a hole doesn't belong to the parcel around the hole.
 3. A point near an arc is judged against the true curve, however close it is. Joining never moves a
    boundary over a reference point, onto one or off one.
-4. Shuffling or reversing the boundary lines never changes the parcels, even if they have faults.
+4. Shuffling or reversing the boundary lines never changes the parcels or the surfaces, even if they
+   have faults.
 5. Joining moves only the ends of lines, and none of them by more than the tolerance. A point that's
    partway along any line stays put, even if another line ends there. No part of an arc ends up
    further than the tolerance from the circle that the file gave it.
 6. No parcel goes missing in silence: what can't be read or assembled is reported with its line.
    Every record that should have a parcel is either written or reported with its own line.
 7. A sliver or a loose boundary never costs or changes a parcel that it doesn't reach.
+8. A surface is made of all of its own record's lines and no others. Another record's lines, sound or
+   faulty, never change it or cost it.
+9. Every record that has lines, or must have a surface, is either written or reported with its own
+   line.
 
 ## Other rules
 - Sound parcels are written even if others have problems, and the exit code is then 1.
@@ -46,12 +55,24 @@
 - A sliver is inside out if the allowed overlaps between its own sides are larger than the rest of
   it. The segments of all those overlaps are set aside as if they crossed, and the sliver is reported
   once, by the line of one of them. Other overlaps stay allowed, even those with one of its sides.
+- A ring that meets no other isn't inside out, in an AREA or a SURFACE. If its overlap is larger than
+  the rest of it, its area is the overlap less the rest, and what's around it is written.
 - Two arcs between the same ends may be too close to tell apart. If their sliver comes out with no
   area or inside out, both are set aside and reported in the same way.
 - A record whose AREA is OPTIONAL and undefined has no parcel, and that isn't a problem.
+- A SURFACE's line names its record, which has to be in the same TOPI section, before or after it.
+  A line whose record is undefined or isn't there is reported by its OBJE row, and costs no surface.
+- Among one record's lines, the rules for an AREA's boundaries hold. No reference point holds an end
+  back, since a surface has none.
+- A surface is written only if its lines have no fault, and once they're joined, all of their segments
+  lie on one outer ring and its holes. A hole needs no owner. Two holes can't share a segment.
+- A record that's left out is reported once for each SURFACE that it loses, with its id and the
+  reason, and so is each fault in its lines. One with no lines is reported unless that's OPTIONAL.
+- Within a TOPI section, layers come in the model's order, whatever the order of the `--layer` names.
+  Nothing is reported of a layer that isn't chosen, not even its lost heights.
 - Each TOPI section is assembled by itself, even if its topic comes again.
 - A value that doesn't fit its type, a wrong number of fields or a repeated record id refuses the
-  file, whichever table it's in. The ids of boundary lines and the heights of all lines' points aren't
+  file, whichever table it's in. Boundary lines' own ids and the heights of all lines' points aren't
   used, and aren't checked.
 - A straight is reported by the line of the LIPT that ends it, an arc by the line of its ARCP, and
   an area with no point by one of its segments.
