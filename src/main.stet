@@ -16,7 +16,7 @@ import ./remark { Remark }
 data Options {
   model: cli.File,            // the model, an .ili file
   transfer: cli.File,         // the data, an .itf file
-  layer: Text?,               // assemble only this Topic, Topic.Table or Topic.Table.Attribute
+  layers: List<Text>,         // assemble only this Topic, Topic.Table or Topic.Table.Attribute
   tolerance: Text = "0.002",  // how far a line's end may move to join another
   epsg: EpsgCode?,            // the coordinate system to name in the output, such as 2056 for LV95
 }
@@ -26,7 +26,7 @@ type EpsgCode = Int where it > 0
 Options is cli.Cli {
   model as "MODEL",
   transfer as "TRANSFER",
-  layer as "--layer NAME",
+  layers as "--layer NAME",
   tolerance as "--tolerance METRES",
   epsg as "--epsg CODE"
 }
@@ -55,19 +55,18 @@ fn read_text(file: cli.File) -> Text {
   if bytes.utf8() is some(text) { text } else { Text.from_latin1(bytes) }
 }
 
-fn chosen_layers(declared: Model, wanted: Text?) -> List<Layer> {
+fn chosen_layers(declared: Model, names: [Text]) -> List<Layer> {
   layers = parcels.layers_of(declared)
   if layers.is_empty() {
     fail refusal("the model has no AREA attribute, so there's nothing to assemble")
   }
 
-  name = wanted else return layers
-  chosen = layers.filter(layer => layer.is_named(name))
-  if chosen.is_empty() {
+  if names.is_empty() { return layers }
+  if names.first_where(name => not layers.any(layer => layer.is_named(name))) is some(name) {
     fail refusal("there's no layer {name}, only {layers.map(layer => layer.name).join(", ")}")
   }
 
-  chosen
+  layers.filter(layer => names.any(name => layer.is_named(name)))
 }
 
 fn run(options: Options) -> Exit {
@@ -94,7 +93,7 @@ fn run(options: Options) -> Exit {
   }
 
   for remark in declared.skipped { tell(located(options.model, remark)) }
-  layers = chosen_layers(declared, options.layer)
+  layers = chosen_layers(declared, options.layers)
   baskets = transfer.read_transfer(read_text(options.transfer), declared) catch Remark(remark) {
     fail Stop { exit: :refused, message: located(options.transfer, remark) }
   }

@@ -47,6 +47,18 @@ test "the example, whose points are a millimetre to either side of an arc" with 
   })
 }
 
+test "a layer that's named twice is written once, and each name has to choose one" with scenarios {
+  with_tool(() => {
+    expect run_command("--layer Liegenschaften m.ili t.itf --layer Liegenschaften.Liegenschaft")
+      == run_command("m.ili t.itf")
+    for names in ["Roads --layer Liegenschaften", "Liegenschaften --layer Roads"] {
+      expect run_command("m.ili t.itf --layer {names}") == refused(
+        "itf-parcels: there's no layer Roads, only Liegenschaften.Liegenschaft.Geometrie"
+      )
+    }
+  })
+}
+
 test "problems are reported by line, and the sound parcels are still written" with scenarios {
   with_tool(() => {
     result = run_changed("2600049.999", "2600021.000")
