@@ -1,7 +1,7 @@
 // Reads an ITF transfer file, by the model that describes it.
 import /src/geometry/plane { Point }
 import /src/geometry/segment { Segment }
-import ./kinds { Attribute, Dimensions, Lines }
+import ./kinds { Attribute, Dimensions, Kind, Lines }
 import ./model { Coding, Model, Table, Topic }
 import ./rows { Row, Rows }
 import ./values { Value }
@@ -9,8 +9,9 @@ import ./values { Value }
 // One TOPI section. A file may have several for the same topic, and each stands alone.
 pub data Basket {
   topic: Topic,
-  records: Map<Text, Records>,        // by the table's name
-  boundaries: Map<Text, List<Line>>,  // by the line table's name
+  records: Map<Text, Records>,                  // by the table's name
+  boundaries: Map<Text, List<Line>>,            // by the name of an AREA's line table
+  surface_lines: Map<Text, List<SurfaceLine>>,  // by the name of a SURFACE's line table
 }
 
 // A table's records by their ids, in the order of the file.
@@ -20,6 +21,13 @@ pub data Record { line: Int, values: List<Value> }
 
 // The pieces from an STPT row to its ELIN, each starting where the one before it ends.
 pub type Line = List<Piece>
+
+// One of a surface's lines. Those that are undefined aren't kept.
+pub data SurfaceLine {
+  owner: Text?,  // its record's id, unless that's undefined
+  line: Int,     // of its OBJE row
+  pieces: Line,
+}
 
 // A segment, and the line of its ARCP row, or for a straight, of the LIPT row that ends it.
 pub data Piece { segment: Segment, line: Int }
@@ -62,7 +70,7 @@ fn read_basket(edit rows: Rows, model: Model) -> Basket {
   topic = model.topics.first_where(it => it.name == name)
     else fail row.remark("the model has no topic {name}")
 
-  var basket = Basket { topic, records: Map(), boundaries: Map() }
+  var basket = Basket { topic, records: Map(), boundaries: Map(), surface_lines: Map() }
   while not rows.is_at("ETOP") {
     if not rows.is_at("TABL") { fail rows.unexpected("TABL or ETOP") }
     basket.read_table(edit rows, model.coding)
@@ -75,29 +83,30 @@ fn read_basket(edit rows: Rows, model: Model) -> Basket {
 fn Basket.read_table(edit self, edit rows: Rows, coding: Coding) {
   row = rows.next("TABL")
   name = row.name()
-  if @records.has(name) or @boundaries.has(name) {
+  if @records.has(name) or @boundaries.has(name) or @surface_lines.has(name) {
     fail row.remark("the table {name} comes twice in this topic")
   }
 
   if @topic.table(name) is some(declared) {
     @records[name] = read_records(edit rows, declared, coding)
   } else {
-    (lines, ids) =
-      line_table(@topic, name) else fail row.remark("the topic {@topic.name} has no table {name}")
-    @boundaries[name] = read_boundaries(edit rows, lines, ids, coding)
+    match line_table(@topic, name) {
+      some(:area(lines)) => @boundaries[name] = read_boundaries(edit rows, lines, coding)
+      some(:surface(lines)) => @surface_lines[name] = read_surface_lines(edit rows, lines, coding)
+      else => fail row.remark("the topic {@topic.name} has no table {name}")
+    }
   }
 
   if not rows.is_at("ETAB") { fail rows.unexpected("OBJE or ETAB") }
   rows.need("ETAB")
 }
 
-// A line table's type, and how many ids its rows start with. A surface's line names its owner too.
-fn line_table(topic: Topic, name: Str) -> (Lines, Size)? {
+// The type of the attribute whose lines come in this table.
+fn line_table(topic: Topic, name: Str) -> Kind? {
   for owner in topic.tables {
     for attribute in owner.attributes {
       if line_table_name(owner, attribute) != name { continue }
-      if attribute.kind is :area(lines) { return (lines, 1) }
-      if attribute.kind is :surface(lines) { return (lines, 2) }
+      if attribute.kind is :area(_) | :surface(_) { return attribute.kind }
     }
   }
 
@@ -124,14 +133,28 @@ fn read_records(edit rows: Rows, declared: Table, coding: Coding) -> Records {
   records
 }
 
-fn read_boundaries(edit rows: Rows, lines: Lines, ids: Size, coding: Coding) -> List<Line> {
+fn read_boundaries(edit rows: Rows, lines: Lines, coding: Coding) -> List<Line> {
   var boundaries = List<Line>()
   while rows.is_at("OBJE") {
-    _ = values.read_values(rows.next("OBJE"), ids, lines.attributes, coding)
+    _ = values.read_values(rows.next("OBJE"), 1, lines.attributes, coding)
     boundaries.push(read_line(edit rows, lines.dimensions))
   }
 
   boundaries
+}
+
+fn read_surface_lines(edit rows: Rows, lines: Lines, coding: Coding) -> List<SurfaceLine> {
+  var found = List<SurfaceLine>()
+  while rows.is_at("OBJE") {
+    row = rows.next("OBJE")
+    _ = values.read_values(row, 2, lines.attributes, coding)
+    owner: Text? = if row.fields[1] == coding.undefined { none } else { row.fields[1] }
+    is_defined = not rows.is_at("ELIN")
+    pieces = read_line(edit rows, lines.dimensions)
+    if is_defined { found.push(SurfaceLine { owner, line: row.line, pieces }) }
+  }
+
+  found
 }
 
 // A line that's undefined has only its ELIN. A repeated point is dropped, since an end that's given

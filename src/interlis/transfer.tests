@@ -1,4 +1,5 @@
 import /src/geometry/shapes { arc, straight }
+import /src/remark { Remark }
 import /src/village
 
 // The remark that the example gets once `before` is replaced in it.
@@ -37,7 +38,30 @@ test "polylines, surfaces, heights and a repeated topic" {
   expect baskets.size == 2
   expect baskets[0].records.get("A")?.get("a")?.values
     == [:undefined, :undefined, :undefined, :number("7")]
-  expect baskets[0].boundaries.get("A_S") == [[Piece { segment: straight(0, 0, 3, 0), line: 15 }]]
+  expect baskets[0].surface_lines.get("A_S") == [
+    SurfaceLine {
+      owner: "a",
+      line: 13,
+      pieces: [Piece { segment: straight(0, 0, 3, 0), line: 15 }],
+    },
+  ]
+}
+
+// Reads these tables by the example's model, with a SURFACE in place of its AREA.
+fn with_surface(tables: Str) -> List<Basket> {
+  read_transfer(
+    "MTID x;MODL Village;TOPI Liegenschaften;{tables};ETOP;EMOD;ENDE".replace(";", "\n"),
+    model.read_model(village.model_text().replace("AREA", "SURFACE")),
+  )
+}
+
+test "a surface's line keeps its record's id, and one that's undefined is no line" {
+  rows = "TABL Liegenschaft_Geometrie;OBJE 1 a 0;ELIN;OBJE 2 @ 1;STPT 0 0;LIPT 1 1;ELIN;"
+    + "OBJE 3 b_c @;STPT 0 0;LIPT 0 0;ELIN;ETAB"
+  [lines] = with_surface(rows)[0].surface_lines.values() else panic("expected one line table")
+  expect lines.map(it => (it.owner, it.line, it.pieces.size)) == [(none, 7, 1), ("b_c", 11, 0)]
+  expect with_surface("{rows};{rows}") fails Remark { line: 16, .. }
+  expect with_surface(rows.replace("OBJE 2 @", "OBJE 2")) fails Remark { line: 7, .. }
 }
 
 test refusal {
