@@ -138,3 +138,28 @@ pub fn Board.size_of(self, region: Set<Cell>) -> F64 {
   (F64(region.size * cell * cell) + F64(gained) * bulge)
     * F64(@tilt.0 * @tilt.0 + @tilt.1 * @tilt.1)
 }
+
+// One region of a random board by itself, which a few other cells or fences may spoil.
+pub fn random_surface(edit rng: random.Rng) -> Board {
+  var board = random_board(edit rng)
+  region = board.flood((rng.below(cells), rng.below(cells)))
+  for place, edit colour in board.colours {
+    colour = if region.has(place) { 1 } else { 0 }
+  }
+
+  for _ in 0..rng.below(3) {
+    board.colours[(rng.below(cells), rng.below(cells))] = rng.below(3)
+  }
+
+  borders = board.borders()
+  board.bulges.retain((border, _) => borders.has(border))
+  if rng.chance(0.1) { board.add_fences(edit rng) }
+
+  board
+}
+
+// The region that's on just one side of every border.
+pub fn Board.sole_region(self) -> Set<Cell>? {
+  borders = @borders()
+  @regions().first_where(region => borders.all(((a, b)) => region.has(a) != region.has(b)))
+}
