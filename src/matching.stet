@@ -309,7 +309,7 @@ fn unowned_areas(
   problems
 }
 
-fn linework_of(boundaries: [Line]) -> Linework { Linework(shapes_of(boundaries)) }
+pub fn linework_of(boundaries: [Line]) -> Linework { Linework(shapes_of(boundaries)) }
 
 // The lines, without their line numbers.
 fn shapes_of(boundaries: [Line]) -> List<List<Segment>> {
@@ -320,7 +320,7 @@ fn shapes_of(boundaries: [Line]) -> List<List<Segment>> {
 }
 
 // For each segment of the linework, the first line of the file that gives it.
-fn first_lines(lines: Linework, boundaries: [Line]) -> List<Int> {
+pub fn first_lines(lines: Linework, boundaries: [Line]) -> List<Int> {
   var firsts = Map<Segment, Int>()
   for boundary in boundaries {
     for piece in boundary {
@@ -331,7 +331,7 @@ fn first_lines(lines: Linework, boundaries: [Line]) -> List<Int> {
   lines.segments.map(segment => firsts.get(segment) else panic("each segment came from a piece"))
 }
 
-fn describe(fault: Fault, line_numbers: [Int]) -> Remark {
+pub fn describe(fault: Fault, line_numbers: [Int]) -> Remark {
   (id, message) = match fault {
     :bad_arc(id) => (id, "this arc's three points make no circle, or one that's out of range")
     :crossing(id, other, point) => (
