@@ -12,7 +12,7 @@ import ./numbers
 import ./parcels { Layer }
 import ./remark { Remark }
 
-// Assembles the parcels of an INTERLIS 1 transfer, and writes them as GeoJSON.
+// Assembles the parcels and surfaces of an INTERLIS 1 transfer, and writes them as GeoJSON.
 data Options {
   model: cli.File,            // the model, an .ili file
   transfer: cli.File,         // the data, an .itf file
@@ -58,7 +58,7 @@ fn read_text(file: cli.File) -> Text {
 fn chosen_layers(declared: Model, names: [Text]) -> List<Layer> {
   layers = parcels.layers_of(declared)
   if layers.is_empty() {
-    fail refusal("the model has no AREA attribute, so there's nothing to assemble")
+    fail refusal("the model has no AREA or SURFACE attribute, so there's nothing to assemble")
   }
 
   if names.is_empty() { return layers }

@@ -602,6 +602,209 @@ test "with gaps and faults, no record goes missing, and order and direction chan
   })
 }
 
+// Survey perimeters, parcels and rights, as in the cases that the owner gave for surfaces.
+const line_form = "WITH (STRAIGHTS, ARCS) VERTEX COORD2 0 0 9 9 WITHOUT OVERLAPS > 0.050"
+const rights_table: Text = "TABLE R = Nummer: TEXT*12; G: SURFACE {line_form}; NO IDENT END R;"
+const cadastre_tables: Text = """
+  TABLE N = Name: TEXT*12; Perimeter: OPTIONAL SURFACE {line_form}; NO IDENT END N;
+  TABLE P = Nummer: TEXT*12; G: AREA {line_form}; NO IDENT END P;
+  TABLE R =
+    Von: -> N;
+    G: SURFACE {line_form} LINEATTR = Art: OPTIONAL (streitig, unvollstaendig); END;
+    Nummer: TEXT*12;
+  NO IDENT END R;
+  """
+
+// Runs a topic with these tables. Its rows each end in a semicolon, and start on line 4.
+fn run_topic(tables: Str, rows: Str, options: Str = "") -> CommandResult {
+  coding = "CODE BLANK = DEFAULT, UNDEFINED = DEFAULT, CONTINUE = DEFAULT; TID = ANY; END."
+  write_file("m.ili", "TRANSFER T; MODEL M TOPIC L = {tables} END L. END M. FORMAT FREE; {coding}")
+  write_file("t.itf", "MTID T;MODL M;TOPI L;{rows}ETOP;EMOD;ENDE".replace(";", "\n"))
+  run_command("m.ili t.itf {options}")
+}
+
+// Each line has the fields that follow its id, and then its rows.
+fn line_table(name: Str, lines: [Text]) -> Text {
+  "TABL {name};{List.filled_by(lines.size, i => "OBJE {101 + i} {lines[i]};ELIN;").join("")}ETAB;"
+}
+
+fn box(west: Int, south: Int, east: Int, north: Int) -> Text {
+  "STPT {west} {south};LIPT {east} {south};LIPT {east} {north};LIPT {west} {north};"
+    + "LIPT {west} {south}"
+}
+
+// Each feature's properties as they're written, but without quotes.
+fn properties(output: Str) -> List<Text> {
+  output.lines().filter_map(row => {
+    rest = try row.cut_text(`"properties":{`).1
+    rest.cut('}').0.replace(`"`, "")
+  })
+}
+
+fn one_parcel() -> Text {
+  line_table("P_G", [";{field}"]) + "TABL P;OBJE 0 n0 10 10;ETAB;"
+}
+
+test "layers of both kinds come in the model's order, and surfaces in their records'"
+    with scenarios {
+  rows = "TABL R;OBJE 2 1 r2;OBJE 1 1 r1;ETAB;"
+    + line_table("R_G", [
+      "1 @;STPT 5 5;LIPT 20 5;LIPT 20 20",
+      "2 @;{box(15, 15, 40, 25)}",
+      "1 @;STPT 5 5;LIPT 5 20;LIPT 20 20",
+    ])
+    + one_parcel()
+    + "TABL N;OBJE 1 a;ETAB;"
+    + line_table("N_Perimeter", ["1;{field}"])
+  with_tool(() => {
+    result = run_topic(cadastre_tables, rows)
+    expect result.exit_code == 0 and result.stderr == ""
+    expect properties(result.stdout) == [
+      "_layer:L.N.Perimeter,_id:1,_area:900.0000,Name:a",
+      "_layer:L.P.G,_id:0,_area:900.0000,Nummer:n0,G:[10,10]",
+      "_layer:L.R.G,_id:2,_area:250.0000,Von:1,Von.Name:a,Nummer:r2",
+      "_layer:L.R.G,_id:1,_area:225.0000,Von:1,Von.Name:a,Nummer:r1",
+    ]
+  })
+}
+
+test "a surface has the rings that its lines give for an AREA" with scenarios {
+  curved: List<Text> = [
+    box(5, 2, 10, 6),
+    "STPT 20 8;ARCP 21 4;LIPT 20 0",
+    "STPT 0.001 0;LIPT 20 0",
+    "STPT 0 0;LIPT 0 8;LIPT 20 8",
+  ]
+
+  touching: List<Text> = [field, "STPT 0 0;LIPT 20 10;LIPT 10 20;LIPT 0 0", "STPT 30 30;LIPT 30 0"]
+  with_tool(() => {
+    for (lines, size) in [(curved, "145.3994"), (touching, "750.0000")] {
+      result = run_topic(
+        rights_table,
+        "TABL R;OBJE 1 r1;ETAB;" + line_table("R_G", lines.map(line => "1;{line}")),
+      )
+      expect result.exit_code == 0 and result.stderr == ""
+      expect properties(result.stdout) == ["_layer:L.R.G,_id:1,_area:{size},Nummer:r1"]
+
+      parcel = run_topic(
+        cadastre_tables,
+        "TABL P;OBJE 1 n1 1 7;ETAB;" + line_table("P_G", lines.map(line => ";{line}")),
+      )
+      expect result.stdout.cut_text("geometry").1 == parcel.stdout.cut_text("geometry").1
+    }
+  })
+}
+
+// Each written record with its area, and the lines of the reports, of a run that has problems. The
+// records 1, 2 and so on are on lines 5, 6 and so on.
+fn faulty_rights(count: Size, lines: [Text], options: Str = "") -> (List<(Int, F64)>, List<Int>) {
+  records = List.filled_by(count, i => "OBJE {i + 1} r;").join("")
+  result = run_topic(rights_table, "TABL R;{records}ETAB;{line_table("R_G", lines)}", options)
+  expect result.exit_code == 1
+  (written_areas(result.stdout), reports(result.stderr).map(report => report.0))
+}
+
+test "a surface doesn't borrow its neighbour's line, or join its points" with scenarios {
+  lines: List<Text> = [
+    "1;STPT 10 0;LIPT 0 0;LIPT 0 10;LIPT 10 10",
+    "2;{box(10, 0, 20, 10)}",
+    "3;{box(20, 0, 30, 10).replace("20", "20.001")}",
+  ]
+
+  with_tool(() => {
+    expect faulty_rights(3, lines) == ([(2, 100.0), (3, 99.99)], [5, 12, 14])
+  })
+}
+
+test "no part of a surface is picked if any of its segments is off its rings" with scenarios {
+  ring = box(0, 0, 10, 10)
+  lines: List<Text> = [
+    "1;{ring}",
+    "1;{box(20, 0, 25, 5)}",
+    "2;{field}",
+    "2;{box(5, 5, 25, 25)}",
+    "2;{pond}",
+    "3;{ring}",
+    "3;STPT 0 0;LIPT 10 10",
+    "4;{ring}",
+    "4;STPT 20 0;LIPT 30 0",
+    "5;{ring}",
+    "5;STPT 20 0;LIPT 30 10;LIPT 30 0;LIPT 20 10;LIPT 20 0",
+    "6;{ring}",
+  ]
+
+  with_tool(() => {
+    expect faulty_rights(6, lines) == ([(6, 100.0)], [5, 6, 7, 8, 9, 68, 68, 79])
+  })
+}
+
+test "a line needs a record, and a record needs a line that's defined" with scenarios {
+  with_tool(() => {
+    expect faulty_rights(1, ["1;{field}", "9;{pond}"]) == ([(1, 900.0)], [15])
+    expect faulty_rights(2, ["1", "2;{pond}", "9"]) == ([(2, 100.0)], [5])
+    expect run_topic(rights_table, line_table("R_G", ["1;{pond}"])).stderr
+      == "t.itf:5: this line belongs to record 1, which isn't there\n"
+    expect run_topic(rights_table, line_table("R_G", ["@;{pond}"]) + "TABL R;OBJE @ r;ETAB;").stderr
+      == "t.itf:5: this line's record is undefined\n"
+        + "t.itf:14: record @ has no surface for G, since it has no lines\n"
+  })
+}
+
+test "a surface's gap stays open if the tolerance is less" with scenarios {
+  with_tool(() => {
+    expect faulty_rights(2, ["1;{pond}.001", "2;{pond}.002"], "--tolerance 0.001")
+      == ([(1, 100.0)], [6, 18, 21])
+  })
+}
+
+test "a surface's lines may come first, and belong to their own TOPI section" with scenarios {
+  rows = "TABL N;OBJE 1 a;ETAB;{line_table("R_G", ["1 0;{field}"])}TABL R;OBJE 1 1 r1;ETAB;"
+    + "ETOP;TOPI L;TABL N;OBJE 1 b;ETAB;{line_table("N_Perimeter", ["1"])}"
+    + "TABL R;OBJE 1 1 r1;ETAB;{line_table("R_G", ["1 @;{pond}"])}"
+  with_tool(() => {
+    result = run_topic(cadastre_tables, rows)
+    expect result.exit_code == 0 and result.stderr == ""
+    expect properties(result.stdout) == [
+      "_layer:L.R.G,_id:1,_area:900.0000,Von:1,Von.Name:a,Nummer:r1",
+      "_layer:L.R.G,_id:1,_area:100.0000,Von:1,Von.Name:b,Nummer:r1",
+    ]
+  })
+}
+
+test "chosen layers keep their order, and another's problems aren't reported" with scenarios {
+  rows = "TABL N;OBJE 1 a;ETAB;{line_table("N_Perimeter", ["1;STPT 0 0;LIPT 30 0", "9;{pond}"])}"
+    + "{one_parcel()}TABL R;OBJE 1 1 r1;ETAB;{line_table("R_G", ["1 @;{box(5, 5, 20, 20)}"])}"
+  with_tool(() => {
+    expect run_topic(cadastre_tables, rows).exit_code == 1
+    result = run_topic(cadastre_tables, rows, "--layer L.R --layer L.P --layer L.R.G")
+    expect result.exit_code == 0 and result.stderr == ""
+    expect properties(result.stdout) == [
+      "_layer:L.P.G,_id:0,_area:900.0000,Nummer:n0,G:[10,10]",
+      "_layer:L.R.G,_id:1,_area:225.0000,Von:1,Von.Name:a,Nummer:r1",
+    ]
+  })
+}
+
+test "a table's layers are assembled apart, and its broken reference is reported once"
+    with scenarios {
+  tables = "TABLE R = Von: -> R; A: SURFACE {line_form}; B: AREA {line_form};"
+    + " C: SURFACE {line_form}; NO IDENT END R;"
+  rows =
+    "TABL R;OBJE 1 9 5 5;ETAB;{line_table("R_B", [";{field}"])}{line_table("R_C", ["1;{pond}"])}"
+  broken = "t.itf:5: Von refers to record 9 of R, which isn't there\n"
+  with_tool(() => {
+    result = run_topic(tables, rows)
+    expect result.stderr
+      == "{broken}t.itf:5: record 1 has no surface for A, since it has no lines\n"
+    expect properties(result.stdout) == [
+      "_layer:L.R.B,_id:1,_area:900.0000,Von:9,B:[5,5]",
+      "_layer:L.R.C,_id:1,_area:100.0000,Von:9,B:[5,5]",
+    ]
+
+    expect run_topic(tables, rows, "--layer L.R.C").stderr == broken
+  })
+}
+
 test "text may be in UTF-8 or Latin-1, and lines may end in CR LF" with scenarios {
   with_tool(() => {
     result = run_changed("Matte", "Mühle")
@@ -633,9 +836,10 @@ test "what can't be read is refused, and nothing is written" with scenarios {
       == refused("itf-parcels: there's no layer Roads, only Liegenschaften.Liegenschaft.Geometrie")
     expect run_changed("OBJE 4 @", "EDGE 4") == refused("t.itf:32: unsupported: the EDGE record")
 
-    write_file("m.ili", village.model_text().replace("AREA", "SURFACE"))
-    expect run_command("m.ili t.itf")
-      == refused("itf-parcels: the model has no AREA attribute, so there's nothing to assemble")
+    write_file("m.ili", village.model_text().replace("AREA", "POLYLINE"))
+    expect run_command("m.ili t.itf") == refused(
+      "itf-parcels: the model has no AREA or SURFACE attribute, so there's nothing to assemble"
+    )
   })
 }
 

@@ -1,4 +1,5 @@
-// Turns the records of each table that has an AREA attribute into parcels.
+// Turns the records of each table that has an AREA or a SURFACE attribute into parcels. A surface
+// is written in the same form, so from here on it counts as a parcel too.
 import ./geometry/areas { Area }
 import ./geometry/plane { Length, Point }
 import ./interlis/kinds { Attribute, Lines }
@@ -7,8 +8,9 @@ import ./interlis/transfer { Basket, Record, Records, line_table_name }
 import ./interlis/values { Value }
 import ./matching { Claimant, Matching, is_reported }
 import ./remark { Remark }
+import ./surfaces
 
-// One AREA attribute. Its areas are assembled apart from any other's.
+// One AREA or SURFACE attribute. Its lines are assembled apart from any other's.
 pub data Layer {
   name: Text,  // as Topic.Table.Attribute
   topic: Text,
@@ -25,9 +27,9 @@ pub data Survey {
 }
 
 pub fn layers_of(model: Model) -> List<Layer> {
-  // No AREA attribute is passed over.
+  // No AREA or SURFACE attribute is passed over.
   claim every topic in model.topics, owner in topic.tables, column, attribute in owner.attributes {
-    if attribute.kind is :area(lines) {
+    if attribute.kind is :area(lines) | :surface(lines) {
       any layer in result {
         layer.topic == topic.name
           and layer.owner == owner
@@ -41,7 +43,7 @@ pub fn layers_of(model: Model) -> List<Layer> {
   for topic in model.topics {
     for owner in topic.tables {
       for column, attribute in owner.attributes {
-        :area(lines) = attribute.kind else continue
+        (:area(lines) | :surface(lines)) = attribute.kind else continue
         name = "{topic.name}.{owner.name}.{attribute.name}"
         layers.push(Layer { name, topic: topic.name, owner, column, lines })
       }
@@ -138,6 +140,21 @@ fn Survey.add_layer(edit self, basket: Basket, layer: Layer, tolerance: Length) 
 }
 
 fn match_layer(basket: Basket, layer: Layer, tolerance: Length) -> Matching {
+  if layer.owner.attributes[layer.column].kind is :surface(_) {
+    match_surface_layer(basket, layer, tolerance)
+  } else {
+    match_area_layer(basket, layer, tolerance)
+  }
+}
+
+fn match_surface_layer(basket: Basket, layer: Layer, tolerance: Length) -> Matching {
+  attribute = layer.owner.attributes[layer.column]
+  records = basket.records.get(layer.owner.name) else Records()
+  lines = basket.surface_lines.get(line_table_name(layer.owner, attribute)) else []
+  surfaces.match_surfaces(lines, records, attribute, tolerance, layer.lines.max_overlap)
+}
+
+fn match_area_layer(basket: Basket, layer: Layer, tolerance: Length) -> Matching {
   spec in_layer = matching.match_areas(
     basket.boundaries.get(line_table_name(layer.owner, layer.owner.attributes[layer.column]))
       else [],
@@ -260,10 +277,11 @@ pub fn omissions(baskets: [Basket], layers: [Layer]) -> List<Remark> {
   for basket in baskets {
     for owner in basket.topic.tables {
       if basket.records.get(owner.name)?.size is none | some(0) { continue }
-      is_written =
-        layers.any(layer => layer.topic == basket.topic.name and layer.owner.name == owner.name)
-      for attribute in owner.attributes {
-        what = omission(attribute, is_written) else continue
+      chosen =
+        layers.filter(layer => layer.topic == basket.topic.name and layer.owner.name == owner.name)
+      if chosen.is_empty() { continue }
+      for column, attribute in owner.attributes {
+        what = omission(attribute, chosen.any(layer => layer.column == column)) else continue
         message = "unsupported: {owner.name}.{attribute.name} {what}"
         remarks.push_unique(Remark { line: attribute.line, message })
       }
@@ -273,11 +291,11 @@ pub fn omissions(baskets: [Basket], layers: [Layer]) -> List<Remark> {
   remarks
 }
 
-fn omission(attribute: Attribute, is_written: Bool) -> Text? {
+fn omission(attribute: Attribute, is_chosen: Bool) -> Text? {
   match attribute.kind {
-    :surface(_) => "is a SURFACE, which isn't assembled"
-    :polyline(_) if is_written => "is a POLYLINE, which isn't written"
-    :area(lines) if is_written and lines.dimensions == 3 => "has heights, which its boundaries lose"
+    :polyline(_) => "is a POLYLINE, which isn't written"
+    :area(lines) | :surface(lines) if is_chosen and lines.dimensions == 3 =>
+      "has heights, which its boundaries lose"
     else => none
   }
 }

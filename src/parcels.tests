@@ -62,9 +62,14 @@ test "geometry that's left out is reported by its line in the model" {
     model.read_model(village.model_text().replace("MODEL Village", "MODEL Village {topic}"))
   text =
     "MTID x;MODL Village;TOPI T;TABL U;OBJE 1 0 0 0;ELIN;ETAB;ETOP;EMOD;ENDE".replace(";", "\n")
-  expect omissions(transfer.read_transfer(text, declared), layers_of(declared)) == [
+  (baskets, layers) = (transfer.read_transfer(text, declared), layers_of(declared))
+  expect omissions(baskets, layers) == [
     Remark { line: 7, message: "unsupported: U.A has heights, which its boundaries lose" },
     Remark { line: 8, message: "unsupported: U.B is a POLYLINE, which isn't written" },
-    Remark { line: 9, message: "unsupported: U.C is a SURFACE, which isn't assembled" },
+    Remark { line: 9, message: "unsupported: U.C has heights, which its boundaries lose" },
   ]
+
+  expect omissions(baskets, layers[..1]).map(remark => remark.line) == [7, 8]
+  expect omissions(baskets, layers[1..]).map(remark => remark.line) == [8, 9]
+  expect omissions(baskets, layers[2..]) == []
 }
