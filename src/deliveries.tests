@@ -16,17 +16,19 @@ pub fn transfer_text(lines: [Polyline], points: [Point?]) -> Text {
   }
 
   text.add("ETAB\nTABL Liegenschaft_Geometrie\n")
-  for id, line in lines {
-    text.add("OBJE {id} @\nSTPT {point_text(line[0].start)}\n")
-    for segment in line {
-      if segment.through is some(through) { text.add("ARCP {point_text(through)}\n") }
-      text.add("LIPT {point_text(segment.end)}\n")
-    }
+  for id, line in lines { text.add("OBJE {id} @\n{line_text(line)}\nELIN\n") }
+  text + "ETAB\nETOP\nEMOD\nENDE\n"
+}
 
-    text.add("ELIN\n")
+// The rows between a line's OBJE and its ELIN.
+pub fn line_text(line: Polyline) -> Text {
+  var text = "STPT {point_text(line[0].start)}"
+  for segment in line {
+    if segment.through is some(through) { text.add("\nARCP {point_text(through)}") }
+    text.add("\nLIPT {point_text(segment.end)}")
   }
 
-  text + "ETAB\nETOP\nEMOD\nENDE\n"
+  text
 }
 
 pub fn line_of_record(id: Int) -> Int { 8 + id }

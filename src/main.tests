@@ -805,6 +805,73 @@ test "a table's layers are assembled apart, and its broken reference is reported
   })
 }
 
+// A record's lines, and the board that they're the borders of, unless they've been damaged.
+data Right { lines: List<Polyline>, board: Board? }
+
+// Most of these are on the same grid, so their lines often coincide with another's, or nearly do.
+fn random_right(gap: Int, edit rng: random.Rng) -> Right {
+  var board = boards.random_surface(edit rng)
+  if rng.chance(0.7) { board.tilt = (1, 0) }
+  var segments = board.lines()
+  is_damaged = rng.chance(0.3)
+  if is_damaged { damage(edit segments, board, edit rng) }
+  var lines = deliveries.chained(segments, edit rng)
+  deliveries.open_gaps(edit lines, gap, edit rng)
+  Right { lines, board: if is_damaged { none } else { board } }
+}
+
+// Runs the lines of the records 0, 1 and so on, all mixed, and in any direction.
+fn run_mixed(owned: [List<Polyline>], edit rng: random.Rng) -> CommandResult {
+  var records = "", lines = List<Text>()
+  for id, own in owned {
+    records.add("OBJE {id} r;")
+    for line in deliveries.shuffled(own, edit rng) {
+      lines.push("{id};{deliveries.line_text(line)}")
+    }
+  }
+
+  rng.shuffle(edit lines)
+  run_topic(rights_table, "TABL R;{records}ETAB;{line_table("R_G", lines)}")
+}
+
+fn feature_of(output: Str, id: Int) -> Text? {
+  row = try output.lines().first_where(row => row.contains("\"_id\":\"{id}\""))
+  row.trim_suffix(",")
+}
+
+test "each surface is written or reported, whatever the other lines and their order" (seed: u64)
+    with scenarios {
+  set_time_limit(120s)
+  var rng = random.new(seed)
+  gap = rng.below(2)
+  rights = List.filled_by(3, _ => random_right(gap, edit rng))
+  owned = rights.map(right => right.lines)
+  with_tool(() => {
+    result = run_mixed(owned, edit rng)
+    (written, told) = (written_areas(result.stdout), reports(result.stderr))
+    expect result.exit_code == if told.is_empty() { 0 } else { 1 }
+    for id, right in rights {
+      sizes = written.filter(surface => surface.0 == id).map(surface => surface.1)
+      expect sizes.size + told.count(report => report.0 == 5 + id) == 1
+
+      board = right.board else continue
+      expect sizes.is_empty() == (board.sole_region() is none)
+
+      // A gap shifts a border by up to 2 mm, and a border is up to 340 m long.
+      region = board.sole_region() else continue
+      expect (sizes[0] - board.size_of(region)).abs()
+        <= 0.0001 + F64(gap * board.borders().size) * 0.002 * 340.0
+    }
+
+    alone = run_mixed([[], owned[1]], edit rng)
+    expect feature_of(alone.stdout, 1) == feature_of(result.stdout, 1)
+
+    other = run_mixed(owned, edit rng)
+    expect other.stdout == result.stdout and other.exit_code == result.exit_code
+    expect wordings(other.stderr) == wordings(result.stderr)
+  })
+}
+
 test "text may be in UTF-8 or Latin-1, and lines may end in CR LF" with scenarios {
   with_tool(() => {
     result = run_changed("Matte", "Mühle")
