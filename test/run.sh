@@ -23,6 +23,10 @@ expect_text() {
 expect_exit 0 out "$example/village.ili" "$example/village.itf"
 expect_text out '"_id":"11","_area":1801.0197,'
 
+expect_exit 0 out "$example/rights.ili" "$example/rights.itf"
+expect_text out '"_id":"11","_area":1600.0000,'
+expect_text out '"_id":"21","_area":200.0000,"Nummer":"901","Art":"Baurecht"}'
+
 sed 's/2600049.999/2600050.000/' "$example/village.itf" > edge.itf
 expect_exit 1 out "$example/village.ili" edge.itf
 expect_text err 'edge.itf:40: the reference point of record 11 at (2600050 1200020) is on a boundary'
