@@ -312,7 +312,7 @@ fn unowned_areas(
 pub fn linework_of(boundaries: [Line]) -> Linework { Linework(shapes_of(boundaries)) }
 
 // The lines, without their line numbers.
-fn shapes_of(boundaries: [Line]) -> List<List<Segment>> {
+pub fn shapes_of(boundaries: [Line]) -> List<List<Segment>> {
   claim result.size == boundaries.size
   claim every i, boundary in boundaries { result[i] == boundary.map(piece => piece.segment) }
 

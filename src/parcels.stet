@@ -140,6 +140,14 @@ fn Survey.add_layer(edit self, basket: Basket, layer: Layer, tolerance: Length) 
 }
 
 fn match_layer(basket: Basket, layer: Layer, tolerance: Length) -> Matching {
+  claim if layer.owner.attributes.get(layer.column)?.kind is some(:surface(_)) {
+    identical(result, match_surface_layer(basket, layer, tolerance))
+  } else {
+    identical(result, match_area_layer(basket, layer, tolerance))
+  }
+
+  claim every id, _ in result.parcels { basket.records.get(layer.owner.name)?.has(id) == true }
+
   if layer.owner.attributes[layer.column].kind is :surface(_) {
     match_surface_layer(basket, layer, tolerance)
   } else {
@@ -148,6 +156,18 @@ fn match_layer(basket: Basket, layer: Layer, tolerance: Length) -> Matching {
 }
 
 fn match_surface_layer(basket: Basket, layer: Layer, tolerance: Length) -> Matching {
+  spec declared = layer.owner.attributes[layer.column]
+  claim identical(
+    result,
+    surfaces.match_surfaces(
+      basket.surface_lines.get(line_table_name(layer.owner, declared)) else [],
+      basket.records.get(layer.owner.name) else Records(),
+      declared,
+      tolerance,
+      layer.lines.max_overlap,
+    ),
+  )
+
   attribute = layer.owner.attributes[layer.column]
   records = basket.records.get(layer.owner.name) else Records()
   lines = basket.surface_lines.get(line_table_name(layer.owner, attribute)) else []

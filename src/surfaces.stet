@@ -1,12 +1,47 @@
 // Gives each record the surface that its own lines make, and words what's wrong.
 import ./geometry/areas { Area }
 import ./geometry/assembly
+import ./geometry/linework { all_among }
 import ./geometry/plane { Length }
 import ./geometry/polygon { Flaw }
 import ./interlis/kinds { Attribute }
 import ./interlis/transfer { Line, Records, SurfaceLine }
-import ./matching { Matching, describe, first_lines, linework_of }
+import ./matching { Matching, describe, first_lines, linework_of, shapes_of }
 import ./remark { Remark }
+
+// The lines that name this record.
+spec fn lines_of(id: Text, lines: [SurfaceLine]) -> [SurfaceLine] {
+  lines.filter(it => it.owner == some(id))
+}
+
+spec fn has_line(problems: [Remark], line: Int) -> Bool {
+  any problem in problems { problem.line == line }
+}
+
+// Whether the record has this surface, or else has none and is reported along with these faults.
+spec fn has_outcome(matched: Matching, id: Text, line: Int, outcome: Outcome) -> Bool {
+  match outcome {
+    :sound(area) => matched.parcels.get(id) is some(kept) and identical(kept, area)
+    :left_out(_, faults) => not matched.parcels.has(id)
+      and has_line(matched.problems, line)
+      and every fault in faults { matched.problems.has(fault) }
+  }
+}
+
+spec fn is_settled(
+  matched: Matching,
+  id: Text,
+  line: Int,
+  own: [SurfaceLine],
+  attribute: Attribute,
+  tolerance: Length,
+  max_overlap: Length,
+) -> Bool {
+  if own.is_empty() and attribute.is_optional { return not matched.parcels.has(id) }
+
+  surface_of(pieces_of(own), tolerance, max_overlap) returns _
+    and has_outcome(matched, id, line, surface_of(pieces_of(own), tolerance, max_overlap))
+}
 
 pub fn match_surfaces(
   lines: [SurfaceLine],
@@ -15,27 +50,64 @@ pub fn match_surfaces(
   tolerance: Length,
   max_overlap: Length,
 ) -> Matching {
-  var parcels = Map<Text, Area>(), problems = ownerless_lines(lines, records)
+  // A record gets what all of its own lines make, and no other line has a say.
+  claim every id, record in records {
+    is_settled(result, id, record.line, lines_of(id, lines), attribute, tolerance, max_overlap)
+  }
+
+  // No record or line goes missing in silence, and no surface is made up.
+  claim every id, record in records {
+    if not attribute.is_optional or (any given in lines { given.owner == some(id) }) {
+      result.parcels.has(id) or has_line(result.problems, record.line)
+    }
+  }
+
+  claim every given in lines {
+    (given.owner is some(id) and records.has(id)) or has_line(result.problems, given.line)
+  }
+
+  claim every id, _ in result.parcels { records.has(id) }
+
+  var matched = Matching { parcels: Map(), problems: ownerless_lines(lines, records) }
   by_owner = lines.group_by(it => it.owner)
   for id, record in records {
+    invariant every key, _ in matched.parcels { records.has(key) and not _rest.has(key) }
+    invariant every key, done in records {
+      _rest.has(key)
+        or is_settled(
+          matched,
+          key,
+          done.line,
+          lines_of(key, lines),
+          attribute,
+          tolerance,
+          max_overlap,
+        )
+    }
+
     own = by_owner.get(some(id)) else []
+    prove identical(own, lines_of(id, lines))
     if own.is_empty() and attribute.is_optional { continue }
     match surface_of(pieces_of(own), tolerance, max_overlap) {
-      :sound(area) => parcels[id] = area
+      :sound(area) => matched.parcels[id] = area
       :left_out(reason, faults) => {
         message = "record {id} has no surface for {attribute.name}, since {reason}"
-        problems.push(Remark { line: record.line, message })
-        problems.extend(faults)
+        matched.problems.push(Remark { line: record.line, message })
+        matched.problems.extend(faults)
       }
     }
   }
 
-  Matching { parcels, problems }
+  matched
 }
 
 fn pieces_of(lines: [SurfaceLine]) -> List<Line> { lines.map(it => it.pieces) }
 
 fn ownerless_lines(lines: [SurfaceLine], records: Records) -> List<Remark> {
+  claim every given in lines {
+    (given.owner is some(id) and records.has(id)) or has_line(result, given.line)
+  }
+
   var problems = List<Remark>()
   for given in lines {
     message: Text = match given.owner {
@@ -54,6 +126,15 @@ type Outcome = sound(Area) | left_out(reason: Text, faults: List<Remark>)
 
 // What one record's lines make.
 fn surface_of(own: [Line], tolerance: Length, max_overlap: Length) -> Outcome {
+  // Lines with a fault make no surface, and each fault is passed on.
+  claim if not own.is_empty()
+      and assembly.assemble(linework_of(own), tolerance, max_overlap) returns assembled {
+    every fault in assembled.faults {
+      result is :left_out(_, faults)
+        and faults.has(describe(fault, first_lines(linework_of(own), own)))
+    }
+  }
+
   if own.is_empty() { return :left_out("it has no lines", []) }
 
   lines = linework_of(own)
@@ -68,6 +149,23 @@ fn surface_of(own: [Line], tolerance: Length, max_overlap: Length) -> Outcome {
 
   area = polygon.sole_polygon(built.areas.all) catch flaw { return :left_out(flaw_text(flaw), []) }
   :sound(area)
+}
+
+// Shuffling or reversing a record's lines neither changes its surface, nor costs it one.
+pub proof fn order_and_direction_change_no_outcome(
+  a: [Line],
+  b: [Line],
+  tolerance: Length,
+  max_overlap: Length,
+) {
+  require all_among(shapes_of(a), shapes_of(b)), all_among(shapes_of(b), shapes_of(a))
+  claim if surface_of(a, tolerance, max_overlap) returns one
+      and surface_of(b, tolerance, max_overlap) returns other
+      and one is :sound(area) {
+    other is :sound(same) and identical(area, same)
+  }
+
+  linework.order_and_direction_are_forgotten(shapes_of(a), shapes_of(b))
 }
 
 fn flaw_text(flaw: Flaw) -> Text {
