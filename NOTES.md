@@ -1,11 +1,11 @@
 # Notes
 
 ## Open questions
-- Should an undefined line be reported if its record is undefined or isn't there? It isn't, since it
-  counts as no line, and no geometry is lost with it.
-- Is a surface's line whose points are all the same a stray line? It isn't, since a repeated point is
-  ignored, as for an AREA. But it's still a line, so a record that has no others is reported, even
-  if its SURFACE is OPTIONAL.
+- Which LINEATTR value does a segment show if several lines give it, and they disagree? Rule 4 forbids
+  going by their order. So for each attribute, a defined value beats an undefined one, and of several
+  defined ones, the first in the order of their characters is shown, or of points, the westernmost.
+- Is such a disagreement a problem? Each defined value that a feature loses by it is reported by its
+  segment's line, so that no dispute is hidden in silence. But the exit code stays as it is.
 
 ## Rules that must always hold
 Areas, parcels and reference points are those of an AREA attribute, and surfaces those of a SURFACE.
@@ -27,6 +27,9 @@ Areas, parcels and reference points are those of an AREA attribute, and surfaces
    faulty, never change it or cost it.
 9. Every record that has lines, or must have a surface, is either written or reported with its own
    line.
+10. With `--line-attributes`, every straight and arc of a feature has exactly one entry for each
+    LINEATTR attribute, and never shows a value from a line that doesn't run along it.
+11. That option changes no shape, area or other property, nor which features are written.
 
 ## Other rules
 - Sound parcels are written even if others have problems, and the exit code is then 1.
@@ -62,6 +65,9 @@ Areas, parcels and reference points are those of an AREA attribute, and surfaces
 - A record whose AREA is OPTIONAL and undefined has no parcel, and that isn't a problem.
 - A SURFACE's line names its record, which has to be in the same TOPI section, before or after it.
   A line whose record is undefined or isn't there is reported by its OBJE row, and costs no surface.
+- An undefined line counts as no line, so it isn't reported even if its record is undefined or missing.
+- A surface's line whose points are all the same isn't a stray line. But it's still a line, so a record
+  that has no others is reported, even if its SURFACE is OPTIONAL.
 - Among one record's lines, the rules for an AREA's boundaries hold. No reference point holds an end
   back, since a surface has none.
 - A surface is written only if its lines have no fault, and once they're joined, all of their segments
@@ -70,6 +76,8 @@ Areas, parcels and reference points are those of an AREA attribute, and surfaces
   reason, and so is each fault in its lines. One with no lines is reported unless that's OPTIONAL.
 - Within a TOPI section, layers come in the model's order, whatever the order of the `--layer` names.
   Nothing is reported of a layer that isn't chosen, not even its lost heights.
+- A line runs along a feature's segment if, once its ends are joined, it has a segment with the same
+  ends and the same curve, whatever its middle point. For a surface, only its record's lines count.
 - Each TOPI section is assembled by itself, even if its topic comes again.
 - A value that doesn't fit its type, a wrong number of fields or a repeated record id refuses the
   file, whichever table it's in. Boundary lines' own ids and the heights of all lines' points aren't
