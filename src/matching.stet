@@ -311,19 +311,19 @@ fn unowned_areas(
 
 pub fn linework_of(boundaries: [Line]) -> Linework { Linework(shapes_of(boundaries)) }
 
-// The lines, without their line numbers.
+// The lines, without their line numbers and values.
 pub fn shapes_of(boundaries: [Line]) -> List<List<Segment>> {
   claim result.size == boundaries.size
-  claim every i, boundary in boundaries { result[i] == boundary.map(piece => piece.segment) }
+  claim every i, boundary in boundaries { result[i] == boundary.pieces.map(piece => piece.segment) }
 
-  boundaries.map(boundary => boundary.map(piece => piece.segment))
+  boundaries.map(boundary => boundary.pieces.map(piece => piece.segment))
 }
 
 // For each segment of the linework, the first line of the file that gives it.
 pub fn first_lines(lines: Linework, boundaries: [Line]) -> List<Int> {
   var firsts = Map<Segment, Int>()
   for boundary in boundaries {
-    for piece in boundary {
+    for piece in boundary.pieces {
       _ = firsts.get_or_insert(undirected(piece.segment), piece.line)
     }
   }

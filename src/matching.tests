@@ -9,8 +9,11 @@ fn record_id(position: Int) -> Text { "{Char(u8(97 + position))}" }
 
 // The segments are on lines 1, 2 and so on, and the records a, b and so on are on lines from 101.
 fn matched(segments: [Segment], points: [Point], max_overlap: Length) -> Matching {
-  lines: List<Line> =
-    List.filled_by(segments.size, i => [Piece { segment: segments[i], line: i + 1 }])
+  lines: List<Line> = List.filled_by(segments.size, i => Line {
+    pieces: [Piece { segment: segments[i], line: i + 1 }],
+    values: [],
+  })
+
   claimants =
     List.filled_by(points.size, i => Claimant { id: record_id(i), line: 101 + i, point: points[i] })
 

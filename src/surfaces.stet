@@ -39,8 +39,8 @@ spec fn is_settled(
 ) -> Bool {
   if own.is_empty() and attribute.is_optional { return not matched.parcels.has(id) }
 
-  surface_of(pieces_of(own), tolerance, max_overlap) returns _
-    and has_outcome(matched, id, line, surface_of(pieces_of(own), tolerance, max_overlap))
+  surface_of(boundaries_of(own), tolerance, max_overlap) returns _
+    and has_outcome(matched, id, line, surface_of(boundaries_of(own), tolerance, max_overlap))
 }
 
 pub fn match_surfaces(
@@ -88,7 +88,7 @@ pub fn match_surfaces(
     own = by_owner.get(some(id)) else []
     prove identical(own, lines_of(id, lines))
     if own.is_empty() and attribute.is_optional { continue }
-    match surface_of(pieces_of(own), tolerance, max_overlap) {
+    match surface_of(boundaries_of(own), tolerance, max_overlap) {
       :sound(area) => matched.parcels[id] = area
       :left_out(reason, faults) => {
         message = "record {id} has no surface for {attribute.name}, since {reason}"
@@ -101,7 +101,7 @@ pub fn match_surfaces(
   matched
 }
 
-fn pieces_of(lines: [SurfaceLine]) -> List<Line> { lines.map(it => it.pieces) }
+fn boundaries_of(lines: [SurfaceLine]) -> List<Line> { lines.map(it => it.boundary) }
 
 fn ownerless_lines(lines: [SurfaceLine], records: Records) -> List<Remark> {
   claim every given in lines {

@@ -14,7 +14,7 @@ fn outcome(
   lines = List.filled_by(drawn.size, i => {
     ((owner, segments), line) = (drawn[i], 10 * (i + 1))
     pieces = List.filled_by(segments.size, j => Piece { segment: segments[j], line: line + j + 1 })
-    SurfaceLine { owner, line, pieces }
+    SurfaceLine { owner, line, boundary: Line { pieces, values: [] } }
   })
 
   records: Records =

@@ -19,14 +19,16 @@ pub type Records = Map<Text, Record>
 
 pub data Record { line: Int, values: List<Value> }
 
-// The pieces from an STPT row to its ELIN, each starting where the one before it ends.
-pub type Line = List<Piece>
+pub data Line {
+  pieces: List<Piece>,  // from its STPT row to its ELIN, each starting where the one before it ends
+  values: List<Value>,  // one for each LINEATTR attribute
+}
 
 // One of a surface's lines. Those that are undefined aren't kept.
 pub data SurfaceLine {
   owner: Text?,  // its record's id, unless that's undefined
   line: Int,     // of its OBJE row
-  pieces: Line,
+  boundary: Line,
 }
 
 // A segment, and the line of its ARCP row, or for a straight, of the LIPT row that ends it.
@@ -136,8 +138,8 @@ fn read_records(edit rows: Rows, declared: Table, coding: Coding) -> Records {
 fn read_boundaries(edit rows: Rows, lines: Lines, coding: Coding) -> List<Line> {
   var boundaries = List<Line>()
   while rows.is_at("OBJE") {
-    _ = values.read_values(rows.next("OBJE"), 1, lines.attributes, coding)
-    boundaries.push(read_line(edit rows, lines.dimensions))
+    line_values = values.read_values(rows.next("OBJE"), 1, lines.attributes, coding)
+    boundaries.push(Line { pieces: read_line(edit rows, lines.dimensions), values: line_values })
   }
 
   boundaries
@@ -147,11 +149,11 @@ fn read_surface_lines(edit rows: Rows, lines: Lines, coding: Coding) -> List<Sur
   var found = List<SurfaceLine>()
   while rows.is_at("OBJE") {
     row = rows.next("OBJE")
-    _ = values.read_values(row, 2, lines.attributes, coding)
+    line_values = values.read_values(row, 2, lines.attributes, coding)
     owner: Text? = if row.fields[1] == coding.undefined { none } else { row.fields[1] }
     is_defined = not rows.is_at("ELIN")
-    pieces = read_line(edit rows, lines.dimensions)
-    if is_defined { found.push(SurfaceLine { owner, line: row.line, pieces }) }
+    boundary = Line { pieces: read_line(edit rows, lines.dimensions), values: line_values }
+    if is_defined { found.push(SurfaceLine { owner, line: row.line, boundary }) }
   }
 
   found
@@ -159,7 +161,7 @@ fn read_surface_lines(edit rows: Rows, lines: Lines, coding: Coding) -> List<Sur
 
 // A line that's undefined has only its ELIN. A repeated point is dropped, since an end that's given
 // twice would otherwise count as a point partway along its line.
-fn read_line(edit rows: Rows, dimensions: Dimensions) -> Line {
+fn read_line(edit rows: Rows, dimensions: Dimensions) -> List<Piece> {
   var pieces = List<Piece>()
   if not rows.is_at("ELIN") {
     var start = point_in(rows.next("STPT"), dimensions)

@@ -19,9 +19,11 @@ test "the example's records and boundaries" {
     == [:text("103"), :text("Beim Brunnen"), :text("streitig"), :text("2024-01-15")]
 
   lines = basket.boundaries.get("Liegenschaft_Geometrie") else panic("expected boundaries")
-  expect lines.map(line => line.map(piece => piece.line))
+  expect lines.map(line => line.pieces.map(piece => piece.line))
     == [[16, 17, 18], [22, 24], [29], [34, 35, 36]]
-  expect lines[2][0].segment
+  expect lines.map(line => line.values)
+    == [[:undefined], [:text("unvollstaendig")], [:undefined], [:undefined]]
+  expect lines[2].pieces[0].segment
     == arc(2_600_040, 1_200_040, 2_600_050, 1_200_020, 2_600_040, 1_200_000)
 }
 
@@ -42,7 +44,7 @@ test "polylines, surfaces, heights and a repeated topic" {
     SurfaceLine {
       owner: "a",
       line: 13,
-      pieces: [Piece { segment: straight(0, 0, 3, 0), line: 15 }],
+      boundary: Line { pieces: [Piece { segment: straight(0, 0, 3, 0), line: 15 }], values: [] },
     },
   ]
 }
@@ -59,7 +61,9 @@ test "a surface's line keeps its record's id, and one that's undefined is no lin
   rows = "TABL Liegenschaft_Geometrie;OBJE 1 a 0;ELIN;OBJE 2 @ 1;STPT 0 0;LIPT 1 1;ELIN;"
     + "OBJE 3 b_c @;STPT 0 0;LIPT 0 0;ELIN;ETAB"
   [lines] = with_surface(rows)[0].surface_lines.values() else panic("expected one line table")
-  expect lines.map(it => (it.owner, it.line, it.pieces.size)) == [(none, 7, 1), ("b_c", 11, 0)]
+  expect lines.map(it => (it.owner, it.line, it.boundary.pieces.size))
+    == [(none, 7, 1), ("b_c", 11, 0)]
+  expect lines.map(it => it.boundary.values) == [[:text("unvollstaendig")], [:undefined]]
   expect with_surface("{rows};{rows}") fails Remark { line: 16, .. }
   expect with_surface(rows.replace("OBJE 2 @", "OBJE 2")) fails Remark { line: 7, .. }
 }
