@@ -1,7 +1,7 @@
 // The whole way from loose segments to areas.
 import ./areas { Areas }
 import ./fault { Fault, SegmentId }
-import ./joining
+import ./joining { Moves }
 import ./linework { Linework }
 import ./network { Network }
 import ./plane { Length, Point }
@@ -12,6 +12,7 @@ pub data Assembly {
   areas: Areas,
   faults: List<Fault>,
   doubtful: Set<Size>,  // the areas that a fault reaches, whose true shape is unknown
+  moves: Moves,
 }
 
 // Whether each area that the point is in or on is doubtful.
@@ -56,7 +57,7 @@ pub fn assemble(
     if area.has_loose { doubtful.add(id) }
   }
 
-  Assembly { areas, faults, doubtful }
+  Assembly { areas, faults, doubtful, moves: joined.moves }
 }
 
 data Untangled { network: Network, areas: Areas, loose: List<SegmentId> }

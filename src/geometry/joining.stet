@@ -20,7 +20,7 @@ spec fn is_harmless(given: Segment, moved: Segment, markers: [Point], tolerance:
     and every marker in markers { keeps_side(given, moved, marker) }
 }
 
-pub data Joined { segments: List<Segment>, gaps: List<Gap> }
+pub data Joined { segments: List<Segment>, moves: Moves, gaps: List<Gap> }
 
 // Returns the same segments, with the lines' ends moved onto other points within the tolerance.
 // None of them is moved across a marker.
@@ -34,7 +34,7 @@ pub fn join(lines: Linework, tolerance: Length, markers: [Point] = []) -> Joined
   }
 
   Plan { moves, gaps } = plan_moves(lines, Markers(markers), tolerance)
-  Joined { segments: lines.segments.map(segment => moved(segment, moves)), gaps }
+  Joined { segments: lines.segments.map(segment => moved(segment, moves)), moves, gaps }
 }
 
 // A point partway along any line stays where it is, even if another line ends there.
@@ -49,11 +49,12 @@ pub proof fn only_ends_move(lines: [List<Segment>], tolerance: Length, markers: 
   }
 }
 
-type Moves = Map<Point, Point>
+// Where each end that was joined has gone.
+pub type Moves = Map<Point, Point>
 
 data Plan { moves: Moves, gaps: List<Gap> }
 
-fn moved(segment: Segment, moves: Moves) -> Segment {
+pub fn moved(segment: Segment, moves: Moves) -> Segment {
   Segment {
     start: moves.get(segment.start) else segment.start,
     end: moves.get(segment.end) else segment.end,

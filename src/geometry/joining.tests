@@ -95,6 +95,7 @@ test "such an arc's end stays open if the other point can't move either" {
   lines = Linework([[touchy_arc()], path([(-9, 20), (0, 0), (-9, -20)])])
   expect join(lines, metre / 500) == Joined {
     segments: lines.segments,
+    moves: Moves(),
     gaps: [Gap { segment: 2, end: touchy_arc().start, target: at(0, 0), obstacle: :drift }],
   }
 }
