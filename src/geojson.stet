@@ -39,6 +39,11 @@ fn feature(parcel: Parcel) -> Text {
   ]
 
   for (name, value) in parcel.properties { properties.push((name, value_json(value))) }
+  for property in parcel.line_properties {
+    lists = property.rings.map(entries => array(entries.map(value_json)))
+    properties.push((property.name, array(lists)))
+  }
+
   rings = for_rings(parcel.area, ring => array(flatten.outline(ring).map(position)))
   object([
     ("type", `"Feature"`),

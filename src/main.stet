@@ -19,6 +19,7 @@ data Options {
   layers: List<Text>,         // assemble only this Topic, Topic.Table or Topic.Table.Attribute
   tolerance: Text = "0.002",  // how far a line's end may move to join another
   epsg: EpsgCode?,            // the coordinate system to name in the output, such as 2056 for LV95
+  line_attributes: Bool,      // write the LINEATTR values of each straight and arc
 }
 
 type EpsgCode = Int where it > 0
@@ -55,8 +56,8 @@ fn read_text(file: cli.File) -> Text {
   if bytes.utf8() is some(text) { text } else { Text.from_latin1(bytes) }
 }
 
-fn chosen_layers(declared: Model, names: [Text]) -> List<Layer> {
-  layers = parcels.layers_of(declared)
+fn chosen_layers(declared: Model, names: [Text], with_line_attributes: Bool) -> List<Layer> {
+  layers = parcels.layers_of(declared, with_line_attributes)
   if layers.is_empty() {
     fail refusal("the model has no AREA or SURFACE attribute, so there's nothing to assemble")
   }
@@ -93,7 +94,7 @@ fn run(options: Options) -> Exit {
   }
 
   for remark in declared.skipped { tell(located(options.model, remark)) }
-  layers = chosen_layers(declared, options.layers)
+  layers = chosen_layers(declared, options.layers, options.line_attributes)
   baskets = transfer.read_transfer(read_text(options.transfer), declared) catch Remark(remark) {
     fail Stop { exit: :refused, message: located(options.transfer, remark) }
   }

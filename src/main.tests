@@ -872,6 +872,148 @@ test "each surface is written or reported, whatever the other lines and their or
   })
 }
 
+// Parcels and rights, as in the cases that the owner gave for line attributes.
+const with_kinds: Text = "{line_form} LINEATTR = Art: OPTIONAL (streitig, unvollstaendig); END"
+const marked_parcels: Text = "TABLE P = Nummer: TEXT*12; G: AREA {with_kinds}; NO IDENT END P;"
+
+const marked_rights: Text =
+  "TABLE R = Umriss: SURFACE {with_kinds}; Nummer: TEXT*12; NO IDENT END R;"
+
+const two_plots = "STPT 0 0;LIPT 10 0;LIPT 20 0;LIPT 20 10;LIPT 10 10;LIPT 0 10;LIPT 0 0"
+
+// The records 0 and 1 have these points.
+fn run_marked(lines: [Text], points: (Str, Str) = ("5 5", "15 5")) -> CommandResult {
+  records = "TABL P;OBJE 0 n0 {points.0};OBJE 1 n1 {points.1};ETAB;"
+  run_topic(marked_parcels, line_table("P_G", lines) + records, "--line-attributes")
+}
+
+test "a disputed border is shown on both its parcels, if that's asked for" with scenarios {
+  with_tool(() => {
+    result = run_marked(["@;{two_plots}", "0;STPT 10 10;LIPT 10 0"])
+    expect result.exit_code == 0 and result.stderr == ""
+    expect properties(result.stdout) == [
+      "_layer:L.P.G,_id:0,_area:100.0000,Nummer:n0,G:[5,5],G.Art:[[null,streitig,null,null]]",
+      "_layer:L.P.G,_id:1,_area:100.0000,Nummer:n1,G:[15,5],G.Art:[[null,null,null,streitig]]",
+    ]
+
+    plain = result.stdout
+      .replace(`,"G.Art":[[null,"streitig",null,null]]`, "")
+      .replace(`,"G.Art":[[null,null,null,"streitig"]]`, "")
+    expect run_command("m.ili t.itf") == CommandResult { stdout: plain }
+  })
+}
+
+// Each feature's entries for Art, which is its last property.
+fn kinds_shown(output: Str) -> List<Text> {
+  properties(output).map(all => "{all.cut_text(".Art:").1 else ""}")
+}
+
+test "a line keeps its value when it's reversed, joined or repeats a point" with scenarios {
+  with_tool(() => {
+    result = run_marked([
+      "1;STPT 20 0;LIPT 10 0;LIPT 0 0",
+      "0;STPT 10.001 10;LIPT 10 0;LIPT 10 0",
+      "@;STPT 0 0;LIPT 0 10;LIPT 10 10;LIPT 20 10;LIPT 20 0",
+    ])
+    expect result.exit_code == 0 and result.stderr == ""
+    expect kinds_shown(result.stdout)
+      == ["[[unvollstaendig,streitig,null,null]]", "[[unvollstaendig,null,null,streitig]]"]
+  })
+}
+
+test "an arc has one entry, and a hole has a list of its own" with scenarios {
+  lines: List<Text> = [
+    "0;STPT 5 2;LIPT 10 2",
+    "1;STPT 20 8;ARCP 21 4;LIPT 20 0",
+    "@;STPT 10 2;LIPT 10 6;LIPT 5 6;LIPT 5 2",
+    "@;STPT 20 0;LIPT 0 0;LIPT 0 8;LIPT 20 8",
+  ]
+
+  with_tool(() => {
+    result = run_marked(lines, ("2 2", "7 4"))
+    expect result.exit_code == 0 and result.stderr == ""
+    expect kinds_shown(result.stdout) == [
+      "[[null,unvollstaendig,null,null],[null,null,null,streitig]]", "[[streitig,null,null,null]]",
+    ]
+  })
+}
+
+test "each layer gets its own line attributes, even if all are null, or it has none"
+    with scenarios {
+  tables = "TABLE N = Name: TEXT*12; Perimeter: SURFACE {line_form}; NO IDENT END N; {marked_parcels} {marked_rights}"
+  ring = box(0, 0, 10, 10)
+  rows = "TABL N;OBJE 1 a;ETAB;{line_table("N_Perimeter", ["1;{ring}"])}"
+    + "{line_table("P_G", ["@;{ring}"])}TABL P;OBJE 0 n0 5 5;ETAB;TABL R;OBJE 1 r1;ETAB;"
+    + line_table("R_Umriss", [
+      "1 0;STPT 0 10;LIPT 10 10",
+      "1 @;STPT 0 10;LIPT 0 0;LIPT 10 0;LIPT 10 10",
+    ])
+  with_tool(() => {
+    result = run_topic(tables, rows, "--line-attributes")
+    expect result.exit_code == 0 and result.stderr == ""
+    expect properties(result.stdout) == [
+      "_layer:L.N.Perimeter,_id:1,_area:100.0000,Name:a",
+      "_layer:L.P.G,_id:0,_area:100.0000,Nummer:n0,G:[5,5],G.Art:[[null,null,null,null]]",
+      "_layer:L.R.Umriss,_id:1,_area:100.0000,Nummer:r1,Umriss.Art:[[null,null,streitig,null]]",
+    ]
+  })
+}
+
+test "a line's values are written as a record's, and its reference isn't followed" with scenarios {
+  tables = "TABLE N = Name: TEXT*12; NO IDENT END N; " + marked_parcels.replace(
+    "Art: OPTIONAL (streitig, unvollstaendig);",
+    "Seit: OPTIONAL DATE; Art: (fest (Mauer, Zaun), streitig); Notiz: OPTIONAL TEXT*20;"
+      + " Breite: [0.0 .. 9.9]; Akte: OPTIONAL -> N;",
+  )
+  lines = line_table("P_G", [
+    `20200229 2 am_"Bach" 2.5 1;STPT 0 0;LIPT 10 0`,
+    "@ 1 @ 0.1 9;STPT 10 0;LIPT 10 10;LIPT 0 10;LIPT 0 0",
+  ])
+  with_tool(() => {
+    result = run_topic(
+      tables,
+      "TABL N;OBJE 1 a;ETAB;{lines}TABL P;OBJE 0 n0 5 5;ETAB;",
+      "--line-attributes",
+    )
+    expect result.exit_code == 0 and result.stderr == ""
+    expect result.stdout.contains(
+      `"G":[5,5],"G.Seit":[["2020-02-29",null,null,null]],`
+        + `"G.Art":[["streitig","fest.Zaun","fest.Zaun","fest.Zaun"]],`
+        + `"G.Notiz":[["am \"Bach\"",null,null,null]],"G.Breite":[[2.5,0.1,0.1,0.1]],`
+        + `"G.Akte":[["1","9","9","9"]]},"geometry"`
+    )
+  })
+}
+
+test "a loose line's value isn't shown on the parcel that it touches" with scenarios {
+  with_tool(() => {
+    result = run_marked(["0;STPT 10 0;LIPT 13 2", "@;{two_plots}", "1;STPT 10 0;LIPT 10 10"])
+    expect result.exit_code == 1
+      and result.stderr.contains("t.itf:25: the reference point of record 1")
+    expect kinds_shown(result.stdout) == ["[[null,unvollstaendig,null,null]]"]
+  })
+}
+
+test "a surface shows no value from another record's line, or another section's" with scenarios {
+  rows = "TABL R;OBJE 1 r;OBJE 2 r;ETAB;"
+    + line_table("R_Umriss", ["2 0;{field}", "1 @;{field}", "9 0;{field}"])
+    + "ETOP;TOPI L;TABL R;OBJE 1 r;ETAB;{line_table("R_Umriss", ["1 1;{field}.001"])}"
+  with_tool(() => {
+    expect kinds_shown(run_topic(marked_rights, rows, "--line-attributes").stdout)
+      == ["null", "streitig", "unvollstaendig"].map(it => "[[{it},{it},{it},{it}]]")
+  })
+}
+
+test "layers that share a line table show no value under another attribute's name" with scenarios {
+  tables = "TABLE A_B = C: AREA {with_kinds}; NO IDENT END A_B;"
+    + " TABLE A = B_C: AREA {with_kinds.replace("Art:", "Seit: DATE; Art:")}; NO IDENT END A;"
+  rows = line_table("A_B_C", ["0;STPT 0 0;LIPT 9 0;LIPT 0 9;LIPT 0 0"]) + "TABL A;OBJE 1 1 1;ETAB;"
+  with_tool(() => {
+    expect properties(run_topic(tables, rows, "--line-attributes").stdout)[0]
+      .ends_with("B_C.Seit:[[null,null,null]],B_C.Art:[[streitig,streitig,streitig]]")
+  })
+}
+
 test "text may be in UTF-8 or Latin-1, and lines may end in CR LF" with scenarios {
   with_tool(() => {
     result = run_changed("Matte", "Mühle")

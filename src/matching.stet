@@ -7,6 +7,7 @@ import ./geometry/ownership { Verdict }
 import ./geometry/plane { Length, Point }
 import ./geometry/segment { Segment }
 import ./interlis/transfer { Line }
+import ./line_attributes { Column, LineProperty, Stretches }
 import ./numbers { point_text }
 import ./remark { Remark }
 
@@ -16,6 +17,7 @@ pub data Claimant { id: Text, line: Int, point: Point }
 pub data Matching {
   parcels: Map<Text, Area>,  // by the record's id
   problems: List<Remark>,
+  line_properties: Map<Text, List<LineProperty>> = Map(),  // by the same ids, if any are shown
 }
 
 spec fn is_in(claimant: Claimant, areas: Areas, area: Int) -> Bool {
@@ -96,6 +98,7 @@ pub fn match_areas(
   claimants: [Claimant],
   tolerance: Length,
   max_overlap: Length,
+  shown: [Column] = [],
 ) -> Matching {
   spec markers = claimants.map(claimant => claimant.point)
   claim if assembly.assemble(
@@ -116,7 +119,15 @@ pub fn match_areas(
   line_numbers = first_lines(lines, boundaries)
   points = claimants.map(claimant => claimant.point)
   built = assembly.assemble(lines, tolerance, max_overlap, points)
-  settle(built, claimants, line_numbers)
+  var matched = settle(built, claimants, line_numbers)
+  if shown.is_empty() { return matched }
+
+  stretches = Stretches(boundaries, built.moves)
+  for id, area in matched.parcels {
+    matched.line_properties[id] = stretches.properties_of(area, shown)
+  }
+
+  matched
 }
 
 // Shuffling or reversing the lines of a file changes no parcel, even if they have gaps or faults.

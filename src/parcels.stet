@@ -3,9 +3,10 @@
 import ./geometry/areas { Area }
 import ./geometry/plane { Length, Point }
 import ./interlis/kinds { Attribute, Lines }
-import ./interlis/model { Model, Table }
+import ./interlis/model { Model, Table, Topic }
 import ./interlis/transfer { Basket, Record, Records, line_table_name }
 import ./interlis/values { Value }
+import ./line_attributes { Column, LineProperty }
 import ./matching { Claimant, Matching, is_reported }
 import ./remark { Remark }
 import ./surfaces
@@ -17,16 +18,23 @@ pub data Layer {
   owner: Table,
   column: Int,  // the attribute's position in its table
   lines: Lines,
+  shown: List<Column>,  // its LINEATTR attributes, if they were asked for
 }
 
-pub data Parcel { layer: Text, id: Text, area: Area, properties: List<(Text, Value)> }
+pub data Parcel {
+  layer: Text,
+  id: Text,
+  area: Area,
+  properties: List<(Text, Value)>,
+  line_properties: List<LineProperty> = [],
+}
 
 pub data Survey {
   parcels: List<Parcel>,   // in the order of their records, for each topic and layer in turn
   problems: List<Remark>,  // by line of the transfer file
 }
 
-pub fn layers_of(model: Model) -> List<Layer> {
+pub fn layers_of(model: Model, with_line_attributes: Bool = false) -> List<Layer> {
   // No AREA or SURFACE attribute is passed over.
   claim every topic in model.topics, owner in topic.tables, column, attribute in owner.attributes {
     if attribute.kind is :area(lines) | :surface(lines) {
@@ -45,12 +53,31 @@ pub fn layers_of(model: Model) -> List<Layer> {
       for column, attribute in owner.attributes {
         (:area(lines) | :surface(lines)) = attribute.kind else continue
         name = "{topic.name}.{owner.name}.{attribute.name}"
-        layers.push(Layer { name, topic: topic.name, owner, column, lines })
+        shown: List<Column> = if with_line_attributes {
+          line_columns(topic, owner, attribute, lines)
+        } else {
+          []
+        }
+
+        layers.push(Layer { name, topic: topic.name, owner, column, lines, shown })
       }
     }
   }
 
   layers
+}
+
+// Two attributes, such as A_B.C and A.B_C, may share a line table, which is read as the first one
+// declares it. So each value is looked up by its name.
+fn line_columns(topic: Topic, owner: Table, attribute: Attribute, lines: Lines) -> List<Column> {
+  some(:area(as_read) | :surface(as_read)) = transfer.line_table(
+    topic,
+    line_table_name(owner, attribute),
+  ) else panic("each layer has a line table")
+  lines.attributes.map(inner => Column {
+    name: "{attribute.name}.{inner.name}",
+    position: as_read.attributes.find_where(it => it.name == inner.name),
+  })
 }
 
 // A layer can be chosen by its topic, its topic and table, or its whole name.
@@ -135,7 +162,8 @@ fn Survey.add_layer(edit self, basket: Basket, layer: Layer, tolerance: Length) 
 
     area = matched.parcels.swap_remove(id) else continue
     properties = properties_of(record, layer.owner, basket, edit @problems)
-    @parcels.push(Parcel { layer: layer.name, id, area, properties })
+    line_properties = matched.line_properties.swap_remove(id) else []
+    @parcels.push(Parcel { layer: layer.name, id, area, properties, line_properties })
   }
 }
 
@@ -165,13 +193,16 @@ fn match_surface_layer(basket: Basket, layer: Layer, tolerance: Length) -> Match
       declared,
       tolerance,
       layer.lines.max_overlap,
+      layer.shown,
     ),
   )
 
   attribute = layer.owner.attributes[layer.column]
   records = basket.records.get(layer.owner.name) else Records()
   lines = basket.surface_lines.get(line_table_name(layer.owner, attribute)) else []
-  surfaces.match_surfaces(lines, records, attribute, tolerance, layer.lines.max_overlap)
+  surfaces.match_surfaces(
+    lines, records, attribute, tolerance, layer.lines.max_overlap, layer.shown,
+  )
 }
 
 fn match_area_layer(basket: Basket, layer: Layer, tolerance: Length) -> Matching {
@@ -181,6 +212,7 @@ fn match_area_layer(basket: Basket, layer: Layer, tolerance: Length) -> Matching
     claimants_of(basket.records.get(layer.owner.name) else Records(), layer.column),
     tolerance,
     layer.lines.max_overlap,
+    layer.shown,
   )
 
   claim identical(result.parcels, in_layer.parcels)
@@ -202,7 +234,8 @@ fn match_area_layer(basket: Basket, layer: Layer, tolerance: Length) -> Matching
   records = basket.records.get(layer.owner.name) else Records()
   claimants = claimants_of(records, layer.column)
   boundaries = basket.boundaries.get(line_table_name(layer.owner, attribute)) else []
-  var matched = matching.match_areas(boundaries, claimants, tolerance, layer.lines.max_overlap)
+  var matched =
+    matching.match_areas(boundaries, claimants, tolerance, layer.lines.max_overlap, layer.shown)
   if not attribute.is_optional {
     matched.problems.append(missing_points(records, layer.column, attribute))
   }

@@ -1,11 +1,13 @@
 // Gives each record the surface that its own lines make, and words what's wrong.
 import ./geometry/areas { Area }
 import ./geometry/assembly
+import ./geometry/joining { Moves }
 import ./geometry/linework { all_among }
 import ./geometry/plane { Length }
 import ./geometry/polygon { Flaw }
 import ./interlis/kinds { Attribute }
 import ./interlis/transfer { Line, Records, SurfaceLine }
+import ./line_attributes { Column, Stretches }
 import ./matching { Matching, describe, first_lines, linework_of, shapes_of }
 import ./remark { Remark }
 
@@ -21,7 +23,7 @@ spec fn has_line(problems: [Remark], line: Int) -> Bool {
 // Whether the record has this surface, or else has none and is reported along with these faults.
 spec fn has_outcome(matched: Matching, id: Text, line: Int, outcome: Outcome) -> Bool {
   match outcome {
-    :sound(area) => matched.parcels.get(id) is some(kept) and identical(kept, area)
+    :sound(area, _) => matched.parcels.get(id) is some(kept) and identical(kept, area)
     :left_out(_, faults) => not matched.parcels.has(id)
       and has_line(matched.problems, line)
       and every fault in faults { matched.problems.has(fault) }
@@ -49,6 +51,7 @@ pub fn match_surfaces(
   attribute: Attribute,
   tolerance: Length,
   max_overlap: Length,
+  shown: [Column] = [],
 ) -> Matching {
   // A record gets what all of its own lines make, and no other line has a say.
   claim every id, record in records {
@@ -88,8 +91,15 @@ pub fn match_surfaces(
     own = by_owner.get(some(id)) else []
     prove identical(own, lines_of(id, lines))
     if own.is_empty() and attribute.is_optional { continue }
-    match surface_of(boundaries_of(own), tolerance, max_overlap) {
-      :sound(area) => matched.parcels[id] = area
+    boundaries = boundaries_of(own)
+    match surface_of(boundaries, tolerance, max_overlap) {
+      :sound(area, moves) => {
+        if not shown.is_empty() {
+          matched.line_properties[id] = Stretches(boundaries, moves).properties_of(area, shown)
+        }
+
+        matched.parcels[id] = area
+      }
       :left_out(reason, faults) => {
         message = "record {id} has no surface for {attribute.name}, since {reason}"
         matched.problems.push(Remark { line: record.line, message })
@@ -122,7 +132,7 @@ fn ownerless_lines(lines: [SurfaceLine], records: Records) -> List<Remark> {
   problems
 }
 
-type Outcome = sound(Area) | left_out(reason: Text, faults: List<Remark>)
+type Outcome = sound(Area, Moves) | left_out(reason: Text, faults: List<Remark>)
 
 // What one record's lines make.
 fn surface_of(own: [Line], tolerance: Length, max_overlap: Length) -> Outcome {
@@ -148,7 +158,7 @@ fn surface_of(own: [Line], tolerance: Length, max_overlap: Length) -> Outcome {
   }
 
   area = polygon.sole_polygon(built.areas.all) catch flaw { return :left_out(flaw_text(flaw), []) }
-  :sound(area)
+  :sound(area, built.moves)
 }
 
 // Shuffling or reversing a record's lines neither changes its surface, nor costs it one.
@@ -161,8 +171,8 @@ pub proof fn order_and_direction_change_no_outcome(
   require all_among(shapes_of(a), shapes_of(b)), all_among(shapes_of(b), shapes_of(a))
   claim if surface_of(a, tolerance, max_overlap) returns one
       and surface_of(b, tolerance, max_overlap) returns other
-      and one is :sound(area) {
-    other is :sound(same) and identical(area, same)
+      and one is :sound(area, _) {
+    other is :sound(same, _) and identical(area, same)
   }
 
   linework.order_and_direction_are_forgotten(shapes_of(a), shapes_of(b))

@@ -104,7 +104,7 @@ fn Basket.read_table(edit self, edit rows: Rows, coding: Coding) {
 }
 
 // The type of the attribute whose lines come in this table.
-fn line_table(topic: Topic, name: Str) -> Kind? {
+pub fn line_table(topic: Topic, name: Str) -> Kind? {
   for owner in topic.tables {
     for attribute in owner.attributes {
       if line_table_name(owner, attribute) != name { continue }
