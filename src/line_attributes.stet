@@ -6,6 +6,7 @@ import ./geometry/ring { Ring }
 import ./geometry/segment { Segment }
 import ./interlis/transfer { Line }
 import ./interlis/values { Value }
+import ./remark { Remark }
 
 // A LINEATTR attribute that's to be written.
 pub data Column {
@@ -17,7 +18,7 @@ pub data Column {
 pub data LineProperty { name: Text, rings: List<List<Value>> }
 
 // A piece of a line, as it lies once its ends are joined, with that line's values.
-data Stretch { segment: Segment, values: [Value] }
+data Stretch { segment: Segment, line: Int, values: [Value] }
 
 // The pieces of the lines that were assembled together.
 pub type Stretches { by_ends: Map<(Point, Point), List<Stretch>> }
@@ -26,7 +27,11 @@ pub fn Stretches.new(lines: [Line], moves: Moves) -> Stretches {
   var all = List<Stretch>()
   for line in lines {
     for piece in line.pieces {
-      all.push(Stretch { segment: moved(piece.segment, moves), values: line.values })
+      all.push(Stretch {
+        segment: moved(piece.segment, moves),
+        line: piece.line,
+        values: line.values,
+      })
     }
   }
 
@@ -51,6 +56,34 @@ pub fn Stretches.properties_of(self, area: Area, columns: [Column]) -> List<Line
 
 fn Stretches.entries(self, ring: Ring, column: Column) -> List<Value> {
   ring.segments.map(segment => prevailing(@along(segment), column).value(column))
+}
+
+// Each defined value on the area's rings that isn't shown, because another line's prevails.
+pub fn Stretches.lost_values(self, area: Area, columns: [Column]) -> List<Remark> {
+  @lost_on(area.shell, columns) + area.holes.flat_map(hole => @lost_on(hole, columns))
+}
+
+fn Stretches.lost_on(self, ring: Ring, columns: [Column]) -> List<Remark> {
+  var remarks = List<Remark>()
+  for segment in ring.segments {
+    given = @along(segment)
+    for column in columns { remarks.append(overruled(given, column)) }
+  }
+
+  remarks
+}
+
+fn overruled(given: [Stretch], column: Column) -> List<Remark> {
+  shown = prevailing(given, column)
+  var remarks = List<Remark>()
+  for stretch in given {
+    value = stretch.value(column)
+    if value == :undefined or value == shown.value(column) { continue }
+    message = "this segment's {column.name} isn't written, since the same segment on line {shown.line} has another value"
+    remarks.push(Remark { line: stretch.line, message })
+  }
+
+  remarks
 }
 
 fn Stretches.along(self, segment: Segment) -> List<Stretch> {

@@ -994,6 +994,34 @@ test "a loose line's value isn't shown on the parcel that it touches" with scena
   })
 }
 
+test "a value that another line overrules is reported once, unless it's undefined" with scenarios {
+  border = "STPT 10 0;LIPT 10 10"
+  with_tool(() => {
+    result = run_marked(["1;{border}", "@;{border}", "0;{border}", "0;{border}", "@;{two_plots}"])
+    expect kinds_shown(result.stdout)
+      == ["[[null,streitig,null,null]]", "[[null,null,null,streitig]]"]
+    expect result.exit_code == 0
+    expect result.stderr
+      == "t.itf:7: this segment's G.Art isn't written, since the same segment on line 15 has another value\n"
+    expect run_command("m.ili t.itf").stderr == ""
+
+    lines =
+      line_table("R_Umriss", ["1 1;STPT 1 1;LIPT 2 1", "1 0;{box(1, 1, 2, 2)}", "1 @;{field}"])
+    expect run_topic(marked_rights, "{lines}TABL R;OBJE 1 r;ETAB;", "--line-attributes").stderr
+      == "t.itf:7: this segment's Umriss.Art isn't written, since the same segment on line 11 has another value\n"
+  })
+}
+
+test "each attribute of a border that's given twice is settled by itself" with scenarios {
+  tables = marked_parcels.replace("Art:", "Notiz: OPTIONAL TEXT*9; Art:")
+  lines = line_table("P_G", ["a @;STPT 0 0;LIPT 9 0;LIPT 0 9;LIPT 0 0", "@ 0;STPT 0 0;LIPT 9 0"])
+  with_tool(() => {
+    result = run_topic(tables, "{lines}TABL P;OBJE 0 n0 1 1;ETAB;", "--line-attributes")
+    expect result.stderr == ""
+    expect properties(result.stdout)[0].ends_with("G.Notiz:[[a,a,a]],G.Art:[[streitig,null,null]]")
+  })
+}
+
 test "a surface shows no value from another record's line, or another section's" with scenarios {
   rows = "TABL R;OBJE 1 r;OBJE 2 r;ETAB;"
     + line_table("R_Umriss", ["2 0;{field}", "1 @;{field}", "9 0;{field}"])

@@ -95,7 +95,9 @@ pub fn match_surfaces(
     match surface_of(boundaries, tolerance, max_overlap) {
       :sound(area, moves) => {
         if not shown.is_empty() {
-          matched.line_properties[id] = Stretches(boundaries, moves).properties_of(area, shown)
+          stretches = Stretches(boundaries, moves)
+          matched.line_properties[id] = stretches.properties_of(area, shown)
+          matched.lost_values.append(stretches.lost_values(area, shown))
         }
 
         matched.parcels[id] = area
