@@ -1042,6 +1042,102 @@ test "layers that share a line table show no value under another attribute's nam
   })
 }
 
+// The segments of each ring of a feature's `curves`.
+fn rings_in(curves: Str) -> List<Polyline> {
+  curves.split_text("COMPOUNDCURVE(").list()[1..].map(ring => {
+    ring.split('(').list()[1..].map(part => {
+      points = part.cut(')').0.split(',').map(point_in)
+      through: Point? = if points.size == 3 { points[1] } else { none }
+      Segment { start: points[0], through, end: points[points.size - 1] }
+    })
+  })
+}
+
+fn point_in(text: Str) -> Point {
+  [x, y] = text.words().filter_map(numbers.parse_metres) else panic("a point has two numbers")
+  Point { x, y }
+}
+
+// A model of which drawn segments run along a written one. It goes by distances alone.
+fn is_drawn_along(drawn: Segment, written: Segment) -> Bool {
+  reach = 0.0021 * F64(metre)
+  if not written.ends().all(end => drawn.ends().any(it => plane.distance(it, end) < reach)) {
+    return false
+  }
+
+  if drawn.through == written.through { return true }
+  through = drawn.through else return false
+  off_chord = F64(plane.cross(written.start, written.end, through).abs())
+    / plane.distance(written.start, written.end)
+  written.through is none and off_chord < reach
+}
+
+data Named { name: Text?, line: Polyline }
+
+// The lines are both those of an AREA and of one record's SURFACE, in any order and direction.
+fn run_named(named: [Named], points: [Point], edit rng: random.Rng) -> CommandResult {
+  form = "{line_form} LINEATTR = Name: OPTIONAL TEXT*9; END"
+  tables = "TABLE P = G: AREA {form}; NO IDENT END P; TABLE R = G: SURFACE {form}; NO IDENT END R;"
+  var lines = named.map(
+    it => "{it.name else "@"};{deliveries.line_text(deliveries.shuffled([it.line], edit rng)[0])}"
+  )
+  rng.shuffle(edit lines)
+  records = List.filled_by(points.size, i => "OBJE {i} {numbers.point_text(points[i])};").join("")
+  rows = "{line_table("P_G", lines)}TABL P;{records}ETAB;"
+    + "TABL R;OBJE 1;ETAB;{line_table("R_G", lines.map(line => "1 {line}"))}"
+  run_topic(tables, rows, "--line-attributes")
+}
+
+fn without_names(output: Str) -> List<Text> {
+  output.lines().map(row => {
+    (before, some(rest)) = row.cut_text(`,"G.Name":`) else return "{row}"
+    "{before}}{rest.cut('}').1 else ""}"
+  })
+}
+
+test "each entry is from a line that's drawn there, and nothing else changes" (seed: u64)
+    with scenarios {
+  set_time_limit(120s)
+  var rng = random.new(seed)
+  board = if rng.chance(0.5) { random_board(edit rng) } else { boards.random_surface(edit rng) }
+  points = board.regions().map(region => board.centre(region.keys()[0]))
+  var segments = board.lines() + board.lines().filter(_ => rng.chance(0.2))
+  is_damaged = rng.chance(0.3)
+  if is_damaged { damage(edit segments, board, edit rng) }
+  var lines = deliveries.chained(segments, edit rng)
+  deliveries.open_gaps(edit lines, rng.below(2), edit rng)
+  named = lines.map(line => Named {
+    name: if rng.chance(0.7) { "n{rng.below(999)}" } else { none },
+    line,
+  })
+
+  with_tool(() => {
+    result = run_named(named, points, edit rng)
+    plain = run_command("m.ili t.itf")
+    expect without_names(result.stdout).join("\n") + "\n" == plain.stdout
+    expect result.exit_code == plain.exit_code
+    expect reports(result.stderr).filter(it => not it.1.contains("G.Name")) == reports(plain.stderr)
+    expect run_named(named, points, edit rng).stdout == result.stdout
+
+    for feature in json.parse(result.stdout).at("features").items() {
+      rings = rings_in(feature.at("curves").text())
+      entries = feature.at("properties").at("G.Name").decode<List<List<Text?>>>()
+      expect entries.map(ring => ring.size) == rings.map(ring => ring.size)
+      for r, ring in rings {
+        for i, written in ring {
+          names = named
+            .filter(it => it.line.any(drawn => is_drawn_along(drawn, written)))
+            .map(it => it.name)
+          expect names.has(entries[r][i])
+
+          // Damage can leave a line just beside a border, which the model can't tell from a copy.
+          expect is_damaged or entries[r][i] == names.filter_map(name => name).min()
+        }
+      }
+    }
+  })
+}
+
 test "text may be in UTF-8 or Latin-1, and lines may end in CR LF" with scenarios {
   with_tool(() => {
     result = run_changed("Matte", "Mühle")

@@ -1,7 +1,8 @@
 #!/bin/sh
 # Runs a town far larger than most: SIZE x SIZE blocks of 40 m, with three parcels in each. A block
 # has a round hole, and a corner that's cut off by an arc that overlaps the block's south side by a
-# few millimetres. Beside the town is one forest, with a clearing for each block.
+# few millimetres. Beside the town is one forest, with a clearing for each block. Every arc is
+# disputed.
 set -eu
 size=${SIZE:-60}
 model=$(dirname "$0")/../example/village.ili
@@ -11,7 +12,7 @@ town() {
   awk -v size="$size" -v step="$1" '
     function xy(east, north) { return sprintf("%.3f %.3f", 2600000 + x + east, 1200000 + y + north) }
     function line(start, through, end) {
-      print "OBJE " ++count " @\nSTPT " (step > 0 ? start : end)
+      print "OBJE " ++count " " (through == "" ? "@" : 0) "\nSTPT " (step > 0 ? start : end)
       if (through != "") print "ARCP " through
       print "LIPT " (step > 0 ? end : start) "\nELIN"
     }
@@ -65,3 +66,9 @@ cut -c 1-200 forward.json | awk -F '"_area":' -v size="$size" '
       exit 1
     }
   }'
+
+# Line attributes add one property, in which just the arcs are disputed.
+"$PROGRAM" "$model" backward.itf --line-attributes > marked.json
+sed 's/,"Geometrie.Linienart":[^}]*//' marked.json | cmp - forward.json
+grep -oE 'CIRCULARSTRING\(|\([0-9]' forward.json | sed 's/^C.*/"streitig"/; s/^(.*/null/' > expected
+grep -o '"Geometrie.Linienart":[^}]*' marked.json | grep -oE 'null|"streitig"' | cmp - expected
