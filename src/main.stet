@@ -95,7 +95,11 @@ fn run(options: Options) -> Exit {
 
   for remark in declared.skipped { tell(located(options.model, remark)) }
   layers = chosen_layers(declared, options.layers, options.line_attributes)
-  baskets = transfer.read_transfer(read_text(options.transfer), declared) catch Remark(remark) {
+  baskets = transfer.read_transfer(
+    read_text(options.transfer),
+    declared,
+    options.line_attributes,
+  ) catch Remark(remark) {
     fail Stop { exit: :refused, message: located(options.transfer, remark) }
   }
 

@@ -985,6 +985,16 @@ test "a line's values are written as a record's, and its reference isn't followe
   })
 }
 
+test "a line's value that doesn't fit its type is refused, with the option or without"
+    with scenarios {
+  with_tool(() => {
+    for options in ["", "--line-attributes"] {
+      expect run_changed("OBJE 4 @", "OBJE 4 2", options)
+        == refused("t.itf:32: '2' isn't a code from 0 to 1, for Linienart")
+    }
+  })
+}
+
 test "a loose line's value isn't shown on the parcel that it touches" with scenarios {
   with_tool(() => {
     result = run_marked(["0;STPT 10 0;LIPT 13 2", "@;{two_plots}", "1;STPT 10 0;LIPT 10 10"])

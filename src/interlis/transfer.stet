@@ -21,7 +21,7 @@ pub data Record { line: Int, values: List<Value> }
 
 pub data Line {
   pieces: List<Piece>,  // from its STPT row to its ELIN, each starting where the one before it ends
-  values: List<Value>,  // one for each LINEATTR attribute
+  values: List<Value>,  // one for each LINEATTR attribute, if they're kept
 }
 
 // One of a surface's lines. Those that are undefined aren't kept.
@@ -39,7 +39,8 @@ pub fn line_table_name(owner: Table, attribute: Attribute) -> Text {
   "{owner.name}_{attribute.name}"
 }
 
-pub fn read_transfer(source: Str, model: Model) -> List<Basket> {
+// LINEATTR values are checked even if they aren't kept.
+pub fn read_transfer(source: Str, model: Model, keeps_line_values: Bool = true) -> List<Basket> {
   var rows = Rows(source, model.coding.continuation), baskets = List<Basket>()
   if rows.current.tag.starts_with("<") {
     fail rows.current.remark("unsupported: an XML transfer, as in INTERLIS 2")
@@ -54,7 +55,10 @@ pub fn read_transfer(source: Str, model: Model) -> List<Basket> {
       )
     }
 
-    while not rows.is_at("EMOD") { baskets.push(read_basket(edit rows, model)) }
+    while not rows.is_at("EMOD") {
+      baskets.push(read_basket(edit rows, model, keeps_line_values))
+    }
+
     rows.need("EMOD")
     if not rows.is_at("MODL") { break }
   }
@@ -65,7 +69,7 @@ pub fn read_transfer(source: Str, model: Model) -> List<Basket> {
   baskets
 }
 
-fn read_basket(edit rows: Rows, model: Model) -> Basket {
+fn read_basket(edit rows: Rows, model: Model, keeps_line_values: Bool) -> Basket {
   if not rows.is_at("TOPI") { fail rows.unexpected("TOPI or EMOD") }
   row = rows.next("TOPI")
   name = row.name()
@@ -75,14 +79,14 @@ fn read_basket(edit rows: Rows, model: Model) -> Basket {
   var basket = Basket { topic, records: Map(), boundaries: Map(), surface_lines: Map() }
   while not rows.is_at("ETOP") {
     if not rows.is_at("TABL") { fail rows.unexpected("TABL or ETOP") }
-    basket.read_table(edit rows, model.coding)
+    basket.read_table(edit rows, model.coding, keeps_line_values)
   }
 
   rows.need("ETOP")
   basket
 }
 
-fn Basket.read_table(edit self, edit rows: Rows, coding: Coding) {
+fn Basket.read_table(edit self, edit rows: Rows, coding: Coding, keeps_line_values: Bool) {
   row = rows.next("TABL")
   name = row.name()
   if @records.has(name) or @boundaries.has(name) or @surface_lines.has(name) {
@@ -93,8 +97,10 @@ fn Basket.read_table(edit self, edit rows: Rows, coding: Coding) {
     @records[name] = read_records(edit rows, declared, coding)
   } else {
     match line_table(@topic, name) {
-      some(:area(lines)) => @boundaries[name] = read_boundaries(edit rows, lines, coding)
-      some(:surface(lines)) => @surface_lines[name] = read_surface_lines(edit rows, lines, coding)
+      some(:area(lines)) =>
+        @boundaries[name] = read_boundaries(edit rows, lines, coding, keeps_line_values)
+      some(:surface(lines)) =>
+        @surface_lines[name] = read_surface_lines(edit rows, lines, coding, keeps_line_values)
       else => fail row.remark("the topic {@topic.name} has no table {name}")
     }
   }
@@ -135,24 +141,36 @@ fn read_records(edit rows: Rows, declared: Table, coding: Coding) -> Records {
   records
 }
 
-fn read_boundaries(edit rows: Rows, lines: Lines, coding: Coding) -> List<Line> {
+fn read_boundaries(
+  edit rows: Rows,
+  lines: Lines,
+  coding: Coding,
+  keeps_values: Bool,
+) -> List<Line> {
   var boundaries = List<Line>()
   while rows.is_at("OBJE") {
     line_values = values.read_values(rows.next("OBJE"), 1, lines.attributes, coding)
-    boundaries.push(Line { pieces: read_line(edit rows, lines.dimensions), values: line_values })
+    pieces = read_line(edit rows, lines.dimensions)
+    boundaries.push(Line { pieces, values: if keeps_values { line_values } else { [] } })
   }
 
   boundaries
 }
 
-fn read_surface_lines(edit rows: Rows, lines: Lines, coding: Coding) -> List<SurfaceLine> {
+fn read_surface_lines(
+  edit rows: Rows,
+  lines: Lines,
+  coding: Coding,
+  keeps_values: Bool,
+) -> List<SurfaceLine> {
   var found = List<SurfaceLine>()
   while rows.is_at("OBJE") {
     row = rows.next("OBJE")
     line_values = values.read_values(row, 2, lines.attributes, coding)
     owner: Text? = if row.fields[1] == coding.undefined { none } else { row.fields[1] }
     is_defined = not rows.is_at("ELIN")
-    boundary = Line { pieces: read_line(edit rows, lines.dimensions), values: line_values }
+    pieces = read_line(edit rows, lines.dimensions)
+    boundary = Line { pieces, values: if keeps_values { line_values } else { [] } }
     if is_defined { found.push(SurfaceLine { owner, line: row.line, boundary }) }
   }
 
