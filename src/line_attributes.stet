@@ -3,8 +3,9 @@ import ./geometry/areas { Area }
 import ./geometry/joining { Moves, moved }
 import ./geometry/plane { Point }
 import ./geometry/ring { Ring }
+import ./geometry/ring_proof { is_partway_along }
 import ./geometry/segment { Segment }
-import ./interlis/transfer { Line }
+import ./interlis/transfer { Line, Piece }
 import ./interlis/values { Value }
 import ./remark { Remark }
 
@@ -17,25 +18,128 @@ pub data Column {
 // It has a list for the shell and then for each hole, with an entry for each of their segments.
 pub data LineProperty { name: Text, rings: List<List<Value>> }
 
+// Whether the line has this segment once its ends are joined, in either direction and with any
+// middle point.
+spec fn runs_along(line: Line, moves: Moves, segment: Segment) -> Bool {
+  any piece in line.pieces { coincide(moved(piece.segment, moves), segment) }
+}
+
+spec fn coincide(a: Segment, b: Segment) -> Bool {
+  ((a.start == b.start and a.end == b.end) or (a.start == b.end and a.end == b.start))
+    and is_on_curve(a, b)
+}
+
+spec fn is_on_curve(a: Segment, b: Segment) -> Bool {
+  a.through == b.through or (a.through is some(point) and is_partway_along(b, point))
+}
+
+spec fn value_in(line_values: [Value], column: Column) -> Value? {
+  if column.position is some(position) { line_values.get(position) } else { Value.undefined }
+}
+
+// An entry is from a line that runs along its segment. It's undefined only if it is on every such
+// line, so a disputed border never looks unmarked.
+spec fn is_entry(
+  entry: Value,
+  segment: Segment,
+  column: Column,
+  lines: [Line],
+  moves: Moves,
+) -> Bool {
+  opaque
+  (any line in lines {
+    runs_along(line, moves, segment) and value_in(line.values, column) == entry
+  })
+    and every line in lines {
+      if entry == :undefined and runs_along(line, moves, segment) {
+        value_in(line.values, column) == entry
+      }
+    }
+}
+
+spec fn are_entries(
+  entries: [Value],
+  ring: Ring,
+  column: Column,
+  lines: [Line],
+  moves: Moves,
+) -> Bool {
+  entries.size == ring.segments.size
+    and every i, segment in ring.segments { is_entry(entries[i], segment, column, lines, moves) }
+}
+
+// Whether each segment of each ring has just one such entry for each column, all in their order.
+pub spec fn are_shown(
+  properties: [LineProperty],
+  area: Area,
+  columns: [Column],
+  lines: [Line],
+  moves: Moves,
+) -> Bool {
+  properties.size == columns.size
+    and every at, column in columns { properties[at].shows(area, column, lines, moves) }
+}
+
+spec fn LineProperty.shows(self, area: Area, column: Column, lines: [Line], moves: Moves) -> Bool {
+  opaque
+  @name == column.name
+    and @rings.size == 1 + area.holes.size
+    and are_entries(@rings[0], area.shell, column, lines, moves)
+    and every i, hole in area.holes { are_entries(@rings[i + 1], hole, column, lines, moves) }
+}
+
 // A piece of a line, as it lies once its ends are joined, with that line's values.
 data Stretch { segment: Segment, line: Int, values: [Value] }
 
 // The pieces of the lines that were assembled together.
 pub type Stretches { by_ends: Map<(Point, Point), List<Stretch>> }
 
-pub fn Stretches.new(lines: [Line], moves: Moves) -> Stretches {
-  var all = List<Stretch>()
-  for line in lines {
-    for piece in line.pieces {
-      all.push(Stretch {
-        segment: moved(piece.segment, moves),
-        line: piece.line,
-        values: line.values,
-      })
+spec fn Stretch.is_of(self, line: Line, piece: Piece, moves: Moves) -> Bool {
+  @segment == moved(piece.segment, moves) and identical(@values, line.values[..])
+}
+
+pub spec fn Stretches.are_of(self, lines: [Line], moves: Moves) -> Bool {
+  opaque
+  (every ends, group in @by_ends, stretch in group {
+    ends == sorted_ends(stretch.segment)
+      and any line in lines, piece in line.pieces { stretch.is_of(line, piece, moves) }
+  })
+    and every line in lines, piece in line.pieces {
+      @by_ends.get(sorted_ends(moved(piece.segment, moves))) is some(group)
+        and any stretch in group { stretch.is_of(line, piece, moves) }
     }
+}
+
+pub fn Stretches.new(lines: [Line], moves: Moves) -> Stretches {
+  claim result.are_of(lines, moves)
+
+  all = stretches_of(lines, moves)
+  Stretches { by_ends: all.group_by(stretch => sorted_ends(stretch.segment)) }
+}
+
+fn stretches_of(lines: [Line], moves: Moves) -> List<Stretch> {
+  claim every stretch in result {
+    any line in lines, piece in line.pieces { stretch.is_of(line, piece, moves) }
   }
 
-  Stretches { by_ends: all.group_by(stretch => sorted_ends(stretch.segment)) }
+  claim every line in lines, piece in line.pieces {
+    any stretch in result { stretch.is_of(line, piece, moves) }
+  }
+
+  var all = List<Stretch>()
+  for at, line in lines {
+    invariant every done in lines[..at], piece in done.pieces {
+      any stretch in all { stretch.is_of(done, piece, moves) }
+    }
+
+    all.append(line.pieces.map(piece => Stretch {
+      segment: moved(piece.segment, moves),
+      line: piece.line,
+      values: line.values,
+    }))
+  }
+
+  all
 }
 
 fn sorted_ends(segment: Segment) -> (Point, Point) {
@@ -48,6 +152,10 @@ fn sorted_ends(segment: Segment) -> (Point, Point) {
 
 // The area has to be one that these lines made.
 pub fn Stretches.properties_of(self, area: Area, columns: [Column]) -> List<LineProperty> {
+  claim every lines: List<Line>, moves: Moves {
+    if @are_of(lines, moves) { are_shown(result, area, columns, lines, moves) }
+  }
+
   columns.map(column => LineProperty {
     name: column.name,
     rings: [@entries(area.shell, column)] + area.holes.map(hole => @entries(hole, column)),
@@ -55,7 +163,19 @@ pub fn Stretches.properties_of(self, area: Area, columns: [Column]) -> List<Line
 }
 
 fn Stretches.entries(self, ring: Ring, column: Column) -> List<Value> {
-  ring.segments.map(segment => prevailing(@along(segment), column).value(column))
+  claim every lines: List<Line>, moves: Moves {
+    if @are_of(lines, moves) { are_entries(result, ring, column, lines, moves) }
+  }
+
+  ring.segments.map(segment => @entry(segment, column))
+}
+
+fn Stretches.entry(self, segment: Segment, column: Column) -> Value {
+  claim every lines: List<Line>, moves: Moves {
+    if @are_of(lines, moves) { is_entry(result, segment, column, lines, moves) }
+  }
+
+  prevailing(@along(segment), column).value(column)
 }
 
 // Each defined value on the area's rings that isn't shown, because another line's prevails.
@@ -87,8 +207,37 @@ fn overruled(given: [Stretch], column: Column) -> List<Remark> {
 }
 
 fn Stretches.along(self, segment: Segment) -> List<Stretch> {
+  claim every lines: List<Line>, moves: Moves {
+    if @are_of(lines, moves) {
+      (every stretch in result {
+        any line in lines {
+          runs_along(line, moves, segment) and identical(stretch.values, line.values[..])
+        }
+      })
+        and every line in lines {
+          if runs_along(line, moves, segment) {
+            any stretch in result { identical(stretch.values, line.values[..]) }
+          }
+        }
+    }
+  }
+
   between_ends = @by_ends.get(sorted_ends(segment)) else return []
-  between_ends.filter(stretch => has_curve_of(stretch.segment, segment))
+  on_curve_of(segment, between_ends)
+}
+
+fn on_curve_of(segment: Segment, stretches: [Stretch]) -> List<Stretch> {
+  claim identical(
+    result[..],
+    stretches.filter(stretch => is_on_curve(stretch.segment, segment))[..],
+  )
+
+  var found = List<Stretch>()
+  for stretch in stretches {
+    if has_curve_of(stretch.segment, segment) { found.push(stretch) }
+  }
+
+  found
 }
 
 // Two segments between the same ends are one if they share a further point, or are both straights.
@@ -102,6 +251,11 @@ fn Stretch.value(self, column: Column) -> Value {
 
 // A segment may be given several times. The values alone decide, so that the lines' order can't.
 fn prevailing(given: [Stretch], column: Column) -> Stretch {
+  claim any stretch in given { identical(stretch, result) }
+  claim if value_in(result.values, column) == Value.undefined {
+    every stretch in given { value_in(stretch.values, column) == Value.undefined }
+  }
+
   given.min_by(stretch => rank(stretch.value(column))) else panic("each segment came from a line")
 }
 

@@ -7,7 +7,7 @@ import ./geometry/ownership { Verdict }
 import ./geometry/plane { Length, Point }
 import ./geometry/segment { Segment }
 import ./interlis/transfer { Line }
-import ./line_attributes { Column, LineProperty, Stretches }
+import ./line_attributes { Column, LineProperty, Stretches, are_shown }
 import ./numbers { point_text }
 import ./remark { Remark }
 
@@ -101,7 +101,7 @@ pub fn match_areas(
   max_overlap: Length,
   shown: [Column] = [],
 ) -> Matching {
-  spec markers = claimants.map(claimant => claimant.point)
+  spec markers = points_of(claimants)
   claim if assembly.assemble(
     linework_of(boundaries),
     tolerance,
@@ -111,6 +111,28 @@ pub fn match_areas(
     is_settled(result, built, claimants, first_lines(linework_of(boundaries), boundaries))
   }
 
+  // Line attributes have no say in the parcels, and each parcel shows those of its own borders.
+  claim if assembly.assemble(
+    linework_of(boundaries),
+    tolerance,
+    max_overlap,
+    markers,
+  ) returns built {
+    identical(
+      result.parcels,
+      owned_areas(
+        built,
+        ownership.judge(places_of(claimants, built.areas), built.areas.all.size),
+        claimants,
+      ),
+    )
+      and every id, area in result.parcels {
+        are_shown(result.line_properties.get(id) else [], area, shown, boundaries, built.moves)
+      }
+  }
+
+  claim linework_of(boundaries) returns _
+  claim assembly.assemble(linework_of(boundaries), tolerance, max_overlap, markers) returns _
   claim has_every_record(result, claimants)
   claim every id, _ in result.parcels {
     any claimant in claimants { claimant.id == id }
@@ -118,13 +140,17 @@ pub fn match_areas(
 
   lines = linework_of(boundaries)
   line_numbers = first_lines(lines, boundaries)
-  points = claimants.map(claimant => claimant.point)
-  built = assembly.assemble(lines, tolerance, max_overlap, points)
+  built = assembly.assemble(lines, tolerance, max_overlap, points_of(claimants))
   var matched = settle(built, claimants, line_numbers)
   if shown.is_empty() { return matched }
 
   stretches = Stretches(boundaries, built.moves)
   for id, area in matched.parcels {
+    invariant every key, done in matched.parcels {
+      _rest.has(key)
+        or are_shown(matched.line_properties.get(key) else [], done, shown, boundaries, built.moves)
+    }
+
     matched.line_properties[id] = stretches.properties_of(area, shown)
     matched.lost_values.append(stretches.lost_values(area, shown))
   }
@@ -133,22 +159,27 @@ pub fn match_areas(
 }
 
 // Shuffling or reversing the lines of a file changes no parcel, even if they have gaps or faults.
+// Nor do the lines' values, or which of them are shown.
 pub proof fn order_and_direction_change_no_parcel(
   a: [Line],
   b: [Line],
   claimants: [Claimant],
   tolerance: Length,
   max_overlap: Length,
+  shown_of_a: [Column],
+  shown_of_b: [Column],
 ) {
   require linework.all_among(shapes_of(a), shapes_of(b)),
     linework.all_among(shapes_of(b), shapes_of(a))
-  claim if match_areas(a, claimants, tolerance, max_overlap) returns one
-      and match_areas(b, claimants, tolerance, max_overlap) returns other {
+  claim if match_areas(a, claimants, tolerance, max_overlap, shown_of_a) returns one
+      and match_areas(b, claimants, tolerance, max_overlap, shown_of_b) returns other {
     identical(one.parcels, other.parcels)
   }
 
   linework.order_and_direction_are_forgotten(shapes_of(a), shapes_of(b))
 }
+
+fn points_of(claimants: [Claimant]) -> List<Point> { claimants.map(claimant => claimant.point) }
 
 fn places_of(claimants: [Claimant], areas: Areas) -> List<Place> {
   claimants.map(claimant => areas.locate(claimant.point))
@@ -156,6 +187,7 @@ fn places_of(claimants: [Claimant], areas: Areas) -> List<Place> {
 
 fn settle(built: Assembly, claimants: [Claimant], line_numbers: [Int]) -> Matching {
   claim is_settled(result, built, claimants, line_numbers)
+  claim result.line_properties.is_empty()
 
   // The line numbers have no say in the parcels.
   claim identical(

@@ -100,6 +100,7 @@ spec fn is_from(parcel: Parcel, layer: Layer, matched: Matching) -> Bool {
   parcel.layer == layer.name
     and matched.parcels.get(parcel.id) is some(area)
     and identical(parcel.area, area)
+    and identical(parcel.line_properties, matched.line_properties.get(parcel.id) else [])
 }
 
 pub fn survey(baskets: [Basket], layers: [Layer], tolerance: Length) -> Survey {
@@ -166,6 +167,12 @@ fn Survey.add_layer(edit self, basket: Basket, layer: Layer, tolerance: Length) 
       all.parcels.get(key) is some(area) and identical(left, area)
     }
 
+    invariant every key: Text {
+      if _rest.has(key) {
+        identical(matched.line_properties.get(key), all.line_properties.get(key))
+      }
+    }
+
     area = matched.parcels.swap_remove(id) else continue
     properties = properties_of(record, layer.owner, basket, edit @problems)
     line_properties = matched.line_properties.swap_remove(id) else []
@@ -222,6 +229,7 @@ fn match_area_layer(basket: Basket, layer: Layer, tolerance: Length) -> Matching
   )
 
   claim identical(result.parcels, in_layer.parcels)
+  claim identical(result.line_properties, in_layer.line_properties)
   claim every problem in in_layer.problems { result.problems.has(problem) }
 
   // A record has a parcel or is reported, unless it has no point and needs none.

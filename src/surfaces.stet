@@ -7,7 +7,7 @@ import ./geometry/plane { Length }
 import ./geometry/polygon { Flaw }
 import ./interlis/kinds { Attribute }
 import ./interlis/transfer { Line, Records, SurfaceLine }
-import ./line_attributes { Column, Stretches }
+import ./line_attributes { Column, LineProperty, Stretches, are_shown }
 import ./matching { Matching, describe, first_lines, linework_of, shapes_of }
 import ./remark { Remark }
 
@@ -45,6 +45,19 @@ spec fn is_settled(
     and has_outcome(matched, id, line, surface_of(boundaries_of(own), tolerance, max_overlap))
 }
 
+spec fn shows_own_values(
+  properties: [LineProperty],
+  area: Area,
+  shown: [Column],
+  own: [SurfaceLine],
+  tolerance: Length,
+  max_overlap: Length,
+) -> Bool {
+  surface_of(boundaries_of(own), tolerance, max_overlap) returns _
+    and surface_of(boundaries_of(own), tolerance, max_overlap) is :sound(_, moves)
+    and are_shown(properties, area, shown, boundaries_of(own), moves)
+}
+
 pub fn match_surfaces(
   lines: [SurfaceLine],
   records: Records,
@@ -56,6 +69,18 @@ pub fn match_surfaces(
   // A record gets what all of its own lines make, and no other line has a say.
   claim every id, record in records {
     is_settled(result, id, record.line, lines_of(id, lines), attribute, tolerance, max_overlap)
+  }
+
+  // A surface shows the values of its own lines.
+  claim every id, area in result.parcels {
+    shows_own_values(
+      result.line_properties.get(id) else [],
+      area,
+      shown,
+      lines_of(id, lines),
+      tolerance,
+      max_overlap,
+    )
   }
 
   // No record or line goes missing in silence, and no surface is made up.
@@ -86,6 +111,18 @@ pub fn match_surfaces(
           tolerance,
           max_overlap,
         )
+    }
+
+    invariant if shown.is_empty() { matched.line_properties.is_empty() }
+    invariant every key, done in matched.parcels {
+      shows_own_values(
+        matched.line_properties.get(key) else [],
+        done,
+        shown,
+        lines_of(key, lines),
+        tolerance,
+        max_overlap,
+      )
     }
 
     own = by_owner.get(some(id)) else []
@@ -145,6 +182,11 @@ fn surface_of(own: [Line], tolerance: Length, max_overlap: Length) -> Outcome {
       result is :left_out(_, faults)
         and faults.has(describe(fault, first_lines(linework_of(own), own)))
     }
+  }
+
+  claim if result is :sound(_, moves)
+      and assembly.assemble(linework_of(own), tolerance, max_overlap) returns assembled {
+    identical(moves, assembled.moves)
   }
 
   if own.is_empty() { return :left_out("it has no lines", []) }

@@ -44,6 +44,8 @@ pub fn assemble(
     if fault is :loose_end(_, end) { is_doubted(end, result.areas, result.doubtful) }
   }
 
+  claim identical(result.moves, closed.moves)
+
   joined = joining.join(lines, tolerance, markers)
   Untangled { network, areas, loose } = untangle(Network(joined.segments, max_overlap))
   faults = joined.gaps.map(gap => Fault.unjoined(gap))

@@ -26,6 +26,7 @@ pub data Joined { segments: List<Segment>, moves: Moves, gaps: List<Gap> }
 // None of them is moved across a marker.
 pub fn join(lines: Linework, tolerance: Length, markers: [Point] = []) -> Joined {
   claim result.segments.size == lines.segments.size
+  claim every i, given in lines.segments { result.segments[i] == moved(given, result.moves) }
   claim every i, given in lines.segments {
     is_fair_move(given.start, result.segments[i].start, lines.anchors, tolerance)
       and is_fair_move(given.end, result.segments[i].end, lines.anchors, tolerance)
