@@ -1,5 +1,5 @@
 SCNT
-Three parcels. 101 and 102 share a curved boundary, and the round 103 is a hole in 101.
+Three parcels. 101 and 102 share a disputed, curved boundary, and the round 103 is a hole in 101.
 ////
 MTID Village
 MODL Village
@@ -24,7 +24,7 @@ LIPT 2600025.000 1200020.000
 ARCP 2600020.000 1200015.000
 LIPT 2600015.000 1200020.000
 ELIN
-OBJE 3 @
+OBJE 3 0
 STPT 2600040.000 1200040.000
 ARCP 2600050.000 1200020.000
 LIPT 2600040.000 1200000.000

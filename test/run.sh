@@ -23,6 +23,11 @@ expect_text() {
 expect_exit 0 out "$example/village.ili" "$example/village.itf"
 expect_text out '"_id":"11","_area":1801.0197,'
 
+expect_exit 0 out "$example/village.ili" "$example/village.itf" --line-attributes
+expect_text out '"Geometrie.Linienart":[[null,"streitig",null,null],["unvollstaendig","unvollstaendig"]]}'
+expect_text out '"Geometrie.Linienart":[[null,null,null,"streitig"]]}'
+expect_text out '"Geometrie.Linienart":[["unvollstaendig","unvollstaendig"]]}'
+
 expect_exit 0 out "$example/rights.ili" "$example/rights.itf"
 expect_text out '"_id":"11","_area":1600.0000,'
 expect_text out '"_id":"21","_area":200.0000,"Nummer":"901","Art":"Baurecht"}'

@@ -22,7 +22,7 @@ test "the example's records and boundaries" {
   expect lines.map(line => line.pieces.map(piece => piece.line))
     == [[16, 17, 18], [22, 24], [29], [34, 35, 36]]
   expect lines.map(line => line.values)
-    == [[:undefined], [:text("unvollstaendig")], [:undefined], [:undefined]]
+    == [[:undefined], [:text("unvollstaendig")], [:text("streitig")], [:undefined]]
   expect lines[2].pieces[0].segment
     == arc(2_600_040, 1_200_040, 2_600_050, 1_200_020, 2_600_040, 1_200_000)
 }
