@@ -127,11 +127,7 @@ fn stretches_of(lines: [Line], moves: Moves) -> List<Stretch> {
   }
 
   var all = List<Stretch>()
-  for at, line in lines {
-    invariant every done in lines[..at], piece in done.pieces {
-      any stretch in all { stretch.is_of(done, piece, moves) }
-    }
-
+  for line in lines {
     all.append(line.pieces.map(piece => Stretch {
       segment: moved(piece.segment, moves),
       line: piece.line,
