@@ -1,0 +1,58 @@
+# Reviews
+
+## 2027-01-06, of 87f6a09
+### Bugs, worst first
+The first two use example/village.ili and the default options. Their lines are in
+`Liegenschaft_Geometrie`, and their coordinates are given from (2600000 1200000). In both, the program
+keeps to NOTES.md's "Ends take turns", but breaks a more important rule.
+
+1. **An area with a neck of up to 2 mm is cut in two, so its owners are guessed, or half of it is lost.**
+   - Input: two lines of straights, `(10 5) (0 0) (0 10) (10 5.002)` and
+     `(10 5.002) (20 10) (20 0) (10 5)`. They make one ring, with no gap and no fault. Record 11 has its
+     point at `(2 5)`, and record 12 at `(18 5)`.
+   - Right: one area of 100.02 m² is reported for having 2 reference points, with exit code 1, as it is
+     with `--tolerance 0`. SPEC.md forbids guessing an owner, and there's no gap to close.
+   - Seen: 11 and 12 each get 50 m², with no report and exit code 0.
+   - Without record 12 the file is sound, and 11 should get 100.02 m² with exit code 0. It's written
+     with 50 m². The exit code is 1, but the only report is of an area with no reference point, and
+     doesn't name 11. A SURFACE with that ring, given as six straights, is left out for making
+     "2 outer rings". Given as one line that starts at `(0 0)`, both come out whole.
+2. **A loose boundary outside a parcel costs or changes it.**
+   - Input: the line `(0 0) (0 40) (40 40) (40 0) (0.001 0)`, with record 11 at `(20 20)`. By itself,
+     that gives 1600 m² and exit code 0. Add the line `(-10 0) (-0.002 0)`, which stops 2 mm outside.
+   - Right: the loose line is reported, and 11 is written as before. That's rule 7, and NOTES.md says
+     that even an area that a loose boundary touches from outside is written.
+   - Seen: no parcel is written, and 11's point "is in no closed area".
+   - With the square closed exactly at `(0 0)`, and the loose line `(-10 5) (-0.002 0) (-10 -5)`, 11 is
+     written with 1600.04 m² in place of 1600. No report names it.
+3. **One line becomes the surface of records in two tables.** It takes unlikely names.
+   - Input: table `A_B` has `C: SURFACE`, table `A` has `B_C: OPTIONAL SURFACE`, and each has a record 1.
+     `TABL A_B_C` follows `TABL A_B`, with one 5 m square for record 1. `TABL A` comes last.
+   - Right: only A_B's record gets the square (rule 8), or the clash of names is reported by line.
+   - Seen: both records get it, with no report and exit code 0.
+
+### For the owner to decide
+These follow the documents, but could hurt a user.
+- **A disputed border can look settled with exit code 0.** If one line gives a segment as `streitig`
+  and another as `rechtskraeftig`, the second is written. Only standard error tells of it.
+- **A copy of a disputed arc can hide the dispute on one side.** To example/village.itf, add the arc
+  between 101 and 102 again, with no value and with `ARCP 2600047.913 1200030.000`, which is on it to
+  the millimetre. All of 102's entries are then null. The exit code is 1, but the only report is of
+  an area of 0.0043 m² with no reference point.
+- **A surface can be written without its hole.** If the hole's line has `@` for its record, that line
+  is reported, but the surface is written with the hole filled in, and no report names it.
+- **`geometry` can be an invalid polygon although the file is sound.** Take the half circle from
+  `(-25 0)` through `(0 25)` to `(25 0)` and its chord, with the hole `(0 10) (3 24.819) (5 10)`. That
+  hole is inside the true arc, but pokes through the straights that draw it. The exit code is 0.
+
+### Tried, with nothing wrong
+- About 1.1 million random tangles of straights and arcs, tiny or thin, with gaps and overlaps, each as
+  an AREA and as a SURFACE. None panicked or gave a negative area, and shuffling and reversing their
+  lines changed no feature or LINEATTR entry.
+- 4,000 sound plans in which two to five curves leave one point along the same tangent, rounded to
+  millimetres. Each had no problem, and the right total area.
+- Byte order marks, CR LF, Ctrl-Z, Latin-1, no-break spaces, text that looks like tags, a transfer or a
+  TOPI section given twice, both village files cut at every byte, a link, a full disk and odd options.
+- 62,500 parcels with references, 62,500 holes, a ring of 300,000 points, 2,000 nested rings, 50,000
+  TOPI sections, and towns whose lines were all doubled, shifted or left open. Each took under 5
+  seconds. The slowest input was 20,000 tilted, curved strips of 2 by 420 m, which took 25 seconds.
