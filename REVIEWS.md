@@ -56,3 +56,63 @@ These follow the documents, but could hurt a user.
 - 62,500 parcels with references, 62,500 holes, a ring of 300,000 points, 2,000 nested rings, 50,000
   TOPI sections, and towns whose lines were all doubled, shifted or left open. Each took under 5
   seconds. The slowest input was 20,000 tilted, curved strips of 2 by 420 m, which took 25 seconds.
+
+## 2027-01-06, a second review, of c825984
+### Bugs, worst first
+Each costs a parcel that should be written, with a report and exit code 1. All use example/rights.ili
+and the default options. Their lines are in `Liegenschaft_Geometrie`, and their coordinates are given
+from (2600000 1200000).
+
+1. **An arc with a small gap at each end isn't joined, although the other line could come to it.**
+   - Input: a turning circle, as the arc from `(-6 -8)` through `(0 10)` to `(6 -8)`, and the straights
+     `(5.999 -7.999) (0 -30) (-6 -8.001)`. The gaps are 1.4 mm and 1 mm. Record 11 is at `(0 0)`.
+   - Right: 11 gets about 429.8 m², with exit code 0. NOTES.md has an end that's held back reported
+     if "the other point can't come to it", and nothing holds the straight's end back.
+   - Seen: the arc's eastern end "isn't joined", and 11's point "is in no closed area". A SURFACE with
+     those lines is left out too. Either gap alone is closed, and so are both with the *smaller*
+     `--tolerance 0.0015`.
+2. **Joining makes a crossing that the file doesn't have, if a line ends in a tiny segment.**
+   - Input: the lines `(20 10) (20 0) (10 0) (9.999 0)` and `(9.998 0) (0 0) (0 10) (20 10)`, which make
+     a rectangle with one gap of 1 mm. Record 11 is at `(5 5)`.
+   - Right: the two ends are joined, and 11 gets 200 m² with exit code 0. That's what the mirror image
+     gets, and the same file with `--tolerance 0.001`.
+   - Seen: "this segment runs into" the tiny one, which it doesn't touch in the file, and no parcel is
+     written. `--tolerance 0.01` doesn't help. As in the first review's bugs 1 and 2, the program keeps
+     to NOTES.md's "Ends take turns".
+3. **An overlap of exactly the allowed size is sometimes refused.** It takes very round numbers.
+   - Input: one line, with the arc from `(0 0)` through `(3.5 -0.05)` to `(126.025 122.475)`, and then
+     straights to `(136 0)` and `(0 0)`. Record 11 is at `(126 1)`. The arc's centre is `(3.5 122.475)`
+     and its radius 122.525, so it overlaps the last straight by exactly 0.050.
+   - Right: 11 gets 3826.2845 m², since the model says `WITHOUT OVERLAPS > 0.050`.
+   - Seen: a crossing is reported, and no parcel is written. Of 20 such arcs with that same overlap,
+     7 were refused. With `> 0.050000001` in the model, this one is written.
+
+### For the owner to decide
+These follow README.md, but could hurt a user.
+- **A mistyped coordinate can give a wrong parcel with exit code 0.** In example/village.itf, make the
+  corner `2600080.000 1200040.000` start with `26000080.000`, far outside the model's range. Parcel 102
+  is written with 468,001,320 m² in place of 1,320, and nothing is reported.
+- **A parcel can have no number, or another's, with exit code 0.** In that file, `@` for record 11's
+  mandatory `Liegenschaft_von` isn't reported, although a broken reference would be. Nor are two
+  parcels numbered 102, against `IDENT Nummer`, or the date that's written as `2024-13-99`.
+- **One Latin-1 byte garbles a UTF-8 file's text in silence,** even if it's in the SCNT description.
+  `Mühle` is then written as `MÃ¼hle`.
+- **A loose line that touches the middle of a side from outside costs the parcel and its neighbour.**
+  Take two 40 m squares with their south-west corners at `(0 0)` and `(0 40)`, and the line
+  `(-10 20) (0 20)`. That counts as a crossing, so neither is written, although the second is 20 m
+  away. Rule 7, and NOTES.md's "An area that it only touches from outside is written", seem to promise
+  both. Both are written if the line ends at `(0 0)`, or stops 1 mm short.
+- **A `--layer` whose topic isn't in the transfer** gives no features, no report and exit code 0.
+
+### Tried, with nothing wrong
+- 5,000 random models and transfers, with every property compared with a known answer. They had nested
+  enumerations, domains that hide others, references, POLYLINEs, several LINEATTRs, their own BLANK,
+  UNDEFINED and CONTINUE characters, rows continued after any field, and tables in any order.
+- 6,000 plans of nested circles cut into sectors, with radii of 1 m to 1.8 km, half of them with gaps
+  at their lines' ends. Each parcel had the right area and number of holes. In the 1,200 where it was
+  measured, `geometry` kept within 1 mm of `curves`.
+- Input from pipes and /dev/stdin, a folder, a Latin-1 file name, a closed standard output, and a slow,
+  full or closed standard error. A report of 100,000 rival points cited them all.
+- A road with 100,000 neighbours, a ring given 100,000 times, 100,000 stacked surfaces, 3,000 parcels
+  at one point, a surface with 62,500 holes, a parcel with 31,250 open holes, and a town of 40,000
+  parcels with 800 line ends at the origin. Each took under 3 seconds.
