@@ -1042,6 +1042,20 @@ test "a surface shows no value from another record's line, or another section's"
   })
 }
 
+test "two surfaces whose line tables would have one name are refused, whichever is chosen"
+    with scenarios {
+  tables = "TABLE A_B = C: SURFACE {line_form}; NO IDENT END A_B; {rights_table}\n"
+    + "TABLE A =\nB_C: OPTIONAL SURFACE {line_form}; NO IDENT END A;"
+  rows = "TABL A_B;OBJE 1;ETAB;{line_table("A_B_C", ["1;{box(0, 0, 5, 5)}"])}TABL A;OBJE 1;ETAB;"
+  with_tool(() => {
+    for options in ["", "--layer L.A_B", "--layer L.R"] {
+      expect run_topic(tables, rows, options) == refused(
+        "m.ili:3: the line table of A.B_C and the line table of A_B.C are both named A_B_C"
+      )
+    }
+  })
+}
+
 test "layers that share a line table show no value under another attribute's name" with scenarios {
   tables = "TABLE A_B = C: AREA {with_kinds}; NO IDENT END A_B;"
     + " TABLE A = B_C: AREA {with_kinds.replace("Art:", "Seit: DATE; Art:")}; NO IDENT END A;"
