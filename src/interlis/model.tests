@@ -1,3 +1,4 @@
+import random
 import /src/village
 
 // The remark that the example gets once `before` is replaced in it.
@@ -61,4 +62,43 @@ test refusal {
   "Grundstueck", "Liegenschaft"                              => "19: the table Liegenschaft is declared twice"
   "END Village", "TOPIC Liegenschaften = END Liegenschaften" => "32: the topic Liegenschaften is declared twice"
   "END.", "END. MODEL"                                       => "39: expected the end of the file, but found 'MODEL'"
+}
+
+// Up to three of these names, which often spell each other when they're put together.
+fn random_names(edit rng: random.Rng) -> List<Text> {
+  var names: List<Text> = ["A", "B", "A_A", "A_B", "B_A", "A_B_A"]
+  rng.shuffle(edit names)
+  names[..rng.between(1, 3)]
+}
+
+test "a model is read just if a TABL row can mean only one thing in each topic" (seed: u64) {
+  var rng = random.new(seed)
+  var rows = List<Text>(), clash: (Int, Text)? = none
+  for topic in ["One", "Two"] {
+    rows.push("TOPIC {topic} =")
+    var tables = List<(Int, Text)>()
+    for name in random_names(edit rng) {
+      rows.push("TABLE {name} =")
+      tables.push((rows.size, name))
+      for attribute in random_names(edit rng) {
+        kind = rng.choice(["AREA", "SURFACE", "POLYLINE"]) else panic("there are kinds")
+        rows.push("{attribute}: {kind} WITH (ARCS) VERTEX COORD2 0 0 9 9;")
+        if kind != "POLYLINE" { tables.push((rows.size, "{name}_{attribute}")) }
+      }
+
+      rows.push("NO IDENT END {name};")
+    }
+
+    rows.push("END {topic}.")
+    clash = clash
+      else tables.first_where(((line, name)) => tables.any(it => it.0 < line and it.1 == name))
+  }
+
+  // The rows start on line 7.
+  told = refusal("MODEL Village", "MODEL Village {rows.join("\n")}")
+  if clash is some((line, name)) {
+    expect told.starts_with("{6 + line}: ") and told.ends_with(" are both named {name}")
+  } else {
+    expect told == ""
+  }
 }
