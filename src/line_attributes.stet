@@ -11,8 +11,8 @@ import ./remark { Remark }
 
 // A LINEATTR attribute that's to be written.
 pub data Column {
-  name: Text,      // the property's, such as Geometrie.Linienart
-  position: Int?,  // among each line's values, unless the lines were read without it
+  name: Text,     // the property's, such as Geometrie.Linienart
+  position: Int,  // among each line's values
 }
 
 // It has a list for the shell and then for each hole, with an entry for each of their segments.
@@ -34,7 +34,7 @@ spec fn is_on_curve(a: Segment, b: Segment) -> Bool {
 }
 
 spec fn value_in(line_values: [Value], column: Column) -> Value? {
-  if column.position is some(position) { line_values.get(position) } else { Value.undefined }
+  line_values.get(column.position)
 }
 
 // An entry is from a line that runs along its segment. It's undefined only if it is on every such
@@ -241,9 +241,7 @@ fn has_curve_of(given: Segment, segment: Segment) -> Bool {
   given.through == segment.through or (given.through is some(through) and segment.passes(through))
 }
 
-fn Stretch.value(self, column: Column) -> Value {
-  if column.position is some(position) { @values[position] } else { :undefined }
-}
+fn Stretch.value(self, column: Column) -> Value { @values[column.position] }
 
 // A segment may be given several times. The values alone decide, so that the lines' order can't.
 fn prevailing(given: [Stretch], column: Column) -> Stretch {

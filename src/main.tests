@@ -1056,13 +1056,20 @@ test "two surfaces whose line tables would have one name are refused, whichever 
   })
 }
 
-test "layers that share a line table show no value under another attribute's name" with scenarios {
-  tables = "TABLE A_B = C: AREA {with_kinds}; NO IDENT END A_B;"
-    + " TABLE A = B_C: AREA {with_kinds.replace("Art:", "Seit: DATE; Art:")}; NO IDENT END A;"
-  rows = line_table("A_B_C", ["0;STPT 0 0;LIPT 9 0;LIPT 0 9;LIPT 0 0"]) + "TABL A;OBJE 1 1 1;ETAB;"
+test "two AREAs can't share a line table either, nor can one have a declared table's name"
+    with scenarios {
+  first = "TABLE A_B = C: AREA {with_kinds}; NO IDENT END A_B;\n"
+  second = "TABLE A = B_C: AREA {with_kinds}; NO IDENT END A;\n"
+  plain = "TABLE A_B_C = Nummer: TEXT*12; NO IDENT END A_B_C;\n"
   with_tool(() => {
-    expect properties(run_topic(tables, rows, "--line-attributes").stdout)[0]
-      .ends_with("B_C.Seit:[[null,null,null]],B_C.Art:[[streitig,streitig,streitig]]")
+    for (tables, both) in [
+      (first + second, "the line table of A.B_C and the line table of A_B.C"),
+      (first + plain, "the table A_B_C and the line table of A_B.C"),
+      (plain + first, "the line table of A_B.C and the table A_B_C"),
+    ] {
+      expect run_topic(tables, "", "--line-attributes")
+        == refused("m.ili:2: {both} are both named A_B_C")
+    }
   })
 }
 

@@ -3,8 +3,8 @@
 import ./geometry/areas { Area }
 import ./geometry/plane { Length, Point }
 import ./interlis/kinds { Attribute, Lines }
-import ./interlis/model { Model, Table, Topic }
-import ./interlis/transfer { Basket, Record, Records, line_table_name }
+import ./interlis/model { Model, Table, line_table_name }
+import ./interlis/transfer { Basket, Record, Records }
 import ./interlis/values { Value }
 import ./line_attributes { Column, LineProperty }
 import ./matching { Claimant, Matching, is_reported }
@@ -54,12 +54,7 @@ pub fn layers_of(model: Model, with_line_attributes: Bool = false) -> List<Layer
       for column, attribute in owner.attributes {
         (:area(lines) | :surface(lines)) = attribute.kind else continue
         name = "{topic.name}.{owner.name}.{attribute.name}"
-        shown: List<Column> = if with_line_attributes {
-          line_columns(topic, owner, attribute, lines)
-        } else {
-          []
-        }
-
+        shown: List<Column> = if with_line_attributes { line_columns(attribute, lines) } else { [] }
         layers.push(Layer { name, topic: topic.name, owner, column, lines, shown })
       }
     }
@@ -68,16 +63,10 @@ pub fn layers_of(model: Model, with_line_attributes: Bool = false) -> List<Layer
   layers
 }
 
-// Two attributes, such as A_B.C and A.B_C, may share a line table, which is read as the first one
-// declares it. So each value is looked up by its name.
-fn line_columns(topic: Topic, owner: Table, attribute: Attribute, lines: Lines) -> List<Column> {
-  some(:area(as_read) | :surface(as_read)) = transfer.line_table(
-    topic,
-    line_table_name(owner, attribute),
-  ) else panic("each layer has a line table")
-  lines.attributes.map(inner => Column {
-    name: "{attribute.name}.{inner.name}",
-    position: as_read.attributes.find_where(it => it.name == inner.name),
+fn line_columns(attribute: Attribute, lines: Lines) -> List<Column> {
+  List.filled_by(lines.attributes.size, position => Column {
+    name: "{attribute.name}.{lines.attributes[position].name}",
+    position,
   })
 }
 

@@ -23,6 +23,11 @@ pub data Coding {
 
 pub fn Topic.table(self, name: Str) -> read Table? { @tables.first_where(it => it.name == name) }
 
+// The lines of an AREA or a SURFACE attribute come in a table of their own.
+pub fn line_table_name(owner: Table, attribute: Attribute) -> Text {
+  "{owner.name}_{attribute.name}"
+}
+
 pub fn read_model(source: Str) -> Model {
   var tokens = Tokens(source), domains = Domains(), skipped = List<Remark>()
   if tokens.is_at("INTERLIS") { fail unsupported(tokens, "INTERLIS 2") }
@@ -65,6 +70,7 @@ fn read_topic(edit tokens: Tokens, take domains: Domains) -> Topic {
   tokens.need("TOPIC")
   var topic = Topic { name: tokens.next(:name), tables: [] }
   tokens.need("=")
+  var names = TableNames()
   while not tokens.is_at("END") {
     if tokens.is_at("DOMAIN") {
       kinds.read_domains(edit tokens, edit domains)
@@ -77,12 +83,34 @@ fn read_topic(edit tokens: Tokens, take domains: Domains) -> Topic {
       fail Remark { line, message: "the table {declared.name} is declared twice" }
     }
 
+    add_names(edit names, declared, line)
     topic.tables.push(declared)
   }
 
   tokens.need("END {topic.name} .")
   check_references(topic)
   topic
+}
+
+// What each name in a TABL row stands for, in a report's words.
+type TableNames = Map<Text, Text>
+
+fn add_names(edit names: TableNames, declared: Table, line: Int) {
+  add_name(edit names, declared.name, "the table {declared.name}", line)
+  for attribute in declared.attributes {
+    if attribute.kind is :area(_) | :surface(_) {
+      meaning = "the line table of {declared.name}.{attribute.name}"
+      add_name(edit names, line_table_name(declared, attribute), meaning, attribute.line)
+    }
+  }
+}
+
+fn add_name(edit names: TableNames, name: Str, meaning: Str, line: Int) {
+  if names.get(name) is some(earlier) {
+    fail Remark { line, message: "{meaning} and {earlier} are both named {name}" }
+  }
+
+  names[name] = meaning
 }
 
 fn read_table(edit tokens: Tokens, domains: Domains) -> Table {

@@ -1,8 +1,8 @@
 // Reads an ITF transfer file, by the model that describes it.
 import /src/geometry/plane { Point }
 import /src/geometry/segment { Segment }
-import ./kinds { Attribute, Dimensions, Kind, Lines }
-import ./model { Coding, Model, Table, Topic }
+import ./kinds { Dimensions, Kind, Lines }
+import ./model { Coding, Model, Table, Topic, line_table_name }
 import ./rows { Row, Rows }
 import ./values { Value }
 
@@ -33,11 +33,6 @@ pub data SurfaceLine {
 
 // A segment, and the line of its ARCP row, or for a straight, of the LIPT row that ends it.
 pub data Piece { segment: Segment, line: Int }
-
-// The lines of an AREA or a SURFACE attribute come in a table of their own.
-pub fn line_table_name(owner: Table, attribute: Attribute) -> Text {
-  "{owner.name}_{attribute.name}"
-}
 
 // LINEATTR values are checked even if they aren't kept.
 pub fn read_transfer(source: Str, model: Model, keeps_line_values: Bool = true) -> List<Basket> {
@@ -110,7 +105,7 @@ fn Basket.read_table(edit self, edit rows: Rows, coding: Coding, keeps_line_valu
 }
 
 // The type of the attribute whose lines come in this table.
-pub fn line_table(topic: Topic, name: Str) -> Kind? {
+fn line_table(topic: Topic, name: Str) -> Kind? {
   for owner in topic.tables {
     for attribute in owner.attributes {
       if line_table_name(owner, attribute) != name { continue }
