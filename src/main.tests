@@ -1022,6 +1022,41 @@ test "a value that another line overrules is reported once, unless it's undefine
   })
 }
 
+test "a dispute that a neighbour's ring overrules is a problem" with scenarios {
+  tables = marked_parcels.replace("streitig, unvollstaendig", "rechtskraeftig, streitig")
+  rows = line_table("P_G", ["0;{box(0, 0, 10, 10)}", "1;{box(10, 0, 20, 10)}"])
+    + "TABL P;OBJE 0 n0 5 5;OBJE 1 n1 15 5;ETAB;"
+  with_tool(() => {
+    result = run_topic(tables, rows, "--line-attributes")
+    expect kinds_shown(result.stdout) == [
+      "[[rechtskraeftig,rechtskraeftig,rechtskraeftig,rechtskraeftig]]",
+      "[[streitig,streitig,streitig,rechtskraeftig]]",
+    ]
+
+    expect result.exit_code == 1
+    expect result.stderr
+      == "t.itf:17: this segment's G.Art is 'streitig', but the same segment on line 8 has"
+        + " 'rechtskraeftig', which is written instead\n"
+
+    plain = run_command("m.ili t.itf")
+    expect plain.exit_code == 0 and plain.stderr == ""
+  })
+}
+
+test "numbers that are equal don't disagree, however they're spelled" with scenarios {
+  tables = marked_parcels.replace("(streitig, unvollstaendig)", "[0.00 .. 9.99]")
+  rows = line_table("P_G", [
+    "2.50;STPT 10 0;LIPT 10 10",
+    "2.5;{box(10, 0, 20, 10)}",
+    "@;{box(0, 0, 10, 10)}",
+  ]) + "TABL P;OBJE 0 n0 5 5;OBJE 1 n1 15 5;ETAB;"
+  with_tool(() => {
+    result = run_topic(tables, rows, "--line-attributes")
+    expect result.exit_code == 0 and result.stderr == ""
+    expect kinds_shown(result.stdout) == ["[[null,2.5,null,null]]", "[[2.5,2.5,2.5,2.5]]"]
+  })
+}
+
 test "each attribute of a border that's given twice is settled by itself" with scenarios {
   tables = marked_parcels.replace("Art:", "Notiz: OPTIONAL TEXT*9; Art:")
   lines = line_table("P_G", ["a @;STPT 0 0;LIPT 9 0;LIPT 0 9;LIPT 0 0", "@ 0;STPT 0 0;LIPT 9 0"])
