@@ -87,6 +87,12 @@ fn run(options: Options) -> Exit {
       and (result == :complete) == surveyed.problems.is_empty()
   }
 
+  // Whatever is told once the parcels are assembled is a problem, so it can't end in exit code 0.
+  claim before tell(_) {
+    parcels.survey never called
+      or (last parcels.survey returned surveyed and not surveyed.problems.is_empty())
+  }
+
   tolerance: Length = numbers.parse_length(options.tolerance)
     else fail refusal("--tolerance needs a length in metres, such as 0.002")
   declared = model.read_model(read_text(options.model)) catch Remark(remark) {

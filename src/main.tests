@@ -1057,6 +1057,51 @@ test "numbers that are equal don't disagree, however they're spelled" with scena
   })
 }
 
+// Types of LINEATTR, each with its undefined value and some others. Each of those is a list of the
+// spellings that mean the same.
+fn spelled_values() -> List<(Text, Text, List<List<Text>>)> {
+  [
+    ("[-9 .. 99]", "@", [["2.5", "2.50"], ["-2.5"], ["0", "-0", "0.00"], ["10", "10.0"], ["1"]]),
+    ("TEXT*9", "@", [["2.5"], ["2.50"], ["a"], ["A"]]),
+    ("COORD3 0 0 0 9 9 9", "@ @ @", [["1 2 3", "1 2 3.0"], ["1 2 30"], ["2 1 3"]]),
+  ]
+}
+
+test "each value that a feature loses is a problem that names both values and lines" (seed: u64)
+    with scenarios {
+  var rng = random.new(seed)
+  (kind, undefined, meanings) = rng.choice(spelled_values()) else panic("there are types")
+  spellings = meanings.flat_map(same => same) + [undefined]
+  given = List.filled_by(rng.between(1, 4), _ => spellings[rng.below(spellings.size)])
+
+  // Each value is on a copy of the south side, and these are on lines 7, 11 and so on.
+  lines = given.map(value => "{value};STPT 0 0;LIPT 30 0") + ["{undefined};{field}"]
+  (layer, owner, record) = if rng.chance(0.5) { ("AREA", "", "5 5") } else { ("SURFACE", "1 ", "") }
+  tables = "TABLE P = G: {layer} {line_form} LINEATTR = Art: OPTIONAL {kind}; END; NO IDENT END P;"
+  rows = line_table("P_G", lines.map(line => "{owner}{line}")) + "TABL P;OBJE 1 {record};ETAB;"
+  with_tool(() => {
+    result = run_topic(tables, rows, "--line-attributes")
+    shown = given.filter(value => value != undefined).min() else undefined
+    entry: Text = if shown == undefined { "null" } else { shown.replace(" ", ",") }
+    expect kinds_shown(result.stdout).map(all => all.replace("[", "").replace("]", ""))
+      == ["{entry},null,null,null"]
+
+    var expected = ""
+    for at, value in given {
+      if value == undefined or meanings.any(same => same.has(value) and same.has(shown)) {
+        continue
+      }
+
+      winner = given.find(shown) else panic("what's shown was given")
+      expected.add("t.itf:{7 + 4 * at}: this segment's G.Art is '{value}', but the same segment on")
+      expected.add(" line {7 + 4 * winner} has '{shown}', which is written instead\n")
+    }
+
+    expect result.exit_code == if expected.is_empty() { 0 } else { 1 }
+    expect result.stderr == expected
+  })
+}
+
 test "each attribute of a border that's given twice is settled by itself" with scenarios {
   tables = marked_parcels.replace("Art:", "Notiz: OPTIONAL TEXT*9; Art:")
   lines = line_table("P_G", ["a @;STPT 0 0;LIPT 9 0;LIPT 0 9;LIPT 0 0", "@ 0;STPT 0 0;LIPT 9 0"])
