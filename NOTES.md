@@ -1,11 +1,7 @@
 # Notes
 
 ## Open questions
-- Which LINEATTR value does a segment show if several lines give it, and they disagree? Rule 4 forbids
-  going by their order. So for each attribute, a defined value beats an undefined one, and of several
-  defined ones, the first in the order of their characters is shown, or of points, the westernmost.
-- Is such a disagreement a problem? Each defined value that a feature loses by it is reported by its
-  segment's line, so that no dispute is hidden in silence. But the exit code stays as it is.
+None.
 
 ## Rules that must always hold
 Areas, parcels and reference points are those of an AREA attribute, and surfaces those of a SURFACE.
@@ -30,6 +26,7 @@ Areas, parcels and reference points are those of an AREA attribute, and surfaces
 10. With `--line-attributes`, every straight and arc of a feature has exactly one entry for each
     LINEATTR attribute, and never shows a value from a line that doesn't run along it.
 11. That option changes no shape, area or other property, nor which features are written.
+12. With it, each defined value that a written feature loses to a different one is a problem.
 
 ## Other rules
 - Sound parcels are written even if others have problems, and the exit code is then 1.
@@ -78,6 +75,8 @@ Areas, parcels and reference points are those of an AREA attribute, and surfaces
   Nothing is reported of a layer that isn't chosen, not even its lost heights.
 - A line runs along a feature's segment if, once its ends are joined, it has a segment with the same
   ends and the same curve, whatever its middle point. For a surface, only its record's lines count.
+- Each LINEATTR attribute of a segment is settled by itself. Of several points, the westernmost is
+  shown. Heights are compared as numbers, but a text or a reference's id only by its characters.
 - Each TOPI section is assembled by itself, even if its topic comes again.
 - A value that doesn't fit its type, a wrong number of fields or a repeated record id refuses the
   file, whichever table it's in. Boundary lines' own ids and the heights of all lines' points aren't

@@ -7,6 +7,7 @@ import ./geometry/ring_proof { is_partway_along }
 import ./geometry/segment { Segment }
 import ./interlis/transfer { Line, Piece }
 import ./interlis/values { Value }
+import ./numbers
 import ./remark { Remark }
 
 // A LINEATTR attribute that's to be written.
@@ -190,16 +191,36 @@ fn Stretches.lost_on(self, ring: Ring, columns: [Column]) -> List<Remark> {
 }
 
 fn overruled(given: [Stretch], column: Column) -> List<Remark> {
-  shown = prevailing(given, column)
+  winner = prevailing(given, column)
+  shown = winner.value(column)
   var remarks = List<Remark>()
   for stretch in given {
     value = stretch.value(column)
-    if value == :undefined or value == shown.value(column) { continue }
-    message = "this segment's {column.name} isn't written, since the same segment on line {shown.line} has another value"
+    if value == :undefined or are_equal(value, shown) { continue }
+    message = "this segment's {column.name} is '{value_text(value)}', but the same segment on line"
+      + " {winner.line} has '{value_text(shown)}', which is written instead"
     remarks.push(Remark { line: stretch.line, message })
   }
 
   remarks
+}
+
+fn are_equal(a: Value, b: Value) -> Bool {
+  match (a, b) {
+    (:number(first), :number(second)) => numbers.are_equal(first, second)
+    (:position(here, some(first)), :position(there, some(second))) =>
+      here == there and numbers.are_equal(first, second)
+    else => a == b
+  }
+}
+
+fn value_text(value: Value) -> Text {
+  match value {
+    :text(text) | :number(text) => text
+    :position(point, none) => numbers.point_text(point)
+    :position(point, some(height)) => "{numbers.point_text(point)} {height}"
+    :undefined => "undefined"
+  }
 }
 
 fn Stretches.along(self, segment: Segment) -> List<Stretch> {

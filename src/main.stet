@@ -111,7 +111,6 @@ fn run(options: Options) -> Exit {
 
   for remark in parcels.omissions(baskets, layers) { tell(located(options.model, remark)) }
   found = parcels.survey(baskets, layers, tolerance)
-  for remark in found.lost_values { tell(located(options.transfer, remark)) }
   for problem in found.problems { tell(located(options.transfer, problem)) }
   io.with_stdout(add => geojson.write(found.parcels, options.epsg, add)) catch e {
     fail Stop { exit: :output_lost, message: "itf-parcels: the output is incomplete: {e}" }

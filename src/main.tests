@@ -1010,15 +1010,17 @@ test "a value that another line overrules is reported once, unless it's undefine
     result = run_marked(["1;{border}", "@;{border}", "0;{border}", "0;{border}", "@;{two_plots}"])
     expect kinds_shown(result.stdout)
       == ["[[null,streitig,null,null]]", "[[null,null,null,streitig]]"]
-    expect result.exit_code == 0
+    expect result.exit_code == 1
     expect result.stderr
-      == "t.itf:7: this segment's G.Art isn't written, since the same segment on line 15 has another value\n"
+      == "t.itf:7: this segment's G.Art is 'unvollstaendig', but the same segment on line 15 has"
+        + " 'streitig', which is written instead\n"
     expect run_command("m.ili t.itf").stderr == ""
 
     lines =
       line_table("R_Umriss", ["1 1;STPT 1 1;LIPT 2 1", "1 0;{box(1, 1, 2, 2)}", "1 @;{field}"])
     expect run_topic(marked_rights, "{lines}TABL R;OBJE 1 r;ETAB;", "--line-attributes").stderr
-      == "t.itf:7: this segment's Umriss.Art isn't written, since the same segment on line 11 has another value\n"
+      == "t.itf:7: this segment's Umriss.Art is 'unvollstaendig', but the same segment on line 11"
+        + " has 'streitig', which is written instead\n"
   })
 }
 
@@ -1226,7 +1228,7 @@ test "each entry is from a line that's drawn there, and nothing else changes" (s
     result = run_named(named, points, edit rng)
     plain = run_command("m.ili t.itf")
     expect without_names(result.stdout).join("\n") + "\n" == plain.stdout
-    expect result.exit_code == plain.exit_code
+    expect result.exit_code == if result.stderr.contains("G.Name") { 1 } else { plain.exit_code }
     expect reports(result.stderr).filter(it => not it.1.contains("G.Name")) == reports(plain.stderr)
     expect run_named(named, points, edit rng).stdout == result.stdout
 

@@ -18,7 +18,6 @@ pub data Matching {
   parcels: Map<Text, Area>,  // by the record's id
   problems: List<Remark>,
   line_properties: Map<Text, List<LineProperty>> = Map(),  // by the same ids, if any are shown
-  lost_values: List<Remark> = [],
 }
 
 spec fn is_in(claimant: Claimant, areas: Areas, area: Int) -> Bool {
@@ -152,7 +151,7 @@ pub fn match_areas(
     }
 
     matched.line_properties[id] = stretches.properties_of(area, shown)
-    matched.lost_values.append(stretches.lost_values(area, shown))
+    matched.problems.append(stretches.lost_values(area, shown))
   }
 
   matched

@@ -25,6 +25,18 @@ pub fn normalize(text: Str) -> Text? {
   "{digits.sign}{digits.whole}{if digits.fraction.is_empty() { "" } else { "." }}{digits.fraction}"
 }
 
+// Whether two numbers that are normalized have the same value, as 2.5 and 2.50 do, or 0 and -0.
+pub fn are_equal(a: Str, b: Str) -> Bool { shortest(a) == shortest(b) }
+
+fn shortest(number: Str) -> Str {
+  var rest = number
+  while rest.has('.') and (rest.ends_with("0") or rest.ends_with(".")) {
+    rest = rest[..rest.size - 1]
+  }
+
+  if rest == "-0" { "0" } else { rest }
+}
+
 // Reads metres as nanometres. It's none for a number that's out of range, or that needs rounding.
 pub fn parse_metres(text: Str) -> Coordinate? {
   digits = try split(text)

@@ -19,6 +19,15 @@ test normalize {
   ".5"                             => none
 }
 
+test are_equal {
+  "2.5", "2.500"                                => true
+  "100", "100.00"                               => true
+  "-0.0", "0"                                   => true
+  "100.0", "1"                                  => false
+  "-0.5", "0.5"                                 => false
+  "0.1000000000000000001", "0.1000000000000000" => false
+}
+
 test metres {
   -50_000_000           => "-0.05"
   2_600_000_000_000_000 => "2600000"

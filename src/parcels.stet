@@ -30,9 +30,8 @@ pub data Parcel {
 }
 
 pub data Survey {
-  parcels: List<Parcel>,      // in the order of their records, for each topic and layer in turn
-  problems: List<Remark>,     // by line of the transfer file
-  lost_values: List<Remark>,  // LINEATTR values that another line overrules, which aren't problems
+  parcels: List<Parcel>,   // in the order of their records, for each topic and layer in turn
+  problems: List<Remark>,  // by line of the transfer file
 }
 
 pub fn layers_of(model: Model, with_line_attributes: Bool = false) -> List<Layer> {
@@ -108,20 +107,17 @@ pub fn survey(baskets: [Basket], layers: [Layer], tolerance: Length) -> Survey {
     }
   }
 
-  var found = Survey { parcels: [], problems: [], lost_values: [] }
+  var found = Survey { parcels: [], problems: [] }
   for basket in baskets {
     for layer in layers {
       if layer.topic == basket.topic.name { found.add_layer(basket, layer, tolerance) }
     }
   }
 
-  // Two layers of one table find the same broken references.
+  // Two layers of one table find the same broken references, and the parcels on both sides of a
+  // border lose the same LINEATTR values.
   found.problems.sort_by(problem => (problem.line, problem.message[..]))
   found.problems.dedup()
-
-  // The parcels on both sides of a border lose the same values.
-  found.lost_values.sort_by(remark => (remark.line, remark.message[..]))
-  found.lost_values.dedup()
   found
 }
 
@@ -141,7 +137,6 @@ fn Survey.add_layer(edit self, basket: Basket, layer: Layer, tolerance: Length) 
 
   var matched = match_layer(basket, layer, tolerance)
   @problems.extend(matched.problems)
-  @lost_values.extend(matched.lost_values)
   records = basket.records.get(layer.owner.name) else return
   for id, record in records {
     invariant every key, area in all.parcels {

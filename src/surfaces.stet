@@ -134,7 +134,7 @@ pub fn match_surfaces(
         if not shown.is_empty() {
           stretches = Stretches(boundaries, moves)
           matched.line_properties[id] = stretches.properties_of(area, shown)
-          matched.lost_values.append(stretches.lost_values(area, shown))
+          matched.problems.append(stretches.lost_values(area, shown))
         }
 
         matched.parcels[id] = area
