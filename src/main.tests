@@ -247,6 +247,53 @@ test "a stub in a hole doesn't cost the parcel around the hole" with scenarios {
   })
 }
 
+// Each written record with its area, of a run that has no problem.
+fn sound_run(lines: [Text], points: [Text], options: Str = "") -> List<(Int, F64)> {
+  write_file("t.itf", transfer_with(lines, points))
+  result = run_command("m.ili t.itf {options}")
+  expect result.exit_code == 0 and result.stderr == ""
+  written_areas(result.stdout)
+}
+
+test "an area with a narrow neck is one area" with scenarios {
+  lines: List<Text> = [
+    "STPT 10 5;LIPT 0 0;LIPT 0 10;LIPT 10 5.002",
+    "STPT 10 5.002;LIPT 20 10;LIPT 20 0;LIPT 10 5",
+  ]
+
+  with_tool(() => {
+    expect sound_run(lines, ["2 5"]) == [(0, 100.02)]
+    (written, told) = faulty_run(lines, ["2 5", "18 5"])
+    expect written == []
+    expect told == [
+      "23: the area of 100.0200 m² with a corner at (0 0) has 2 reference points:"
+        + " record 0 (line 23), record 1 (line 24)",
+    ]
+  })
+}
+
+test "a surface with a narrow neck is one surface" with scenarios {
+  corners = ["10 5", "0 0", "0 10", "10 5.002", "20 10", "20 0", "10 5"]
+  lines = List.filled_by(6, i => "1;STPT {corners[i]};LIPT {corners[i + 1]}")
+  with_tool(() => {
+    result = run_topic(rights_table, "TABL R;OBJE 1 r;ETAB;{line_table("R_G", lines)}")
+    expect result.exit_code == 0 and written_areas(result.stdout) == [(1, 100.02)]
+  })
+}
+
+test "a lone end joins a junction, and a ring beside another stays as it's drawn" with scenarios {
+  lines: List<Text> = [
+    "STPT 10 0;LIPT 0 0;LIPT 0 10;LIPT 10 10",
+    "STPT 10 0;LIPT 20 0;LIPT 20 10;LIPT 10 10",
+    "STPT 9.999 0;LIPT 10 10",
+    "STPT 20.001 0;LIPT 30 0;LIPT 30 10;LIPT 20.001 10;LIPT 20.001 0",
+  ]
+
+  with_tool(() => {
+    expect sound_run(lines, ["5 5", "15 5", "25 5"]) == [(0, 100.0), (1, 100.0), (2, 99.99)]
+  })
+}
+
 // The lines that slivers are reported by.
 fn sliver_lines(told: [Text]) -> List<Int> {
   told
