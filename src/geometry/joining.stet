@@ -6,7 +6,7 @@ import ./fault { Gap, Obstacle, SegmentId }
 import ./linework { Linework, is_partway }
 import ./markers { Markers }
 import ./plane { Length, Point }
-import ./ring_proof { keeps_side }
+import ./ring_proof { is_partway_along, keeps_side }
 import ./segment { Segment }
 
 spec fn is_fair_move(from: Point, to: Point, anchors: [Point], tolerance: Int) -> Bool {
@@ -18,6 +18,17 @@ spec fn is_harmless(given: Segment, moved: Segment, markers: [Point], tolerance:
   opaque
   keeps_to_curve(given, moved, tolerance)
     and every marker in markers { keeps_side(given, moved, marker) }
+}
+
+// Whether a different segment ends exactly at this end of the given one. A copy doesn't count.
+spec fn meets_another(given: Segment, end: Point, segments: [Segment]) -> Bool {
+  any other in segments {
+    other.has_end(end)
+      and (other.start != given.start
+        or other.end != given.end
+        or (other.through != given.through
+          and not (other.through is some(point) and is_partway_along(given, point))))
+  }
 }
 
 pub data Joined { segments: List<Segment>, moves: Moves, gaps: List<Gap> }
@@ -32,6 +43,14 @@ pub fn join(lines: Linework, tolerance: Length, markers: [Point] = []) -> Joined
       and is_fair_move(given.end, result.segments[i].end, lines.anchors, tolerance)
       and result.segments[i].through == given.through
       and is_harmless(given, result.segments[i], markers, tolerance)
+  }
+
+  // If every end meets another segment exactly, the tolerance changes nothing.
+  claim if every given in lines.segments {
+    meets_another(given, given.start, lines.segments)
+      and meets_another(given, given.end, lines.segments)
+  } {
+    result.segments == lines.segments and result.moves.is_empty() and result.gaps.is_empty()
   }
 
   Plan { moves, gaps } = plan_moves(lines, Markers(markers), tolerance)

@@ -1,3 +1,5 @@
+import random
+import /src/deliveries
 import ./plane { metre }
 import ./shapes { at, linework_of, nudged, path, square, straight }
 
@@ -107,4 +109,60 @@ test "the moves at an arc's two ends are judged together" {
   east = path([(9, -90), (16, -21), (99, -90)])
   expect join(Linework([[wide], each(west, east)]), 2 * metre).gaps == []
   expect join(Linework([[wide], west, east]), 2 * metre).gaps.size == 1
+}
+
+// Straights and arcs that run around three hubs, and between any two. At each hub, their ends are
+// up to 1.5 mm apart. Some of the arcs swing easily.
+fn random_web(edit rng: random.Rng) -> Linework {
+  hubs = [at(0, 0), at(40, 0), at(20, 30)]
+  var segments = List<Segment>()
+  for i in 0..rng.between(3, 7) {
+    from = if i < 3 { i } else { rng.below(3) }
+    [start, end] = [from, (from + 1) % 3].map(hub => {
+      nudged(hubs[hub], rng.below(2) * metre / 1000, rng.below(2) * metre / 1000)
+    }) else panic("a segment has two ends")
+
+    through: Point? = if rng.chance(0.5) { none } else { random_middle(start, end, edit rng) }
+    segments.push(Segment { start, through, end })
+  }
+
+  Linework(deliveries.chained(segments, edit rng))
+}
+
+fn random_middle(start: Point, end: Point, edit rng: random.Rng) -> Point {
+  (east, north) = ((end.x - start.x) / 100, (end.y - start.y) / 100)
+  (along, aside) = (rng.between(1, 99), rng.between(1, 200) / rng.between(1, 9) + 1)
+  nudged(start, along * east + aside * north, along * north - aside * east)
+}
+
+// The points, as they were drawn, whose segments end here once they're joined.
+fn gathered_at(point: Point, lines: Linework, result: Joined) -> Set<Point> {
+  var points = Set<Point>()
+  for id, given in lines.segments {
+    if result.segments[id].start == point { points.add(given.start) }
+    if result.segments[id].end == point { points.add(given.end) }
+  }
+
+  points
+}
+
+fn junctions_among(points: Set<Point>, lines: Linework) -> Int {
+  points.count(point => lines.segments.count(segment => segment.has_end(point)) >= 2)
+}
+
+test "no two junctions are merged, and a lone end is joined unless it's reported" (seed: u64) {
+  var rng = random.new(seed)
+  lines = random_web(edit rng)
+  result = join(lines, metre / 500)
+  for end in result.segments.flat_map(segment => copy segment.ends()[..]) {
+    expect junctions_among(gathered_at(end, lines, result), lines) <= 1
+    expect result.segments.count(segment => segment.has_end(end)) >= 2
+      or result.gaps.any(gap => is_within(gap.end, end, metre / 500))
+  }
+}
+
+test "an arc that's given again with another middle point still has a lone end" {
+  copies = [shapes.arc(-50, 0, 0, 50, 50, 0), shapes.arc(-50, 0, 30, 40, 50, 0)]
+  ring = path([(-51, 0), (0, -20), (50, 0), (-51, 0)])
+  expect joined(copies + ring, metre) == copies + path([(-50, 0), (0, -20), (50, 0), (-50, 0)])
 }
