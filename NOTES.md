@@ -27,6 +27,8 @@ Areas, parcels and reference points are those of an AREA attribute, and surfaces
     LINEATTR attribute, and never shows a value from a line that doesn't run along it.
 11. That option changes no shape, area or other property, nor which features are written.
 12. With it, each defined value that a written feature loses to a different one is a problem.
+13. Joining never merges two junctions, which are points where two or more different segments end as
+    they're drawn. So if every end meets another segment exactly, the tolerance changes nothing.
 
 ## Other rules
 - Sound parcels are written even if others have problems, and the exit code is then 1.
@@ -36,6 +38,8 @@ Areas, parcels and reference points are those of an AREA attribute, and surfaces
 - Ends take turns. Each joins the nearest point that's partway along a line or has already stayed
   put, or else stays put itself. Ends that are held back go first, then those where more segments
   meet, and then those further west. No end joins the middle of a segment.
+- A junction can come only to a lone end, and only if no other junction has. Lone ends that have
+  joined each other don't make a junction.
 - Ends in a row needn't meet at the middle one. With three ends 1.5 mm apart, the middle one goes to
   the western one, and the eastern one is reported as loose. A larger `--tolerance` joins them all.
 - An end is held back if moving it would break rule 3 or 5, or turn an arc around. If the other point

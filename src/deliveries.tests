@@ -51,13 +51,22 @@ pub fn chained(take segments: List<Segment>, edit rng: random.Rng) -> List<Polyl
   lines
 }
 
-// Moves each line's two ends by up to so many millimetres, to the east and to the north.
-pub fn open_gaps(edit lines: List<Polyline>, most: Int, edit rng: random.Rng) {
+// Moves each line's two ends by up to so many millimetres, to the east and to the north. Two ends
+// that land on one point may make a neck, which isn't a gap, so the second then stays where it was.
+pub fn open_gaps(
+  edit lines: List<Polyline>,
+  most: Int,
+  edit rng: random.Rng,
+  with_necks: Bool = false,
+) {
+  var taken = Set<Point>()
   for edit line in lines {
     shifts = List.filled_by(4, _ => rng.between(0, most) * metre / 1000)
     last = line.size - 1
-    line[0].start = nudged(line[0].start, shifts[0], shifts[1])
-    line[last].end = nudged(line[last].end, shifts[2], shifts[3])
+    start = nudged(line[0].start, shifts[0], shifts[1])
+    end = nudged(line[last].end, shifts[2], shifts[3])
+    if with_necks or taken.add(start) { line[0].start = start }
+    if with_necks or taken.add(end) { line[last].end = end }
   }
 }
 

@@ -251,15 +251,10 @@ fn on_curve_of(segment: Segment, stretches: [Stretch]) -> List<Stretch> {
 
   var found = List<Stretch>()
   for stretch in stretches {
-    if has_curve_of(stretch.segment, segment) { found.push(stretch) }
+    if stretch.segment.has_curve_of(segment) { found.push(stretch) }
   }
 
   found
-}
-
-// Two segments between the same ends are one if they share a further point, or are both straights.
-fn has_curve_of(given: Segment, segment: Segment) -> Bool {
-  given.through == segment.through or (given.through is some(through) and segment.passes(through))
 }
 
 fn Stretch.value(self, column: Column) -> Value { @values[column.position] }

@@ -266,8 +266,8 @@ test "an area with a narrow neck is one area" with scenarios {
     (written, told) = faulty_run(lines, ["2 5", "18 5"])
     expect written == []
     expect told == [
-      "23: the area of 100.0200 m² with a corner at (0 0) has 2 reference points:"
-        + " record 0 (line 23), record 1 (line 24)",
+      "22: the area of 100.0200 m² with a corner at (0 0) has 2 reference points:"
+        + " record 0 (line 22), record 1 (line 23)",
     ]
   })
 }
@@ -507,7 +507,7 @@ test "writing straights as arcs with their points in a row changes no parcel" (s
   board = random_board(edit rng)
   points = random_records(board, edit rng).map(record => record.point)
   var lines = deliveries.chained(board.lines(), edit rng)
-  deliveries.open_gaps(edit lines, rng.below(2), edit rng)
+  deliveries.open_gaps(edit lines, rng.below(2), edit rng, with_necks: true)
   var as_arcs = copy lines
   for edit line in as_arcs {
     for edit segment in line {
@@ -625,7 +625,7 @@ test "with gaps and faults, no record goes missing, and order and direction chan
   var segments = board.lines()
   for _ in 0..rng.below(4) { damage(edit segments, board, edit rng) }
   var lines = deliveries.chained(segments, edit rng)
-  deliveries.open_gaps(edit lines, rng.below(3), edit rng)
+  deliveries.open_gaps(edit lines, rng.below(3), edit rng, with_necks: true)
   others = deliveries.shuffled(lines, edit rng)
   with_tool(() => {
     result = run_drawn(lines, points)

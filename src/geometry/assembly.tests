@@ -1,4 +1,5 @@
 import random
+import /src/deliveries
 import ./areas { Place }
 import ./boards { random_board }
 import ./exact { step }
@@ -147,14 +148,9 @@ test "a point beside a hole's arc is on its true side, whatever the arc's shape"
 test "lines whose ends are all rounded differently make the same areas" (seed: u64) {
   var rng = random.new(seed)
   lines = random_board(edit rng).lines()
-  millimetre = metre / 1000
-  rounded = lines.map(line => Segment {
-    start: nudged(line.start, rng.below(2) * millimetre, rng.below(2) * millimetre),
-    end: nudged(line.end, rng.below(2) * millimetre, rng.below(2) * millimetre),
-    through: line.through,
-  })
-
-  joined = assemble(linework_of(rounded), 2 * millimetre, 0)
+  var rounded: List<List<Segment>> = lines.map(line => [line])
+  deliveries.open_gaps(edit rounded, 1, edit rng)
+  joined = assemble(Linework(rounded), metre / 500, 0)
   expect joined.faults == []
   expect joined.areas.all.size == assemble(linework_of(lines), 0, 0).areas.all.size
 }

@@ -1,12 +1,11 @@
 // Closes the small gaps where a line ends just beside another line's point.
-import graph
-import ./box_tree { BoxTree }
 import ./drift { keeps_to_curve }
 import ./fault { Gap, Obstacle, SegmentId }
 import ./linework { Linework, is_partway }
 import ./markers { Markers }
+import ./nodes { Neighbours, Nodes, is_every_end_met, is_junction, is_within }
 import ./plane { Length, Point }
-import ./ring_proof { is_partway_along, keeps_side }
+import ./ring_proof { keeps_side }
 import ./segment { Segment }
 
 spec fn is_fair_move(from: Point, to: Point, anchors: [Point], tolerance: Int) -> Bool {
@@ -20,21 +19,10 @@ spec fn is_harmless(given: Segment, moved: Segment, markers: [Point], tolerance:
     and every marker in markers { keeps_side(given, moved, marker) }
 }
 
-// Whether a different segment ends exactly at this end of the given one. A copy doesn't count.
-spec fn meets_another(given: Segment, end: Point, segments: [Segment]) -> Bool {
-  any other in segments {
-    other.has_end(end)
-      and (other.start != given.start
-        or other.end != given.end
-        or (other.through != given.through
-          and not (other.through is some(point) and is_partway_along(given, point))))
-  }
-}
-
 pub data Joined { segments: List<Segment>, moves: Moves, gaps: List<Gap> }
 
 // Returns the same segments, with the lines' ends moved onto other points within the tolerance.
-// None of them is moved across a marker.
+// None of them is moved across a marker, and no two junctions are merged.
 pub fn join(lines: Linework, tolerance: Length, markers: [Point] = []) -> Joined {
   claim result.segments.size == lines.segments.size
   claim every i, given in lines.segments { result.segments[i] == moved(given, result.moves) }
@@ -46,14 +34,17 @@ pub fn join(lines: Linework, tolerance: Length, markers: [Point] = []) -> Joined
   }
 
   // If every end meets another segment exactly, the tolerance changes nothing.
-  claim if every given in lines.segments {
-    meets_another(given, given.start, lines.segments)
-      and meets_another(given, given.end, lines.segments)
-  } {
+  claim if is_every_end_met(lines.segments) {
     result.segments == lines.segments and result.moves.is_empty() and result.gaps.is_empty()
   }
 
-  Plan { moves, gaps } = plan_moves(lines, Markers(markers), tolerance)
+  drawn = Nodes(lines.segments)
+  if drawn.lone_ends().is_empty() {
+    return Joined { segments: lines.segments, moves: Moves(), gaps: [] }
+  }
+
+  targets = targets_among(drawn, Neighbours(drawn, tolerance))
+  Plan { moves, gaps } = plan_moves(lines, targets, Markers(markers), tolerance)
   Joined { segments: lines.segments.map(segment => moved(segment, moves)), moves, gaps }
 }
 
@@ -90,30 +81,54 @@ fn moved_also(segment: Segment, moves: Moves, from: Point, to: Point) -> Segment
   trial
 }
 
+// The points that each end may be merged with.
+type Targets = Map<Point, List<Point>>
+
+// A gap has a lone end on at least one side. Two junctions are taken as they're drawn, since they
+// may be the sides of a neck.
+fn targets_among(drawn: Nodes, neighbours: Neighbours) -> Targets {
+  var targets = Targets()
+  for point in drawn.lone_ends() {
+    for other in neighbours.of(point) {
+      targets.get_or_insert(point, []).push(other)
+      if not drawn.is_lone(other) { targets.get_or_insert(other, []).push(point) }
+    }
+  }
+
+  targets
+}
+
 // An anchor is fixed. Each end in turn either moves to the nearest fixed point, or becomes one, so
 // a row of ends can't drag each other past the tolerance.
-fn plan_moves(lines: Linework, markers: Markers, tolerance: Length) -> Plan {
+fn plan_moves(lines: Linework, targets: Targets, markers: Markers, tolerance: Length) -> Plan {
   claim every from, to in result.moves { is_fair_move(from, to, lines.anchors, tolerance) }
   claim every given in lines.segments {
     is_harmless(given, moved(given, result.moves), markers.points, tolerance)
   }
 
-  var fixed = Set.of(lines.anchors), moves = Moves(), gaps = List<Gap>()
-  for end in ends_in_turn(lines, fixed, markers, tolerance) {
+  ends = ends_of(lines, targets, tolerance)
+  var unfixed = Set.of(ends.keys()), moves = Moves(), gaps = List<Gap>()
+
+  // The lone ends that a junction has come to. Another one would be merged with it there.
+  var taken = Set<Point>()
+  for end in in_turn(ends, lines.segments, markers, tolerance) {
     invariant every given in lines.segments {
       is_harmless(given, moved(given, moves), markers.points, tolerance)
     }
 
-    if end.targets.first_where(point => fixed.has(point)) is some(target) {
+    is_lone = not is_junction(end.segments, lines.segments)
+    nearest = end.targets.first_where(to => not unfixed.has(to) and (is_lone or not taken.has(to)))
+    if nearest is some(target) {
       if end.held_back(target, lines.segments, moves, markers, tolerance) is some(gap) {
         gaps.push(gap)
       } else {
         moves[end.point] = target
+        if not is_lone { taken.add(target) }
         continue
       }
     }
 
-    fixed.add(end.point)
+    unfixed.swap_remove(end.point)
   }
 
   Plan { moves, gaps }
@@ -122,9 +137,11 @@ fn plan_moves(lines: Linework, markers: Markers, tolerance: Length) -> Plan {
 // A line's end that has other points within the tolerance.
 data End {
   point: Point,
-  targets: List<Point>,       // those points, with the nearest first
+  targets: List<Point>,       // those of them that it may be merged with, with the nearest first
   segments: List<SegmentId>,  // those that end here
 }
+
+type Ends = Map<Point, End>
 
 // The gap that has to stay, if this end can't go to the target on top of `moves`.
 fn End.held_back(
@@ -173,19 +190,39 @@ fn obstacle_to(given: Segment, moved: Segment, markers: Markers, tolerance: Leng
 
 // The ends that are held back go first, so that other ends come to them. Then come those where
 // most segments meet, so that a stray end comes to them.
-fn ends_in_turn(
-  lines: Linework,
-  anchors: Set<Point>,
-  markers: Markers,
-  tolerance: Length,
-) -> List<End> {
-  claim every end in result {
-    not anchors.has(end.point)
-      and (every target in end.targets { is_within(end.point, target, tolerance) })
+fn in_turn(ends: Ends, segments: [Segment], markers: Markers, tolerance: Length) -> List<End> {
+  ends.values().sorted_by(end => {
+    is_free =
+      end.targets.all(to => end.held_back(to, segments, Moves(), markers, tolerance) is none)
+    (is_free, -end.segments.size, end.point)
+  })
+}
+
+spec fn has_all_segments(end: End, segments: [Segment]) -> Bool {
+  every id, segment in segments {
+    if segment.has_end(end.point) { end.segments.has(id) }
+  }
+}
+
+// Those of the points that may move.
+fn ends_of(lines: Linework, targets: Targets, tolerance: Length) -> Ends {
+  claim every point, end in result {
+    end.point == point
+      and not lines.anchors.has(point)
+      and (every target in end.targets { is_within(point, target, tolerance) })
       and has_all_segments(end, lines.segments)
   }
 
-  var ends = ends_near_others(lines.segments, anchors, tolerance)
+  anchors = Set.of(lines.anchors)
+  var ends = Ends()
+  for point, others in targets {
+    if anchors.has(point) { continue }
+    nearest_first = others
+      .sorted_by(target => (plane.squared_distance(point, target), target))
+      .filter(target => is_within(point, target, tolerance))
+    ends[point] = End { point, targets: nearest_first, segments: [] }
+  }
+
   for id, segment in lines.segments {
     invariant every point, end in ends {
       end.point == point
@@ -198,67 +235,5 @@ fn ends_in_turn(
     if edit ends.get(segment.end) is some(end) { end.segments.push(id) }
   }
 
-  ends.values().sorted_by(end => {
-    is_free =
-      end.targets.all(to => end.held_back(to, lines.segments, Moves(), markers, tolerance) is none)
-    (is_free, -end.segments.size, end.point)
-  })
-}
-
-spec fn has_all_segments(end: End, segments: [Segment]) -> Bool {
-  every id, segment in segments {
-    if segment.has_end(end.point) { end.segments.has(id) }
-  }
-}
-
-// Their segments aren't filled in yet.
-fn ends_near_others(
-  segments: [Segment],
-  anchors: Set<Point>,
-  tolerance: Length,
-) -> Map<Point, End> {
-  claim every point, end in result {
-    end.point == point
-      and not anchors.has(point)
-      and every target in end.targets { is_within(point, target, tolerance) }
-  }
-
-  nodes = Nodes(segments, tolerance)
-  tree = BoxTree(nodes.points.map(point => point.bounds()))
-  var ends = Map<Point, End>()
-  for id, point in nodes.points {
-    if anchors.has(point) { continue }
-    targets = tree.meeting(point.bounds(tolerance))
-      .filter(other => nodes.clusters[other] != nodes.clusters[id])
-      .map(other => nodes.points[other])
-      .sorted_by(target => (plane.squared_distance(point, target), target))
-      .filter(target => is_within(point, target, tolerance))
-    if targets.is_empty() { continue }
-    ends[point] = End { point, targets, segments: [] }
-  }
-
   ends
-}
-
-fn is_within(a: Point, b: Point, tolerance: Length) -> Bool {
-  plane.squared_distance(a, b) <= i128(tolerance) * tolerance
-}
-
-// The points where segments end.
-data Nodes {
-  points: List<Point>,
-
-  // Points that very short segments connect share a cluster. There's no gap between them to close.
-  clusters: List<Size>,
-}
-
-fn Nodes.new(segments: [Segment], tolerance: Length) -> Nodes {
-  var ids = Map<Point, Size>(), clusters = graph.UnionFind.new()
-  for segment in segments {
-    start = ids.get_or_insert(segment.start, ids.size)
-    end = ids.get_or_insert(segment.end, ids.size)
-    if is_within(segment.start, segment.end, tolerance) { _ = clusters.union(start, end) }
-  }
-
-  Nodes { points: ids.keys(), clusters: clusters.labels(ids.size) }
 }

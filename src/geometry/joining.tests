@@ -54,10 +54,9 @@ test "a stray end comes to the point where more lines meet" {
   expect joined(corner + [straight(0, 0, 51, 0)], 5 * metre) == corner + [straight(0, 0, 52, 0)]
 }
 
-test "four ends are joined even if they already meet in pairs" {
-  west = path([(0, 90), (50, 0), (0, -90)])
-  expect joined(west + path([(99, 90), (51, 0), (99, -90)]), 5 * metre)
-    == west + path([(99, 90), (50, 0), (99, -90)])
+test "four ends that already meet in pairs stay as they are" {
+  lines = path([(0, 90), (50, 0), (0, -90)]) + path([(99, 90), (51, 0), (99, -90)])
+  expect joined(lines, 5 * metre) == lines
 }
 
 test "a row of ends doesn't collapse into one" {
@@ -163,6 +162,6 @@ test "no two junctions are merged, and a lone end is joined unless it's reported
 
 test "an arc that's given again with another middle point still has a lone end" {
   copies = [shapes.arc(-50, 0, 0, 50, 50, 0), shapes.arc(-50, 0, 30, 40, 50, 0)]
-  ring = path([(-51, 0), (0, -20), (50, 0), (-51, 0)])
+  ring = path([(-49, 0), (0, -20), (50, 0), (-49, 0)])
   expect joined(copies + ring, metre) == copies + path([(-50, 0), (0, -20), (50, 0), (-50, 0)])
 }

@@ -92,6 +92,11 @@ pub fn Segment.passes(self, point: Point) -> Bool {
 
 pub fn Segment.touches(self, point: Point) -> Bool { @has_end(point) or @passes(point) }
 
+// Two segments between the same ends are one if they share a further point, or are both straights.
+pub fn Segment.has_curve_of(self, other: Segment) -> Bool {
+  @through == other.through or (@through is some(through) and other.passes(through))
+}
+
 // A box around the segment. It's none for three points that make no arc, or one that's too large.
 pub fn Segment.bounds(self) -> Bounds? {
   claim if result is some(box) { encloses(box, self) }

@@ -1,0 +1,127 @@
+// The points where segments end: which segments end at each, and which others are near it.
+import graph
+import ./box_tree { BoxTree }
+import ./fault { SegmentId }
+import ./plane { Length, Point }
+import ./ring_proof { is_partway_along }
+import ./segment { Segment }
+
+// Whether a different segment ends exactly at each end of every segment. A copy doesn't count.
+pub spec fn is_every_end_met(segments: [Segment]) -> Bool {
+  every given in segments, end: Point {
+    if given.has_end(end) {
+      any other in segments { other.has_end(end) and differs(other, given) }
+    }
+  }
+}
+
+spec fn differs(a: Segment, b: Segment) -> Bool {
+  a.start != b.start
+    or a.end != b.end
+    or (a.through != b.through and not (a.through is some(point) and is_partway_along(b, point)))
+}
+
+pub type Nodes {
+  pub readonly segments: [Segment],  // a Linework's, so that copies run the same way
+  at: Map<Point, List<SegmentId>>,   // those that end at each point
+}
+  claim every id, segment in @segments, point: Point {
+    if segment.has_end(point) { @at.get(point) is some(ids) and ids.has(id) }
+  }
+
+  claim every point, ids in @at {
+    ids.size > 0 and every id in ids { @segments.get(id)?.has_end(point) == true }
+  }
+
+pub fn Nodes.new(segments: [Segment]) -> Nodes {
+  claim result.segments == segments
+
+  var at = Map<Point, List<SegmentId>>()
+  for id, segment in segments {
+    at.get_or_insert(segment.start, []).push(id)
+    at.get_or_insert(segment.end, []).push(id)
+  }
+
+  Nodes { segments, at }
+}
+
+// Whether just one segment ends here, however often it's given.
+pub fn Nodes.is_lone(self, point: Point) -> Bool {
+  @at.get(point) is some(ids) and not is_junction(ids, @segments)
+}
+
+pub fn Nodes.lone_ends(self) -> List<Point> {
+  claim if is_every_end_met(@segments) { result.is_empty() }
+
+  var lone = List<Point>()
+  for point, ids in @at {
+    invariant if is_every_end_met(@segments) { lone.is_empty() }
+
+    spec first = @segments[ids[0]]
+    prove first.has_end(point)
+    prove every id, other in @segments {
+      if other.has_end(point) and differs(other, first) {
+        ids.has(id) and not is_copy(other, first)
+      }
+    }
+
+    prove if is_every_end_met(@segments) {
+      any id in ids { not is_copy(@segments[id], first) }
+    }
+
+    if not is_junction(ids, @segments) { lone.push(point) }
+  }
+
+  lone
+}
+
+// Whether two or more of these are different segments.
+pub fn is_junction(ids: [SegmentId], segments: [Segment]) -> Bool {
+  ids.any(id => not is_copy(segments[id], segments[ids[0]]))
+}
+
+fn is_copy(a: Segment, b: Segment) -> Bool {
+  claim result != differs(a, b)
+
+  a.start == b.start and a.end == b.end and a.has_curve_of(b)
+}
+
+pub fn is_within(a: Point, b: Point, tolerance: Length) -> Bool {
+  plane.squared_distance(a, b) <= i128(tolerance) * tolerance
+}
+
+// Finds the nodes that a gap separates from a given one.
+pub type Neighbours {
+  points: Set<Point>,
+  tree: BoxTree,
+  tolerance: Length,
+
+  // Points that very short segments connect share a cluster. There's no gap between them to close.
+  clusters: List<Size>,
+}
+
+pub fn Neighbours.new(nodes: Nodes, tolerance: Length) -> Neighbours {
+  points = Set.of(nodes.at.keys())
+  var clusters = graph.UnionFind.new()
+  for segment in nodes.segments {
+    if is_within(segment.start, segment.end, tolerance) {
+      _ = clusters.union(id_of(segment.start, points), id_of(segment.end, points))
+    }
+  }
+
+  tree = BoxTree(points.map(point => point.bounds()))
+  Neighbours { clusters: clusters.labels(points.size), points, tree, tolerance }
+}
+
+// The nodes within the tolerance, in no particular order.
+pub fn Neighbours.of(self, node: Point) -> List<Point> {
+  cluster = @clusters[id_of(node, @points)]
+  @tree.meeting(node.bounds(@tolerance))
+    .filter(id => @clusters[id] != cluster)
+    .map(id => @points.key_at(id))
+    .filter(other => is_within(node, other, @tolerance))
+}
+
+fn id_of(node: Point, points: Set<Point>) -> Size {
+  points.position(node) else panic("each end of a segment is a node")
+}
