@@ -294,6 +294,21 @@ test "a lone end joins a junction, and a ring beside another stays as it's drawn
   })
 }
 
+// Either of the arc's ends may move, but not both.
+test "a turning circle with a small gap at each end is closed" with scenarios {
+  circle = "STPT -6 -8;ARCP 0 10;LIPT 6 -8"
+  road = "STPT 5.999 -7.999;LIPT 0 -30;LIPT -6 -8.001"
+  with_tool(() => {
+    expect sound_run([circle, road], ["0 0"]) == [(0, 429.8206)]
+    expect sound_run([circle, "{road};LIPT -20 -8;LIPT 0 -30"], ["0 0", "-10 -12"])
+      == [(0, 429.8206), (1, 153.99)]
+
+    lines = line_table("R_G", ["1;{circle}", "1;{road}"])
+    result = run_topic(rights_table, "TABL R;OBJE 1 r;ETAB;{lines}")
+    expect result.exit_code == 0 and written_areas(result.stdout) == [(1, 429.8206)]
+  })
+}
+
 // The lines that slivers are reported by.
 fn sliver_lines(told: [Text]) -> List<Int> {
   told
