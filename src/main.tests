@@ -581,7 +581,7 @@ test "whatever is joined, a record gets the field on its side of the border as g
   with_tool(() => {
     result = run_drawn(frame + [[border]], points)
     owners = written_areas(result.stdout).map(((id, size)) => (id, size > 2000.0))
-    if gaps == [0, 0] or (can_give_way and gaps.has(0)) { expect result.exit_code == 0 }
+    if gaps == [0, 0] or can_give_way { expect result.exit_code == 0 }
     if result.exit_code == 0 {
       expect owners == [(0, false), (1, true)]
     } else {

@@ -134,6 +134,14 @@ fn random_middle(start: Point, end: Point, edit rng: random.Rng) -> Point {
   nudged(start, along * east + aside * north, along * north - aside * east)
 }
 
+// Reference points that are just beside some of the straights, and so hold some ends back.
+fn markers_beside(lines: Linework, edit rng: random.Rng) -> List<Point> {
+  lines.segments.filter(it => it.through is none and rng.chance(0.5)).map(it => Point {
+    x: (it.start.x + it.end.x) / 2 + rng.between(-400_000, 400_000),
+    y: (it.start.y + it.end.y) / 2 + rng.between(-400_000, 400_000),
+  })
+}
+
 // The points, as they were drawn, whose segments end here once they're joined.
 fn gathered_at(point: Point, lines: Linework, result: Joined) -> Set<Point> {
   var points = Set<Point>()
@@ -152,11 +160,43 @@ fn junctions_among(points: Set<Point>, lines: Linework) -> Int {
 test "no two junctions are merged, and a lone end is joined unless it's reported" (seed: u64) {
   var rng = random.new(seed)
   lines = random_web(edit rng)
-  result = join(lines, metre / 500)
+  result = join(lines, metre / 500, markers_beside(lines, edit rng))
   for end in result.segments.flat_map(segment => copy segment.ends()[..]) {
     expect junctions_among(gathered_at(end, lines, result), lines) <= 1
     expect result.segments.count(segment => segment.has_end(end)) >= 2
       or result.gaps.any(gap => is_within(gap.end, end, metre / 500))
+  }
+}
+
+// Whether all that ends at `from` once it's joined could go to `to`, and break no rule.
+fn could_come(from: Point, to: Point, lines: Linework, result: Joined, markers: [Point]) -> Bool {
+  coming = gathered_at(from, lines, result)
+  if coming.any(point => lines.anchors.has(point) or result.gaps.any(gap => gap.end == point))
+      or junctions_among(gathered_at(to, lines, result).union(coming), lines) > 1 {
+    return false
+  }
+
+  for id, given in lines.segments {
+    var trial = result.segments[id]
+    if trial.start == from { trial.start = to }
+    if trial.end == from { trial.end = to }
+    if obstacle_to(given, trial, Markers(markers), metre / 500) is not none { return false }
+  }
+
+  true
+}
+
+test "a gap stays open only if the other point can't come either" (seed: u64) {
+  var rng = random.new(seed)
+  lines = random_web(edit rng)
+  markers = markers_beside(lines, edit rng)
+  result = join(lines, metre / 500, markers)
+  for gap in result.gaps {
+    id = lines.segments.find_where(it => it.has_end(gap.target)) else panic("a target is an end")
+    (given, now) = (lines.segments[id], result.segments[id])
+    target = if given.start == gap.target { now.start } else { now.end }
+    expect gathered_at(gap.end, lines, result).has(gap.end)
+    expect not could_come(target, gap.end, lines, result, markers)
   }
 }
 
