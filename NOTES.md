@@ -42,8 +42,11 @@ Areas, parcels and reference points are those of an AREA attribute, and surfaces
   joined each other don't make a junction.
 - Ends in a row needn't meet at the middle one. With three ends 1.5 mm apart, the middle one goes to
   the western one, and the eastern one is reported as loose. A larger `--tolerance` joins them all.
-- An end is held back if moving it would break rule 3 or 5, or turn an arc around. If the other point
-  can't come to it, it's reported, and no area that it's in or on is written.
+- An end is held back if moving it would break rule 3 or 5, or turn an arc around. Once all have had
+  their turn, the other point comes to it if the rules allow, along with every end that has joined that
+  point. If not, the end stays put and is reported, and no area that it's in or on is written.
+- No gap is opened again to close another, even if it's the move at an arc's one end that holds its
+  other end back.
 - Points that are connected by segments within the tolerance aren't joined, so tiny segments stay.
 - Lines meet at any point that they both have, and not only at their ends.
 - A segment that's given twice counts once, and a repeated point is ignored.
