@@ -164,7 +164,7 @@ test "no two junctions are merged, and a lone end is joined unless it's reported
   for end in result.segments.flat_map(segment => copy segment.ends()[..]) {
     expect junctions_among(gathered_at(end, lines, result), lines) <= 1
     expect result.segments.count(segment => segment.has_end(end)) >= 2
-      or result.gaps.any(gap => is_within(gap.end, end, metre / 500))
+      or result.gaps.any(gap => nodes.is_within(gap.end, end, metre / 500))
   }
 }
 
@@ -180,7 +180,7 @@ fn could_come(from: Point, to: Point, lines: Linework, result: Joined, markers: 
     var trial = result.segments[id]
     if trial.start == from { trial.start = to }
     if trial.end == from { trial.end = to }
-    if obstacle_to(given, trial, Markers(markers), metre / 500) is not none { return false }
+    if turns.obstacle_to(given, trial, Markers(markers), metre / 500) is not none { return false }
   }
 
   true
