@@ -309,6 +309,55 @@ test "a turning circle with a small gap at each end is closed" with scenarios {
   })
 }
 
+// Each of these is a square of 1600 m², once its gap is closed.
+const closed_plot = "STPT 0 0;LIPT 40 0;LIPT 40 40;LIPT 0 40;LIPT 0 0"
+const open_plot = "STPT 0 0;LIPT 0 40;LIPT 40 40;LIPT 40 0;LIPT 0.001 0"
+const wide_open_plot = "STPT 0 0;LIPT 0 40;LIPT 40 40;LIPT 40 0;LIPT 0.002 0"
+
+// What's written beside these loose lines, which have to be reported.
+fn with_loose(plot: Text, loose: [Text]) -> List<(Int, F64)> {
+  (written, told) = faulty_run([plot] + loose, ["20 20"])
+  expect told.any(report => report.ends_with("without meeting another"))
+  written
+}
+
+test "a loose line beside a corner neither costs nor changes the parcel" with scenarios {
+  with_tool(() => {
+    for plot in [closed_plot, open_plot, wide_open_plot] {
+      for loose in [
+        "STPT -10 0;LIPT -0.002 0",
+        "STPT -10 5;LIPT -0.002 0;LIPT -10 -5",
+        "STPT -10 5;LIPT -0.001 0;LIPT -10 -5",
+        "STPT -10 0;LIPT -0.002 0;LIPT -0.001 0.001;LIPT -0.001 0",
+      ] {
+        expect with_loose(plot, [loose]) == [(0, 1600.0)]
+      }
+    }
+
+    in_pieces: List<Text> = ["STPT -10 0;LIPT -0.002 0", "STPT -10.001 0;LIPT -20 0"]
+    expect with_loose(open_plot, in_pieces) == [(0, 1600.0)]
+  })
+}
+
+test "loose lines at the ends of a gap don't make it a neck" with scenarios {
+  stubs: List<Text> = ["STPT 0 0;LIPT -9 0", "STPT 0.001 0;LIPT 0 -9", "STPT 0.001 0;LIPT 5 -9"]
+  with_tool(() => { expect with_loose(open_plot, stubs) == [(0, 1600.0)] })
+}
+
+test "a loose line in a parcel costs it, unless it only overshoots a corner" with scenarios {
+  with_tool(() => {
+    expect with_loose(open_plot, ["STPT 9 9;LIPT 0.001 0.001"]) == []
+    expect with_loose(open_plot, ["STPT -9 -5;LIPT 0.001 0.001"]) == [(0, 1600.0)]
+  })
+}
+
+test "a loose line doesn't close a gap that's too wide" with scenarios {
+  plot = open_plot.replace("0.001", "0.003")
+  with_tool(() => {
+    expect with_loose(plot, ["STPT -5 -9;LIPT 0.0015 0;LIPT 5 -9"]) == []
+  })
+}
+
 // The lines that slivers are reported by.
 fn sliver_lines(told: [Text]) -> List<Int> {
   told
