@@ -1,5 +1,8 @@
 import random
+import ./deliveries { Polyline }
 import ./geometry/boards { Board, Border, random_board }
+import ./geometry/contact { contact }
+import ./geometry/joining
 import ./geometry/ring { Ring }
 import ./geometry/plane { metre }
 import ./geometry/shapes { arc, at, nudged, path, square }
@@ -149,6 +152,100 @@ test "a sliver costs the parcels at its ends, and the rest are as they'd be with
       expect result.problems.any(problem => problem.message.contains("record {record_id(i)} "))
     } else {
       expect rings_of(result, record_id(i)) == rings_of(without, record_id(i))
+    }
+  }
+}
+
+fn joined_and_matched(lines: [Polyline], points: [Point]) -> Matching {
+  boundaries =
+    lines.map(line => Line { pieces: line.map(segment => Piece { segment, line: 1 }), values: [] })
+  claimants =
+    List.filled_by(points.size, i => Claimant { id: record_id(i), line: 2, point: points[i] })
+  match_areas(boundaries, claimants, metre / 500, 0)
+}
+
+fn jittered(point: Point, edit rng: random.Rng) -> Point {
+  nudged(point, rng.between(-2, 2) * metre / 1000, rng.between(-2, 2) * metre / 1000)
+}
+
+// A straight or an arc from `start` to a point that's far from every other, if each has its own
+// `number`. It often runs within millimetres of the border, or of the way on beyond it.
+fn spur(start: Point, border: Segment, number: Int, edit rng: random.Rng) -> Segment {
+  (east, north) = ((border.end.x - border.start.x) / 1000, (border.end.y - border.start.y) / 1000)
+  along = 100 * rng.between(-14, 14) + number + 1
+  aside = if rng.chance(0.5) { 0 } else { rng.between(-400, 400) }
+  end = jittered(
+    nudged(border.start, along * east + aside * north, along * north - aside * east),
+    edit rng,
+  )
+  if rng.chance(0.7) { return Segment { start, end } }
+
+  (x, y) = ((end.x - start.x) / 100, (end.y - start.y) / 100)
+  share = rng.between(1, 99)
+  Segment { start, through: nudged(start, share * x + y, share * y - x), end }
+}
+
+// Lines that lead nowhere from the border's start, or from just beside it. They may come in two
+// pieces with a gap, or begin with a tiny segment. If one runs on there, it's off the others' grid.
+fn loose_lines(border: Segment, number: Int, edit rng: random.Rng) -> List<Polyline> {
+  near = jittered(border.start, edit rng)
+  bend = nudged(near, metre / 2000, 0)
+  match rng.below(4) {
+    0 => [[spur(near, border, number, edit rng)]]
+    1 => [
+      [spur(bend, border, number, edit rng).reversed(), spur(bend, border, number + 1, edit rng)],
+    ]
+    2 => {
+      whole = spur(near, border, number, edit rng)
+      [
+        [whole],
+        [
+          Segment {
+            start: nudged(whole.end, metre / 1000, 0),
+            end: nudged(whole.end, 0, metre / 100),
+          },
+        ],
+      ]
+    }
+    else => {
+      first = nudged(border.start, metre / 2000, rng.between(1, 2) * metre / 1000)
+      second = nudged(first, 0, metre / 1000)
+      [[Segment { start: first, end: second }, spur(second, border, number, edit rng)]]
+    }
+  }
+}
+
+test "a line that leads nowhere costs the parcel that it's in, and changes no other" (seed: u64) {
+  set_time_limit(120s)
+  var rng = random.new(seed)
+  board = random_board(edit rng)
+  points = board.regions().map(region => board.centre(region.keys()[0]))
+  var lines = deliveries.chained(board.lines(), edit rng)
+  deliveries.open_gaps(edit lines, 1, edit rng)
+  borders = joining.join(Linework(lines), metre / 500, points).segments
+  without = joined_and_matched(lines, points)
+  expect without.problems == []
+
+  // These may cross each other, but no border.
+  var loose = List<Polyline>()
+  for number in 0..rng.between(1, 12) {
+    border = rng.choice(lines.flat_map(line => line)) else return
+    drawn =
+      loose_lines(if rng.chance(0.5) { border } else { border.reversed() }, 2 * number, edit rng)
+    if drawn.all(line => line.all(it => borders.all(other => contact(it, other) == :apart))) {
+      loose.append(drawn)
+    }
+  }
+
+  result = joined_and_matched(lines + loose, points)
+  has_crossing = result.problems.any(problem => problem.message.contains("runs into"))
+  expect result.problems.is_empty() == loose.is_empty()
+  ends = loose.flat_map(line => line.flat_map(segment => [segment.start, segment.end]))
+  for id, area in without.parcels {
+    if ends.any(end => area.side_of(end) == :inside) {
+      expect not result.parcels.has(id)
+    } else if not (has_crossing and ends.any(end => area.side_of(end) == :on_edge)) {
+      expect rings_of(result, id) == rings_of(without, id)
     }
   }
 }
