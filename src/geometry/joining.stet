@@ -1,6 +1,7 @@
 // Closes the small gaps where a line ends just beside another line's point.
-import ./fault { Gap }
-import ./linework { Linework, is_partway }
+import ./dead_ends { Pruned }
+import ./fault { Gap, SegmentId }
+import ./linework { Linework, is_partway, undirected }
 import ./markers { Markers }
 import ./nodes { Neighbours, Nodes, is_every_end_met }
 import ./plane { Length, Point }
@@ -10,7 +11,8 @@ import ./turns { Plan, Shifts, Targets, is_fair_move, is_harmless, plan_moves, s
 pub data Joined { segments: List<Segment>, moves: Moves, gaps: List<Gap> }
 
 // Returns the same segments, with the lines' ends moved onto other points within the tolerance.
-// None of them is moved across a marker, and no two junctions are merged.
+// None of them is moved across a marker, and no two junctions are merged. The segments that lead
+// somewhere are joined first, as if there were no others.
 pub fn join(lines: Linework, tolerance: Length, markers: [Point] = []) -> Joined {
   claim result.segments.size == lines.segments.size
   claim every i, given in lines.segments { result.segments[i] == moved(given, result.moves) }
@@ -23,18 +25,51 @@ pub fn join(lines: Linework, tolerance: Length, markers: [Point] = []) -> Joined
 
   // If every end meets another segment exactly, the tolerance changes nothing.
   claim if is_every_end_met(lines.segments) {
-    result.segments == lines.segments and result.moves.is_empty() and result.gaps.is_empty()
+    result.segments == lines.segments and result.moves == Moves {} and result.gaps.is_empty()
   }
 
   drawn = Nodes(lines.segments)
   if drawn.lone_ends().is_empty() {
-    return Joined { segments: lines.segments, moves: Moves(), gaps: [] }
+    return Joined { segments: lines.segments, moves: Moves {}, gaps: [] }
   }
 
-  targets = targets_among(drawn, Neighbours(drawn, tolerance))
-  Plan { moves, gaps } =
-    plan_moves(lines.segments, lines.anchors, targets, Markers(markers), tolerance)
-  Joined { segments: lines.segments.map(segment => moved(segment, moves)), moves, gaps }
+  neighbours = Neighbours(drawn, tolerance)
+  pruned = Pruned(drawn, neighbours)
+  obstacles = Markers(markers)
+  all = List.filled_by(lines.segments.size, id => SegmentId(id))
+  leading = all.filter(id => not pruned.loose.has(id))
+  loose = all.filter(id => pruned.loose.has(id))
+  first = plan_part(lines, leading, leading_targets(drawn, pruned), obstacles, tolerance)
+  targets = loose_targets(drawn, neighbours, pruned, first.moves)
+  second = plan_part(lines, loose, targets, obstacles, tolerance)
+
+  var moves = Moves { ends: first.moves }
+  for id in loose {
+    moves.loose[lines.segments[id]] = shifted(lines.segments[id], second.moves)
+  }
+
+  segments = lines.segments.map(segment => moved(segment, moves))
+  Joined { segments, moves, gaps: first.gaps + second.gaps }
+}
+
+// Joins just these segments.
+fn plan_part(
+  lines: Linework,
+  ids: [SegmentId],
+  targets: Targets,
+  markers: Markers,
+  tolerance: Length,
+) -> Plan {
+  claim every from, to in result.moves { is_fair_move(from, to, lines.anchors, tolerance) }
+  claim every id, given in lines.segments {
+    if ids.has(id) {
+      is_harmless(given, shifted(given, result.moves), markers.points, tolerance)
+    }
+  }
+
+  part = ids.map(id => lines.segments[id])
+  Plan { moves, gaps } = plan_moves(part, lines.anchors, targets, markers, tolerance)
+  Plan { moves, gaps: gaps.map(gap => Gap { ..gap, segment: ids[gap.segment] }) }
 }
 
 // A point partway along any line stays where it is, even if another line ends there.
@@ -49,19 +84,49 @@ pub proof fn only_ends_move(lines: [List<Segment>], tolerance: Length, markers: 
   }
 }
 
-pub type Moves = Shifts
+pub data Moves {
+  ends: Shifts = Map(),  // those of the segments that lead somewhere
 
-pub fn moved(segment: Segment, moves: Moves) -> Segment { shifted(segment, moves) }
+  // Where each of the others lies. It may stay behind when they move a point that it shares.
+  loose: Map<Segment, Segment> = Map(),
+}
+
+// Where the segment lies once it's joined, in either direction.
+pub fn moved(segment: Segment, moves: Moves) -> Segment {
+  moves.loose.get(undirected(segment)) else shifted(segment, moves.ends)
+}
 
 // A gap has a lone end on at least one side. Two junctions are taken as they're drawn, since they
 // may be the sides of a neck.
-fn targets_among(drawn: Nodes, neighbours: Neighbours) -> Targets {
+fn leading_targets(drawn: Nodes, pruned: Pruned) -> Targets {
   var targets = Targets()
-  for point in drawn.lone_ends() {
-    for other in neighbours.of(point) {
+  for point in pruned.loose_points().union(Set.of(drawn.lone_ends())) {
+    if not pruned.is_lone(point) { continue }
+    for other in pruned.near(point) {
       targets.get_or_insert(point, []).push(other)
-      if not drawn.is_lone(other) { targets.get_or_insert(other, []).push(point) }
+      if not pruned.is_lone(other) { targets.get_or_insert(other, []).push(point) }
     }
+  }
+
+  targets
+}
+
+// By now the other segments have made their moves, and each of their points counts as a junction.
+// A loose segment that shares one can only follow it.
+fn loose_targets(drawn: Nodes, neighbours: Neighbours, pruned: Pruned, moves: Shifts) -> Targets {
+  var targets = Targets()
+  for point in pruned.loose_points() {
+    if pruned.has(point) {
+      if moves.get(point) is some(to) { targets[point] = [to] }
+      continue
+    }
+
+    near = neighbours.of(point).filter(other => {
+      not moves.has(other)
+        and (drawn.is_lone(point) or (drawn.is_lone(other) and not pruned.has(other)))
+    })
+
+    if not near.is_empty() { targets[point] = near }
   }
 
   targets

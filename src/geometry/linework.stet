@@ -7,6 +7,7 @@ pub type Linework {
   pub readonly segments: List<Segment>,
   pub readonly anchors: List<Point>,  // the points that are partway along some line
 }
+  claim every segment in @segments { segment == undirected(segment) }
 
 // Whether the line runs on through the point, from one of its segments to the next.
 pub spec fn is_partway(line: [Segment], point: Point) -> Bool {

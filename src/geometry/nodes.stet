@@ -22,8 +22,8 @@ spec fn differs(a: Segment, b: Segment) -> Bool {
 }
 
 pub type Nodes {
-  pub readonly segments: [Segment],  // a Linework's, so that copies run the same way
-  at: Map<Point, List<SegmentId>>,   // those that end at each point
+  pub readonly segments: [Segment],              // a Linework's, so that copies run the same way
+  pub readonly at: Map<Point, List<SegmentId>>,  // those that end at each point
 }
   claim every id, segment in @segments, point: Point {
     if segment.has_end(point) { @at.get(point) is some(ids) and ids.has(id) }
