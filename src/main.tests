@@ -358,6 +358,42 @@ test "a loose line doesn't close a gap that's too wide" with scenarios {
   })
 }
 
+test "a loose end doesn't come to a corner if that would cost the parcel" with scenarios {
+  with_tool(() => {
+    // The first two would run along the south side and into it. The others have a fault.
+    for loose in [
+      "STPT 0 -0.001;LIPT 50 0",
+      "STPT 0 -0.001;LIPT 100 0.001",
+      "STPT -0.001 0;LIPT -10 0;LIPT -5 5;LIPT -5 -5;LIPT -5 -9",
+      "STPT -0.001 0;ARCP -9 0;LIPT -0.001 0",
+    ] {
+      expect faulty_run([closed_plot, loose], ["20 20"]).0 == [(0, 1600.0)]
+    }
+  })
+}
+
+test "a loose arc that can't follow a corner stays behind" with scenarios {
+  plot = open_plot.replace("0.001 0", "0.001 -0.001")
+  with_tool(() => {
+    expect with_loose(plot, ["STPT 0.001 -0.001;ARCP 0.001 -0.011;LIPT 0.002 -20"]) == [(0, 1600.0)]
+  })
+}
+
+test "an end stays put where a loose line runs on through it, and the gap is still closed"
+    with scenarios {
+  with_tool(() => {
+    expect with_loose(open_plot, ["STPT -5 -9;LIPT 0.001 0;LIPT 5 -9"]) == [(0, 1599.98)]
+  })
+}
+
+test "a loose line that touches the middle of a side counts as crossing it" with scenarios {
+  with_tool(() => {
+    (written, told) = faulty_run([closed_plot, "STPT -10 20;LIPT 0 20"], ["20 20"])
+    expect written == [] and told.any(report => report.contains("runs into"))
+    expect with_loose(closed_plot, ["STPT -10 20;LIPT -0.001 20"]) == [(0, 1600.0)]
+  })
+}
+
 // The lines that slivers are reported by.
 fn sliver_lines(told: [Text]) -> List<Int> {
   told

@@ -1,4 +1,5 @@
 // Closes the small gaps where a line ends just beside another line's point.
+import ./clearance { harmful_moves }
 import ./dead_ends { Pruned }
 import ./fault { Gap, SegmentId }
 import ./linework { Linework, is_partway, undirected }
@@ -11,8 +12,7 @@ import ./turns { Plan, Shifts, Targets, is_fair_move, is_harmless, plan_moves, s
 pub data Joined { segments: List<Segment>, moves: Moves, gaps: List<Gap> }
 
 // Returns the same segments, with the lines' ends moved onto other points within the tolerance.
-// None of them is moved across a marker, and no two junctions are merged. The segments that lead
-// somewhere are joined first, as if there were no others.
+// None of them is moved across a marker, and no two junctions are merged.
 pub fn join(lines: Linework, tolerance: Length, markers: [Point] = []) -> Joined {
   claim result.segments.size == lines.segments.size
   claim every i, given in lines.segments { result.segments[i] == moved(given, result.moves) }
@@ -33,43 +33,8 @@ pub fn join(lines: Linework, tolerance: Length, markers: [Point] = []) -> Joined
     return Joined { segments: lines.segments, moves: Moves {}, gaps: [] }
   }
 
-  neighbours = Neighbours(drawn, tolerance)
-  pruned = Pruned(drawn, neighbours)
-  obstacles = Markers(markers)
-  all = List.filled_by(lines.segments.size, id => SegmentId(id))
-  leading = all.filter(id => not pruned.loose.has(id))
-  loose = all.filter(id => pruned.loose.has(id))
-  first = plan_part(lines, leading, leading_targets(drawn, pruned), obstacles, tolerance)
-  targets = loose_targets(drawn, neighbours, pruned, first.moves)
-  second = plan_part(lines, loose, targets, obstacles, tolerance)
-
-  var moves = Moves { ends: first.moves }
-  for id in loose {
-    moves.loose[lines.segments[id]] = shifted(lines.segments[id], second.moves)
-  }
-
-  segments = lines.segments.map(segment => moved(segment, moves))
-  Joined { segments, moves, gaps: first.gaps + second.gaps }
-}
-
-// Joins just these segments.
-fn plan_part(
-  lines: Linework,
-  ids: [SegmentId],
-  targets: Targets,
-  markers: Markers,
-  tolerance: Length,
-) -> Plan {
-  claim every from, to in result.moves { is_fair_move(from, to, lines.anchors, tolerance) }
-  claim every id, given in lines.segments {
-    if ids.has(id) {
-      is_harmless(given, shifted(given, result.moves), markers.points, tolerance)
-    }
-  }
-
-  part = ids.map(id => lines.segments[id])
-  Plan { moves, gaps } = plan_moves(part, lines.anchors, targets, markers, tolerance)
-  Plan { moves, gaps: gaps.map(gap => Gap { ..gap, segment: ids[gap.segment] }) }
+  (moves, gaps) = plan_all(lines, drawn, Markers(markers), tolerance)
+  Joined { segments: lines.segments.map(segment => moved(segment, moves)), moves, gaps }
 }
 
 // A point partway along any line stays where it is, even if another line ends there.
@@ -94,6 +59,75 @@ pub data Moves {
 // Where the segment lies once it's joined, in either direction.
 pub fn moved(segment: Segment, moves: Moves) -> Segment {
   moves.loose.get(undirected(segment)) else shifted(segment, moves.ends)
+}
+
+spec fn is_allowed(
+  given: Segment,
+  moved: Segment,
+  anchors: [Point],
+  markers: [Point],
+  tolerance: Length,
+) -> Bool {
+  is_fair_move(given.start, moved.start, anchors, tolerance)
+    and is_fair_move(given.end, moved.end, anchors, tolerance)
+    and moved.through == given.through
+    and is_harmless(given, moved, markers, tolerance)
+}
+
+// The segments that lead somewhere are joined first, as if there were no others.
+fn plan_all(
+  lines: Linework,
+  drawn: Nodes,
+  markers: Markers,
+  tolerance: Length,
+) -> (Moves, List<Gap>) {
+  claim every given in lines.segments {
+    is_allowed(given, moved(given, result.0), lines.anchors, markers.points, tolerance)
+  }
+
+  neighbours = Neighbours(drawn, tolerance)
+  pruned = Pruned(drawn, neighbours)
+  ids = List.filled_by(lines.segments.size, id => SegmentId(id))
+  leading = ids.filter(id => not pruned.loose.has(id))
+  first = plan_part(lines, leading, leading_targets(drawn, pruned), markers, tolerance)
+
+  loose = ids.filter(id => pruned.loose.has(id))
+  targets = loose_targets(drawn, neighbours, pruned, first.moves)
+  second = plan_part(lines, loose, targets, markers, tolerance)
+  harmful = harmful_moves(lines.segments, pruned, first.moves, second.moves)
+  var places = Map<Segment, Segment>()
+  for at, id in loose {
+    invariant every given, place in places {
+      is_allowed(given, place, lines.anchors, markers.points, tolerance)
+    }
+
+    invariant every done in loose[..at] { places.has(lines.segments[done]) }
+
+    given = lines.segments[id]
+    places[given] = if harmful.has(id) { given } else { shifted(given, second.moves) }
+  }
+
+  prove every id, given in lines.segments { leading.has(id) or places.has(given) }
+  (Moves { ends: first.moves, loose: places }, first.gaps + second.gaps)
+}
+
+// Joins just these segments.
+fn plan_part(
+  lines: Linework,
+  ids: [SegmentId],
+  targets: Targets,
+  markers: Markers,
+  tolerance: Length,
+) -> Plan {
+  claim every id, given in lines.segments {
+    if ids.has(id) {
+      is_allowed(given, shifted(given, result.moves), lines.anchors, markers.points, tolerance)
+    }
+  }
+
+  part = ids.map(id => lines.segments[id])
+  Plan { moves, gaps } = plan_moves(part, lines.anchors, targets, markers, tolerance)
+  Plan { moves, gaps: gaps.map(gap => Gap { ..gap, segment: ids[gap.segment] }) }
 }
 
 // A gap has a lone end on at least one side. Two junctions are taken as they're drawn, since they
