@@ -16,18 +16,19 @@ pub fn harmful_moves(
   made: Shifts,
   planned: Shifts,
 ) -> Set<SegmentId> {
-  var moving = pruned.loose.keys().filter(id => shifted(given[id], planned) != given[id]).sorted()
+  loose = List.filled_by(given.size, id => SegmentId(id)).filter(id => pruned.is_loose[id])
+  var moving = loose.filter(id => shifted(given[id], planned) != given[id])
   if moving.is_empty() { return Set() }
 
   joined = List.filled_by(given.size, id => {
-    shifted(given[id], if pruned.loose.has(id) { planned } else { made })
+    shifted(given[id], if pruned.is_loose[id] { planned } else { made })
   })
 
   nearby = nearby_segments(moving, given, joined)
   var layout = Layout { segments: joined, pruned }, harmful = Set<SegmentId>()
   loop {
-    found =
-      moving.filter(id => layout.collides(id, given[id], nearby[id])) + layout.ring_closers(moving)
+    found = moving.filter(id => layout.collides(id, given[id], nearby[id]))
+      + layout.ring_closers(loose, moving)
     if found.is_empty() { return harmful }
     for id in found { layout.segments[id] = given[id] }
     harmful.extend(found)
@@ -69,10 +70,10 @@ fn Layout.collides(self, id: SegmentId, drawn: Segment, nearby: [SegmentId]) -> 
   now = nearby.filter(other => runs_into(segment, @segments[other]))
   if now.is_empty() { return false }
 
-  before = nearby.filter(other => runs_into(drawn, @segments[other]))
-  reached = segment.ends().filter(end => not drawn.has_end(end) and @pruned.has(end))
+  before = Set.of(nearby.filter(other => runs_into(drawn, @segments[other])))
+  reached = segment.ends().filter(end => not drawn.has_end(end) and @pruned.is_left(end))
   now.any(other => not before.has(other)) or reached.any(node => {
-    not before.any(other => not @pruned.loose.has(other) and @segments[other].has_end(node))
+    not before.any(other => not @pruned.is_loose[other] and @segments[other].has_end(node))
   })
 }
 
@@ -84,10 +85,10 @@ fn runs_into(a: Segment, b: Segment) -> Bool {
 
 // Those of the moving segments that would close a ring, as where a loose end stands in a gap that's
 // too wide. All that leads somewhere counts as connected.
-fn Layout.ring_closers(self, moving: [SegmentId]) -> List<SegmentId> {
+fn Layout.ring_closers(self, loose: [SegmentId], moving: [SegmentId]) -> List<SegmentId> {
   moves = Set.of(moving)
   var ids = Map<Point?, Size>(), connected = graph.UnionFind.new(), closers = List<SegmentId>()
-  for id in @pruned.loose.keys().filter(id => not moves.has(id)) + moving {
+  for id in loose.filter(id => not moves.has(id)) + moving {
     Segment { start, end, .. } = @segments[id]
     from = ids.get_or_insert(@place_of(start), ids.size)
     to = ids.get_or_insert(@place_of(end), ids.size)
@@ -98,5 +99,5 @@ fn Layout.ring_closers(self, moving: [SegmentId]) -> List<SegmentId> {
 }
 
 fn Layout.place_of(self, node: Point) -> Point? {
-  if @pruned.has(node) { none } else { node }
+  if @pruned.is_left(node) { none } else { node }
 }

@@ -1,67 +1,85 @@
 // Finds the segments that lead nowhere, even allowing for the tolerance.
-import ./fault { SegmentId }
-import ./nodes { Neighbours, Nodes, is_junction }
-import ./plane { Point, squared_distance }
+import ./nodes { Neighbours, NodeId, Nodes, is_junction }
+import ./plane { Length, Point, squared_distance }
+
+// How many different segments are left at a node: none, one or several.
+pub type Degree = bare | lone | junction
+
+pub data Node {
+  point: Point,
+  degree: Degree,
+  is_drawn_lone: Bool,  // whether it was a lone end before anything was cut
+  near: List<NodeId>,   // those within the tolerance, unless it's still a junction
+}
 
 // The lines, with each dead end cut back as far as it goes.
 pub type Pruned {
-  pub readonly loose: Set<SegmentId>,  // the segments that were cut
+  pub readonly nodes: List<Node>,
+  pub readonly is_loose: List<Bool>,  // for each segment, whether it was cut
   drawn: read Nodes,
-  neighbours: read Neighbours,
 }
 
-pub fn Pruned.new(drawn: Nodes, neighbours: Neighbours) -> Pruned {
-  var pruned = Pruned { loose: Set(), drawn, neighbours }, pending = drawn.lone_ends()
-  while pending.pop() is some(point) {
-    if not pruned.is_dead_end(point) { continue }
-    far = pruned.far_end(point)
-    pruned.loose.extend(pruned.left_at(point))
+pub fn Pruned.new(drawn: Nodes, tolerance: Length) -> Pruned {
+  neighbours = Neighbours(drawn, tolerance)
+  nodes = List.filled_by(drawn.at.size, id => {
+    point = drawn.at.key_at(id)
+    if is_junction(drawn.at.value_at(id), drawn.segments) {
+      Node { point, degree: :junction, is_drawn_lone: false, near: [] }
+    } else {
+      Node { point, degree: :lone, is_drawn_lone: true, near: neighbours.of(id) }
+    }
+  })
 
-    // What led on to this segment may now lead nowhere either.
-    if pruned.is_lone(far) { pending.extend([far, pruned.far_end(far)]) }
-    for end in [point, far] {
-      if not pruned.has(end) { pending.append(neighbours.of(end)) }
+  var pruned = Pruned { nodes, is_loose: List.filled(drawn.segments.size, false), drawn }
+  for first in 0..drawn.at.size {
+    if not pruned.is_dead_end(first) { continue }
+    var pending: List<NodeId> = [first]
+    while pending.pop() is some(id) {
+      if pruned.is_dead_end(id) { pruned.cut(id, neighbours, edit pending) }
     }
   }
 
   pruned
 }
 
-// Whether any segment that's left ends at this node.
-pub fn Pruned.has(self, node: Point) -> Bool { @drawn.at[node].any(id => not @loose.has(id)) }
+// Whether a segment that wasn't cut ends at this node.
+pub fn Pruned.is_left(self, point: Point) -> Bool { @nodes[@drawn.id_of(point)].degree != :bare }
 
-// Whether just one does, however often it's given.
-pub fn Pruned.is_lone(self, node: Point) -> Bool {
-  @has(node) and not is_junction(@left_at(node), @drawn.segments)
+fn Pruned.is_dead_end(self, id: NodeId) -> Bool {
+  node = @nodes[id]
+  node.degree == :lone
+    and node.near.all(other => @nodes[other].degree == :bare or @turns_back(id, other))
 }
 
-// The nodes that are left within the tolerance of this one.
-pub fn Pruned.near(self, node: Point) -> List<Point> {
-  @neighbours.of(node).filter(other => @has(other))
-}
-
-// The ends of the segments that were cut.
-pub fn Pruned.loose_points(self) -> Set<Point> {
-  var points = Set<Point>()
-  for id in @loose { points.extend(@drawn.segments[id].ends()) }
-  points
-}
-
-fn Pruned.left_at(self, node: Point) -> List<SegmentId> {
-  @drawn.at[node].filter(id => not @loose.has(id))
+// A loose line may start with a tiny segment, so that both its ends are near the same point. It
+// doesn't lead back to that. But the very end of a longer line may join any point that's near.
+fn Pruned.turns_back(self, lone: NodeId, other: NodeId) -> Bool {
+  (far, point) = (@far_end(lone), @nodes[other].point)
+  squared_distance(far, point) <= squared_distance(@nodes[lone].point, point)
+    and (not @nodes[lone].is_drawn_lone or @nodes[@drawn.id_of(far)].degree == :lone)
 }
 
 // The other end of a lone end's segment.
-fn Pruned.far_end(self, lone: Point) -> Point {
-  @drawn.segments[@left_at(lone)[0]].leaving(lone).end
+fn Pruned.far_end(self, lone: NodeId) -> Point {
+  id = @drawn.at.value_at(lone).first_where(id => not @is_loose[id])
+    else panic("a lone end has a segment")
+  @drawn.segments[id].leaving(@nodes[lone].point).end
 }
 
-fn Pruned.is_dead_end(self, node: Point) -> Bool {
-  if not @is_lone(node) { return false }
+// Cuts a dead end's segment, and adds the nodes that may lead nowhere without it.
+fn Pruned.cut(edit self, end: NodeId, neighbours: Neighbours, edit pending: List<NodeId>) {
+  far = @drawn.id_of(@far_end(end))
+  for id in @drawn.at.value_at(end) { @is_loose[id] = true }
+  @nodes[end].degree = :bare
+  pending.extend(@nodes[end].near)
 
-  // A loose line may start with a tiny segment, so that both its ends are near the same points. It
-  // doesn't lead back to those. But the very end of a longer line may join any of them.
-  far = @far_end(node)
-  is_scrap = @is_lone(far) or not @drawn.is_lone(node)
-  @near(node).all(to => is_scrap and squared_distance(far, to) <= squared_distance(node, to))
+  left = @drawn.at.value_at(far).filter(id => not @is_loose[id])
+  if left.is_empty() {
+    @nodes[far].degree = :bare
+    pending.extend(@nodes[far].near)
+  } else if not is_junction(left, @drawn.segments) {
+    @nodes[far].degree = :lone
+    @nodes[far].near = neighbours.of(far)
+    pending.extend([@drawn.id_of(@far_end(far)), far])
+  }
 }

@@ -7,8 +7,8 @@ import ./shapes { arc, linework_of, path, square, straight }
 fn are_split(leading: [Segment], loose: [Segment]) -> Bool {
   segments = linework_of(leading + loose).segments
   drawn = Nodes(segments)
-  neighbours = Neighbours(drawn, 5 * metre)
-  Set.of(Pruned(drawn, neighbours).loose.map(id => segments[id])) == Set.of(loose.map(undirected))
+  found = Pruned(drawn, 5 * metre).is_loose
+  found == segments.map(segment => loose.map(undirected).has(segment))
 }
 
 test "a dead end is cut back through forks and gaps, as far as a ring" {

@@ -1,10 +1,10 @@
 // Closes the small gaps where a line ends just beside another line's point.
 import ./clearance { harmful_moves }
-import ./dead_ends { Pruned }
+import ./dead_ends { Node, Pruned }
 import ./fault { Gap, SegmentId }
 import ./linework { Linework, is_partway, undirected }
 import ./markers { Markers }
-import ./nodes { Neighbours, Nodes, is_every_end_met }
+import ./nodes { NodeId, Nodes, is_every_end_met }
 import ./plane { Length, Point }
 import ./segment { Segment }
 import ./turns { Plan, Shifts, Targets, is_fair_move, is_harmless, plan_moves, shifted }
@@ -29,7 +29,7 @@ pub fn join(lines: Linework, tolerance: Length, markers: [Point] = []) -> Joined
   }
 
   drawn = Nodes(lines.segments)
-  if drawn.lone_ends().is_empty() {
+  if not drawn.has_lone_end() {
     return Joined { segments: lines.segments, moves: Moves {}, gaps: [] }
   }
 
@@ -52,7 +52,7 @@ pub proof fn only_ends_move(lines: [List<Segment>], tolerance: Length, markers: 
 pub data Moves {
   ends: Shifts = Map(),  // those of the segments that lead somewhere
 
-  // Where each of the others lies. It may stay behind when they move a point that it shares.
+  // Where each of the others lies, if not just where those moves would take it.
   loose: Map<Segment, Segment> = Map(),
 }
 
@@ -85,37 +85,45 @@ fn plan_all(
     is_allowed(given, moved(given, result.0), lines.anchors, markers.points, tolerance)
   }
 
-  neighbours = Neighbours(drawn, tolerance)
-  pruned = Pruned(drawn, neighbours)
+  pruned = Pruned(drawn, tolerance)
   ids = List.filled_by(lines.segments.size, id => SegmentId(id))
-  leading = ids.filter(id => not pruned.loose.has(id))
-  first = plan_part(lines, leading, leading_targets(drawn, pruned), markers, tolerance)
+  leading = ids.filter(id => not pruned.is_loose[id])
+  first = plan_part(lines, leading, leading_targets(pruned.nodes), markers, tolerance)
 
-  loose = ids.filter(id => pruned.loose.has(id))
-  targets = loose_targets(drawn, neighbours, pruned, first.moves)
-  second = plan_part(lines, loose, targets, markers, tolerance)
+  loose = ids.filter(id => pruned.is_loose[id])
+  if loose.is_empty() { return (Moves { ends: first.moves }, first.gaps) }
+  second = plan_part(lines, loose, loose_targets(pruned.nodes, first.moves), markers, tolerance)
   harmful = harmful_moves(lines.segments, pruned, first.moves, second.moves)
-  var places = Map<Segment, Segment>()
+  var moves = Moves { ends: first.moves }
   for at, id in loose {
-    invariant every given, place in places {
+    invariant identical(moves.ends, first.moves)
+    invariant every given, place in moves.loose {
       is_allowed(given, place, lines.anchors, markers.points, tolerance)
     }
 
-    invariant every done in loose[..at] { places.has(lines.segments[done]) }
+    invariant every done in loose[..at] {
+      given = lines.segments[done]
+      moves.loose.has(given)
+        or is_allowed(given, shifted(given, first.moves), lines.anchors, markers.points, tolerance)
+    }
 
     given = lines.segments[id]
-    places[given] = if harmful.has(id) { given } else { shifted(given, second.moves) }
+    place = if harmful.has(id) { given } else { shifted(given, second.moves) }
+    if place != shifted(given, first.moves) { moves.loose[given] = place }
   }
 
-  prove every id, given in lines.segments { leading.has(id) or places.has(given) }
-  (Moves { ends: first.moves, loose: places }, first.gaps + second.gaps)
+  prove every id, given in lines.segments {
+    (leading.has(id) or loose.has(id)) and undirected(given) == given
+  }
+
+  (moves, first.gaps + second.gaps)
 }
 
 // Joins just these segments.
 fn plan_part(
   lines: Linework,
   ids: [SegmentId],
-  targets: Targets,
+  take targets: Targets,
   markers: Markers,
   tolerance: Length,
 ) -> Plan {
@@ -132,35 +140,33 @@ fn plan_part(
 
 // A gap has a lone end on at least one side. Two junctions are taken as they're drawn, since they
 // may be the sides of a neck.
-fn leading_targets(drawn: Nodes, pruned: Pruned) -> Targets {
-  var targets = Targets()
-  for point in pruned.loose_points().union(Set.of(drawn.lone_ends())) {
-    if not pruned.is_lone(point) { continue }
-    for other in pruned.near(point) {
-      targets.get_or_insert(point, []).push(other)
-      if not pruned.is_lone(other) { targets.get_or_insert(other, []).push(point) }
+fn leading_targets(all: [Node]) -> Targets {
+  var targets = Targets(), at_junctions = Map<NodeId, List<Point>>()
+  for node in all {
+    if node.degree != :lone { continue }
+    near = node.near.filter(id => all[id].degree != :bare)
+    targets.push((node.point, near.map(id => all[id].point)))
+    for id in near {
+      if all[id].degree == :junction { at_junctions.get_or_insert(id, []).push(node.point) }
     }
   }
 
+  for id, lone_ends in take at_junctions { targets.push((all[id].point, lone_ends)) }
   targets
 }
 
 // By now the other segments have made their moves, and each of their points counts as a junction.
 // A loose segment that shares one can only follow it.
-fn loose_targets(drawn: Nodes, neighbours: Neighbours, pruned: Pruned, moves: Shifts) -> Targets {
-  var targets = Targets()
-  for point in pruned.loose_points() {
-    if pruned.has(point) {
-      if moves.get(point) is some(to) { targets[point] = [to] }
-      continue
-    }
-
-    near = neighbours.of(point).filter(other => {
-      not moves.has(other)
-        and (drawn.is_lone(point) or (drawn.is_lone(other) and not pruned.has(other)))
+fn loose_targets(all: [Node], made: Shifts) -> Targets {
+  var targets: Targets = made.map((from, to) => (from, [to]))
+  for node in all {
+    if node.degree != :bare { continue }
+    near = node.near.filter(id => {
+      if all[id].degree == :bare { return node.is_drawn_lone or all[id].is_drawn_lone }
+      node.is_drawn_lone and not made.has(all[id].point)
     })
 
-    if not near.is_empty() { targets[point] = near }
+    if not near.is_empty() { targets.push((node.point, near.map(id => all[id].point))) }
   }
 
   targets

@@ -94,11 +94,11 @@ test "other ends come to an arc whose curve would drift" {
 
 test "such an arc's end stays open if the other point can't move either" {
   lines = Linework([[touchy_arc()], path([(-9, 20), (0, 0), (-9, -20)])])
-  result = join(lines, metre / 500)
-  expect result.segments == lines.segments
-  expect lines.segments.map(segment => moved(segment, result.moves)) == lines.segments
-  expect result.gaps
-    == [Gap { segment: 2, end: touchy_arc().start, target: at(0, 0), obstacle: :drift }]
+  expect join(lines, metre / 500) == Joined {
+    segments: lines.segments,
+    moves: Moves {},
+    gaps: [Gap { segment: 2, end: touchy_arc().start, target: at(0, 0), obstacle: :drift }],
+  }
 }
 
 test "the moves at an arc's two ends are judged together" {

@@ -45,18 +45,18 @@ pub fn Nodes.new(segments: [Segment]) -> Nodes {
   Nodes { segments, at }
 }
 
-// Whether just one segment ends here, however often it's given.
-pub fn Nodes.is_lone(self, point: Point) -> Bool {
-  @at.get(point) is some(ids) and not is_junction(ids, @segments)
+// A node's position in `at`.
+pub type NodeId = Int
+
+pub fn Nodes.id_of(self, end: Point) -> NodeId {
+  @at.position(end) else panic("each end of a segment is a node")
 }
 
-pub fn Nodes.lone_ends(self) -> List<Point> {
-  claim if is_every_end_met(@segments) { result.is_empty() }
+// Whether there's a node where just one segment ends, however often it's given.
+pub fn Nodes.has_lone_end(self) -> Bool {
+  claim if is_every_end_met(@segments) { not result }
 
-  var lone = List<Point>()
   for point, ids in @at {
-    invariant if is_every_end_met(@segments) { lone.is_empty() }
-
     spec first = @segments[ids[0]]
     prove first.has_end(point)
     prove every id, other in @segments {
@@ -69,15 +69,15 @@ pub fn Nodes.lone_ends(self) -> List<Point> {
       any id in ids { not is_copy(@segments[id], first) }
     }
 
-    if not is_junction(ids, @segments) { lone.push(point) }
+    if not is_junction(ids, @segments) { return true }
   }
 
-  lone
+  false
 }
 
 // Whether two or more of these are different segments.
 pub fn is_junction(ids: [SegmentId], segments: [Segment]) -> Bool {
-  ids.any(id => not is_copy(segments[id], segments[ids[0]]))
+  ids.size > 1 and ids.any(id => not is_copy(segments[id], segments[ids[0]]))
 }
 
 fn is_copy(a: Segment, b: Segment) -> Bool {
@@ -92,7 +92,7 @@ pub fn is_within(a: Point, b: Point, tolerance: Length) -> Bool {
 
 // Finds the nodes that a gap separates from a given one.
 pub type Neighbours {
-  points: Set<Point>,
+  points: List<Point>,
   tree: BoxTree,
   tolerance: Length,
 
@@ -101,11 +101,11 @@ pub type Neighbours {
 }
 
 pub fn Neighbours.new(nodes: Nodes, tolerance: Length) -> Neighbours {
-  points = Set.of(nodes.at.keys())
+  points = nodes.at.keys()
   var clusters = graph.UnionFind.new()
   for segment in nodes.segments {
     if is_within(segment.start, segment.end, tolerance) {
-      _ = clusters.union(id_of(segment.start, points), id_of(segment.end, points))
+      _ = clusters.union(nodes.id_of(segment.start), nodes.id_of(segment.end))
     }
   }
 
@@ -114,14 +114,9 @@ pub fn Neighbours.new(nodes: Nodes, tolerance: Length) -> Neighbours {
 }
 
 // The nodes within the tolerance, in no particular order.
-pub fn Neighbours.of(self, node: Point) -> List<Point> {
-  cluster = @clusters[id_of(node, @points)]
-  @tree.meeting(node.bounds(@tolerance))
-    .filter(id => @clusters[id] != cluster)
-    .map(id => @points.key_at(id))
-    .filter(other => is_within(node, other, @tolerance))
-}
-
-fn id_of(node: Point, points: Set<Point>) -> Size {
-  points.position(node) else panic("each end of a segment is a node")
+pub fn Neighbours.of(self, node: NodeId) -> List<NodeId> {
+  point = @points[node]
+  @tree.meeting(point.bounds(@tolerance)).filter(
+    other => @clusters[other] != @clusters[node] and is_within(point, @points[other], @tolerance)
+  )
 }

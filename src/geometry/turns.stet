@@ -45,12 +45,12 @@ fn shifted_also(segment: Segment, moves: Shifts, from: [Point], to: Point) -> Se
 }
 
 // The points that each end may be merged with.
-pub type Targets = Map<Point, List<Point>>
+pub type Targets = List<(Point, List<Point>)>
 
 pub fn plan_moves(
   segments: [Segment],
   anchors: [Point],
-  targets: Targets,
+  take targets: Targets,
   markers: Markers,
   tolerance: Length,
 ) -> Plan {
@@ -251,13 +251,19 @@ spec fn has_all_segments(end: End, point: Point, segments: [Segment]) -> Bool {
   }
 }
 
-// Those of the points that may move.
-fn ends_of(segments: [Segment], anchors: [Point], targets: Targets, tolerance: Length) -> Ends {
+// Those of the points that are ends of these segments, and may move.
+fn ends_of(
+  segments: [Segment],
+  anchors: [Point],
+  take targets: Targets,
+  tolerance: Length,
+) -> Ends {
   claim are_ends_of(result, segments, anchors, tolerance)
 
   fixed = Set.of(anchors)
   var ends = Ends()
-  for point, others in targets {
+  ends.reserve(targets.size)
+  for (point, others) in take targets {
     if fixed.has(point) { continue }
     nearest_first = others
       .sorted_by(target => (plane.squared_distance(point, target), target))
@@ -276,5 +282,6 @@ fn ends_of(segments: [Segment], anchors: [Point], targets: Targets, tolerance: L
     if edit ends.get(segment.end) is some(end) { end.segments.push(id) }
   }
 
+  ends.retain((_, end) => not end.segments.is_empty())
   ends
 }
