@@ -339,6 +339,26 @@ test "a loose line beside a corner neither costs nor changes the parcel" with sc
   })
 }
 
+test "a loose line that bends beside two corners doesn't become the parcel's side" with scenarios {
+  corners = ["0 0", "40 0", "40 40", "0 40", "0 0"]
+  sides = List.filled_by(4, i => "STPT {corners[i]};LIPT {corners[i + 1]}")
+  with_tool(() => {
+    for start in ["STPT -10 -5;LIPT -0.001 0", "STPT -0.001 0"] {
+      loose = "{start};LIPT -0.001 40;LIPT -10 45"
+      expect with_loose(sides[0], sides[1..] + [loose]) == [(0, 1600.0)]
+      expect with_loose(open_plot, [loose]) == [(0, 1600.0)]
+    }
+  })
+}
+
+test "a ring is closed although its line starts with a loose piece" with scenarios {
+  plot = open_plot.replace("STPT", "STPT -9 0;LIPT")
+  with_tool(() => {
+    expect with_loose(plot, []) == [(0, 1600.0)]
+    expect with_loose(plot, ["STPT 0.001 0;LIPT 5 -9"]) == [(0, 1600.0)]
+  })
+}
+
 test "loose lines at the ends of a gap don't make it a neck" with scenarios {
   stubs: List<Text> = ["STPT 0 0;LIPT -9 0", "STPT 0.001 0;LIPT 0 -9", "STPT 0.001 0;LIPT 5 -9"]
   with_tool(() => { expect with_loose(open_plot, stubs) == [(0, 1600.0)] })

@@ -215,13 +215,25 @@ fn loose_lines(border: Segment, number: Int, edit rng: random.Rng) -> List<Polyl
   }
 }
 
+// A line that runs along the border, bends just beside each of its ends, and goes off from there.
+fn grazing_line(border: Segment, number: Int, edit rng: random.Rng) -> Polyline {
+  [start, end] = border.ends().map(it => nudged(jittered(it, edit rng), metre / 2000, 0))
+    else panic("a border has two ends")
+  [
+    spur(start, border, number, edit rng).reversed(),
+    Segment { start, end },
+    spur(end, border, number + 1, edit rng),
+  ]
+}
+
 test "a line that leads nowhere costs the parcel that it's in, and changes no other" (seed: u64) {
   set_time_limit(120s)
   var rng = random.new(seed)
   board = random_board(edit rng)
   points = board.regions().map(region => board.centre(region.keys()[0]))
   var lines = deliveries.chained(board.lines(), edit rng)
-  deliveries.open_gaps(edit lines, 1, edit rng)
+  has_gaps = rng.chance(0.7)
+  if has_gaps { deliveries.open_gaps(edit lines, 1, edit rng) }
   borders = joining.join(Linework(lines), metre / 500, points).segments
   without = joined_and_matched(lines, points)
   expect without.problems == []
@@ -229,9 +241,16 @@ test "a line that leads nowhere costs the parcel that it's in, and changes no ot
   // These may cross each other, but no border.
   var loose = List<Polyline>()
   for number in 0..rng.between(1, 12) {
-    border = rng.choice(lines.flat_map(line => line)) else return
-    drawn =
-      loose_lines(if rng.chance(0.5) { border } else { border.reversed() }, 2 * number, edit rng)
+    chosen = rng.choice(lines.flat_map(line => line)) else return
+    border = if rng.chance(0.5) { chosen } else { chosen.reversed() }
+
+    // Lone ends could join a grazing line, which would then lead somewhere.
+    drawn: List<Polyline> = if has_gaps or number % 2 == 1 {
+      loose_lines(border, 2 * number, edit rng)
+    } else {
+      [grazing_line(border, 2 * number, edit rng)]
+    }
+
     if drawn.all(line => line.all(it => borders.all(other => contact(it, other) == :apart))) {
       loose.append(drawn)
     }

@@ -17,9 +17,10 @@ pub type Pruned {
   pub readonly nodes: List<Node>,
   pub readonly is_loose: List<Bool>,  // for each segment, whether it was cut
   drawn: read Nodes,
+  anchors: [Point],  // in order
 }
 
-pub fn Pruned.new(drawn: Nodes, tolerance: Length) -> Pruned {
+pub fn Pruned.new(drawn: Nodes, anchors: [Point], tolerance: Length) -> Pruned {
   neighbours = Neighbours(drawn, tolerance)
   nodes = List.filled_by(drawn.at.size, id => {
     point = drawn.at.key_at(id)
@@ -30,12 +31,17 @@ pub fn Pruned.new(drawn: Nodes, tolerance: Length) -> Pruned {
     }
   })
 
-  var pruned = Pruned { nodes, is_loose: List.filled(drawn.segments.size, false), drawn }
-  for first in 0..drawn.at.size {
-    if not pruned.is_dead_end(first) { continue }
-    var pending: List<NodeId> = [first]
-    while pending.pop() is some(id) {
-      if pruned.is_dead_end(id) { pruned.cut(id, neighbours, edit pending) }
+  is_loose = List.filled(drawn.segments.size, false)
+  var pruned = Pruned { nodes, is_loose, drawn, anchors }
+
+  // Bends come second, since a junction beside one may yet turn out to be a lone end.
+  for with_bends in [false, true] {
+    for first in 0..drawn.at.size {
+      if not pruned.is_dead_end(first, with_bends) { continue }
+      var pending: List<NodeId> = [first]
+      while pending.pop() is some(id) {
+        if pruned.is_dead_end(id, with_bends) { pruned.cut(id, neighbours, edit pending) }
+      }
     }
   }
 
@@ -45,10 +51,24 @@ pub fn Pruned.new(drawn: Nodes, tolerance: Length) -> Pruned {
 // Whether a segment that wasn't cut ends at this node.
 pub fn Pruned.is_left(self, point: Point) -> Bool { @nodes[@drawn.id_of(point)].degree != :bare }
 
-fn Pruned.is_dead_end(self, id: NodeId) -> Bool {
-  node = @nodes[id]
-  node.degree == :lone
-    and node.near.all(other => @nodes[other].degree == :bare or @turns_back(id, other))
+fn Pruned.is_dead_end(self, id: NodeId, with_bends: Bool) -> Bool {
+  @nodes[id].degree == :lone and @nodes[id].near.all(other => {
+    @nodes[other].degree == :bare
+      or @turns_back(id, other)
+      or (with_bends and @passes_by(id, other))
+  })
+}
+
+// A bend doesn't become an end when its line is cut back to it. Only a real end could join it.
+fn Pruned.passes_by(self, lone: NodeId, other: NodeId) -> Bool {
+  @is_bend(lone) and (@nodes[other].degree == :junction or @is_bend(other))
+}
+
+// Whether one line runs on through the node, and no other is there.
+fn Pruned.is_bend(self, id: NodeId) -> Bool {
+  point = @nodes[id].point
+  @drawn.at.value_at(id).size == 2
+    and @anchors.get(@anchors.partition_point(anchor => anchor < point)) == point
 }
 
 // A loose line may start with a tiny segment, so that both its ends are near the same point. It

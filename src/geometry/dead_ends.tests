@@ -7,7 +7,7 @@ import ./shapes { arc, linework_of, path, square, straight }
 fn are_split(leading: [Segment], loose: [Segment]) -> Bool {
   segments = linework_of(leading + loose).segments
   drawn = Nodes(segments)
-  found = Pruned(drawn, 5 * metre).is_loose
+  found = Pruned(drawn, [], 5 * metre).is_loose
   found == segments.map(segment => loose.map(undirected).has(segment))
 }
 

@@ -85,7 +85,7 @@ fn plan_all(
     is_allowed(given, moved(given, result.0), lines.anchors, markers.points, tolerance)
   }
 
-  pruned = Pruned(drawn, tolerance)
+  pruned = Pruned(drawn, lines.anchors, tolerance)
   ids = List.filled_by(lines.segments.size, id => SegmentId(id))
   leading = ids.filter(id => not pruned.is_loose[id])
   first = plan_part(lines, leading, leading_targets(pruned.nodes), markers, tolerance)
