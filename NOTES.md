@@ -1,7 +1,11 @@
 # Notes
 
 ## Open questions
-None.
+- What if a loose line runs on exactly through the end of another line that would move? The other
+  lines should be joined as without it, but rule 5 has a point partway along any line stay put. Rule 5
+  wins, so the other side of the gap comes to that end, or the gap stays open if it can't.
+- Does a line lead nowhere if it bends within the tolerance of a corner, and has a dead end beyond?
+  It's taken to, unless a lone end could join that bend, since rule 13 keeps a junction from it.
 
 ## Rules that must always hold
 Areas, parcels and reference points are those of an AREA attribute, and surfaces those of a SURFACE.
@@ -18,7 +22,9 @@ Areas, parcels and reference points are those of an AREA attribute, and surfaces
    further than the tolerance from the circle that the file gave it.
 6. No parcel goes missing in silence: what can't be read or assembled is reported with its line.
    Every record that should have a parcel is either written or reported with its own line.
-7. A sliver or a loose boundary never costs or changes a parcel that it doesn't reach.
+7. A sliver or a loose boundary never costs or changes a parcel that it doesn't reach. One that leads
+   nowhere doesn't reach a parcel that it stays clear of, however narrowly, unless it crosses a
+   segment that ends there.
 8. A surface is made of all of its own record's lines and no others. Another record's lines, sound or
    faulty, never change it or cost it.
 9. Every record that has lines, or must have a surface, is either written or reported with its own
@@ -28,20 +34,25 @@ Areas, parcels and reference points are those of an AREA attribute, and surfaces
 11. That option changes no shape, area or other property, nor which features are written.
 12. With it, each defined value that a written feature loses to a different one is a problem.
 13. Joining never merges two junctions, which are points where two or more different segments end as
-    they're drawn. So if every end meets another segment exactly, the tolerance changes nothing.
+    they're drawn. Segments that lead nowhere don't count when the others are joined. If every end
+    meets another segment exactly, the tolerance changes nothing.
 
 ## Other rules
 - Sound parcels are written even if others have problems, and the exit code is then 1.
 - A point exactly on a boundary belongs to neither side, and is reported.
 - An AREA's reference point stands in its attribute's place in the OBJE row, and has a height if the
   boundaries do.
+- A segment leads nowhere if one of its ends has no other segment's end within the tolerance, or only
+  those of segments that lead nowhere. So does a tiny one that just turns back to where it came from.
+  The others are joined first, without these.
+- Then these take their turns, and a loose end follows a point that it shared. But a loose segment
+  stays as it's drawn if it would close a ring, run into a segment that it was clear of, or take a
+  crossing or a bad arc to a node whose segments it was clear of.
 - Ends take turns. Each joins the nearest point that's partway along a line or has already stayed
   put, or else stays put itself. Ends that are held back go first, then those where more segments
   meet, and then those further west. No end joins the middle of a segment.
 - A junction can come only to a lone end, and only if no other junction has. Lone ends that have
   joined each other don't make a junction.
-- Ends in a row needn't meet at the middle one. With three ends 1.5 mm apart, the middle one goes to
-  the western one, and the eastern one is reported as loose. A larger `--tolerance` joins them all.
 - An end is held back if moving it would break rule 3 or 5, or turn an arc around. Once all have had
   their turn, the other point comes to it if the rules allow, along with every end that has joined that
   point. If not, the end stays put and is reported, and no area that it's in or on is written.

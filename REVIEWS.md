@@ -1,4 +1,6 @@
 # Reviews
+The first review's three bugs and the second's bug 1 have been fixed, and a lost LINEATTR value is now a
+problem. The second review's bugs 2 and 3 are still open.
 
 ## 2027-01-06, of 87f6a09
 ### Bugs, worst first

@@ -59,7 +59,7 @@ fn Pruned.is_dead_end(self, id: NodeId, with_bends: Bool) -> Bool {
   })
 }
 
-// A bend doesn't become an end when its line is cut back to it. Only a real end could join it.
+// A bend stays a junction when its line is cut back to it, so it leads on only to a lone end.
 fn Pruned.passes_by(self, lone: NodeId, other: NodeId) -> Bool {
   @is_bend(lone) and (@nodes[other].degree == :junction or @is_bend(other))
 }
