@@ -54,7 +54,7 @@ Areas, parcels and reference points are those of an AREA attribute, and surfaces
 - A junction can come only to a lone end, and only if no other junction has. Lone ends that have
   joined each other don't make a junction.
 - An end is held back if moving it would break rule 3 or 5, or turn an arc around. Once all have had
-  their turn, the other point comes to it if the rules allow, along with every end that has joined that
+  their turn, the other point comes to it if the rules allow, with every end that has joined that
   point. If not, the end stays put and is reported, and no area that it's in or on is written.
 - No gap is opened again to close another, even if it's the move at an arc's one end that holds its
   other end back.
