@@ -165,7 +165,13 @@ test "no two junctions are merged, and a lone end is joined unless it's reported
     expect junctions_among(gathered_at(end, lines, result), lines) <= 1
     expect result.segments.count(segment => segment.has_end(end)) >= 2
       or result.gaps.any(gap => nodes.is_within(gap.end, end, metre / 500))
+      or lines.anchors.has(end)
   }
+}
+
+test "the tip of a line that doubles back is partway along it, and stays put" {
+  (spike, ring) = (path([(0, 0), (50, 0), (0, 0)]), path([(0, 0), (51, 1), (0, 50), (0, 0)]))
+  expect joined_lines([spike, ring], 5 * metre) == spike + ring
 }
 
 // Whether all that ends at `from` once it's joined could go to `to`, and break no rule.
