@@ -1,12 +1,5 @@
 # Notes
 
-## Open questions
-- What if a loose line runs on exactly through the end of another line that would move? The other
-  lines should be joined as without it, but rule 5 has a point partway along any line stay put. Rule 5
-  wins, so the other side of the gap comes to that end, or the gap stays open if it can't.
-- Does a line lead nowhere if it bends within the tolerance of a corner, and has a dead end beyond?
-  It's taken to, unless a lone end could join that bend, since rule 13 keeps a junction from it.
-
 ## Rules that must always hold
 Areas, parcels and reference points are those of an AREA attribute, and surfaces those of a SURFACE.
 
@@ -18,8 +11,8 @@ Areas, parcels and reference points are those of an AREA attribute, and surfaces
 4. Shuffling or reversing the boundary lines never changes the parcels or the surfaces, even if they
    have faults.
 5. Joining moves only the ends of lines, and none of them by more than the tolerance. A point that's
-   partway along any line stays put, even if another line ends there. No part of an arc ends up
-   further than the tolerance from the circle that the file gave it.
+   partway along any line, even a loose one, stays put although another line ends there. No part of
+   an arc ends up further than the tolerance from the circle that the file gave it.
 6. No parcel goes missing in silence: what can't be read or assembled is reported with its line.
    Every record that should have a parcel is either written or reported with its own line.
 7. A sliver or a loose boundary never costs or changes a parcel that it doesn't reach. One that leads
@@ -44,7 +37,8 @@ Areas, parcels and reference points are those of an AREA attribute, and surfaces
   boundaries do.
 - A segment leads nowhere if one of its ends has no other segment's end within the tolerance, or only
   those of segments that lead nowhere. So does a tiny one that just turns back to where it came from.
-  The others are joined first, without these.
+  So does a line that bends within the tolerance of a corner and has a dead end beyond, unless a lone
+  end could join that bend. The others are joined first, without these.
 - Then these take their turns, and a loose end follows a point that it shared. But a loose segment
   stays as it's drawn if it would close a ring, run into a segment that it was clear of, or take a
   crossing or a bad arc to a node whose segments it was clear of.
