@@ -1,13 +1,13 @@
 // Closes the small gaps where a line ends just beside another line's point.
-import ./clearance { harmful_moves }
-import ./dead_ends { Node, Pruned }
 import ./fault { Gap, SegmentId }
+import ./joining/clearance { harmful_moves }
+import ./joining/dead_ends { Node, Pruned }
+import ./joining/drawing { Drawing, NodeId, is_every_end_met }
+import ./joining/turns { Plan, Shifts, Targets, is_fair_move, is_harmless, plan_moves, shifted }
 import ./linework { Linework, is_partway, undirected }
 import ./markers { Markers }
-import ./nodes { NodeId, Nodes, is_every_end_met }
 import ./plane { Length, Point }
 import ./segment { Segment }
-import ./turns { Plan, Shifts, Targets, is_fair_move, is_harmless, plan_moves, shifted }
 
 pub data Joined { segments: List<Segment>, moves: Moves, gaps: List<Gap> }
 
@@ -28,8 +28,8 @@ pub fn join(lines: Linework, tolerance: Length, markers: [Point] = []) -> Joined
     result.segments == lines.segments and result.moves == Moves {} and result.gaps.is_empty()
   }
 
-  drawn = Nodes(lines.segments)
-  if not drawn.has_lone_end() {
+  drawn = Drawing(lines.segments)
+  if not drawn.has_unmet_end() {
     return Joined { segments: lines.segments, moves: Moves {}, gaps: [] }
   }
 
@@ -77,7 +77,7 @@ spec fn is_allowed(
 // The segments that lead somewhere are joined first, as if there were no others.
 fn plan_all(
   lines: Linework,
-  drawn: Nodes,
+  drawn: Drawing,
   markers: Markers,
   tolerance: Length,
 ) -> (Moves, List<Gap>) {
@@ -162,8 +162,8 @@ fn loose_targets(all: [Node], made: Shifts) -> Targets {
   for node in all {
     if node.degree != :bare { continue }
     near = node.near.filter(id => {
-      if all[id].degree == :bare { return node.is_drawn_lone or all[id].is_drawn_lone }
-      node.is_drawn_lone and not made.has(all[id].point)
+      if all[id].degree == :bare { return node.is_unmet or all[id].is_unmet }
+      node.is_unmet and not made.has(all[id].point)
     })
 
     if not near.is_empty() { targets.push((node.point, near.map(id => all[id].point))) }

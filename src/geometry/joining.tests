@@ -164,7 +164,7 @@ test "no two junctions are merged, and a lone end is joined unless it's reported
   for end in result.segments.flat_map(segment => copy segment.ends()[..]) {
     expect junctions_among(gathered_at(end, lines, result), lines) <= 1
     expect result.segments.count(segment => segment.has_end(end)) >= 2
-      or result.gaps.any(gap => nodes.is_within(gap.end, end, metre / 500))
+      or result.gaps.any(gap => drawing.is_within(gap.end, end, metre / 500))
       or lines.anchors.has(end)
   }
 }

@@ -1,12 +1,12 @@
-import ./linework { undirected }
-import ./plane { metre }
-import ./segment { Segment }
-import ./shapes { arc, linework_of, path, square, straight }
+import ../linework { undirected }
+import ../plane { metre }
+import ../segment { Segment }
+import ../shapes { arc, linework_of, path, square, straight }
 
 // Whether just the second of these lead nowhere, with a tolerance of 5 m.
 fn are_split(leading: [Segment], loose: [Segment]) -> Bool {
   segments = linework_of(leading + loose).segments
-  drawn = Nodes(segments)
+  drawn = Drawing(segments)
   found = Pruned(drawn, [], 5 * metre).is_loose
   found == segments.map(segment => loose.map(undirected).has(segment))
 }

@@ -1,10 +1,11 @@
-// The points where segments end: which segments end at each, and which others are near it.
+// The lines as they're drawn: which segments end at each point, and which other points are near it.
+// Such a point is a node, and it's met if two or more different segments end there.
 import graph
-import ./box_tree { BoxTree }
-import ./fault { SegmentId }
-import ./plane { Length, Point }
-import ./ring_proof { is_partway_along }
-import ./segment { Segment }
+import ../box_tree { BoxTree }
+import ../fault { SegmentId }
+import ../plane { Length, Point }
+import ../ring_proof { is_partway_along }
+import ../segment { Segment }
 
 // Whether a different segment ends exactly at each end of every segment. A copy doesn't count.
 pub spec fn is_every_end_met(segments: [Segment]) -> Bool {
@@ -21,7 +22,7 @@ spec fn differs(a: Segment, b: Segment) -> Bool {
     or (a.through != b.through and not (a.through is some(point) and is_partway_along(b, point)))
 }
 
-pub type Nodes {
+pub type Drawing {
   pub readonly segments: [Segment],              // a Linework's, so that copies run the same way
   pub readonly at: Map<Point, List<SegmentId>>,  // those that end at each point
 }
@@ -33,7 +34,7 @@ pub type Nodes {
     ids.size > 0 and every id in ids { @segments.get(id)?.has_end(point) == true }
   }
 
-pub fn Nodes.new(segments: [Segment]) -> Nodes {
+pub fn Drawing.new(segments: [Segment]) -> Drawing {
   claim result.segments == segments
 
   var at = Map<Point, List<SegmentId>>()
@@ -42,18 +43,17 @@ pub fn Nodes.new(segments: [Segment]) -> Nodes {
     at.get_or_insert(segment.end, []).push(id)
   }
 
-  Nodes { segments, at }
+  Drawing { segments, at }
 }
 
 // A node's position in `at`.
 pub type NodeId = Int
 
-pub fn Nodes.id_of(self, end: Point) -> NodeId {
+pub fn Drawing.id_of(self, end: Point) -> NodeId {
   @at.position(end) else panic("each end of a segment is a node")
 }
 
-// Whether there's a node where just one segment ends, however often it's given.
-pub fn Nodes.has_lone_end(self) -> Bool {
+pub fn Drawing.has_unmet_end(self) -> Bool {
   claim if is_every_end_met(@segments) { not result }
 
   for point, ids in @at {
@@ -69,14 +69,14 @@ pub fn Nodes.has_lone_end(self) -> Bool {
       any id in ids { not is_copy(@segments[id], first) }
     }
 
-    if not is_junction(ids, @segments) { return true }
+    if not are_several(ids, @segments) { return true }
   }
 
   false
 }
 
 // Whether two or more of these are different segments.
-pub fn is_junction(ids: [SegmentId], segments: [Segment]) -> Bool {
+pub fn are_several(ids: [SegmentId], segments: [Segment]) -> Bool {
   ids.size > 1 and ids.any(id => not is_copy(segments[id], segments[ids[0]]))
 }
 
@@ -100,12 +100,12 @@ pub type Neighbours {
   clusters: List<Size>,
 }
 
-pub fn Neighbours.new(nodes: Nodes, tolerance: Length) -> Neighbours {
-  points = nodes.at.keys()
+pub fn Neighbours.new(drawn: Drawing, tolerance: Length) -> Neighbours {
+  points = drawn.at.keys()
   var clusters = graph.UnionFind.new()
-  for segment in nodes.segments {
+  for segment in drawn.segments {
     if is_within(segment.start, segment.end, tolerance) {
-      _ = clusters.union(nodes.id_of(segment.start), nodes.id_of(segment.end))
+      _ = clusters.union(drawn.id_of(segment.start), drawn.id_of(segment.end))
     }
   }
 

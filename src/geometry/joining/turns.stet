@@ -1,11 +1,11 @@
 // Decides which ends move, and where to, once it's known which points they may be merged with.
-import ./drift { keeps_to_curve }
-import ./fault { Gap, Obstacle, SegmentId }
-import ./markers { Markers }
-import ./nodes { is_junction, is_within }
-import ./plane { Length, Point }
-import ./ring_proof { keeps_side }
-import ./segment { Segment }
+import ../drift { keeps_to_curve }
+import ../fault { Gap, Obstacle, SegmentId }
+import ../markers { Markers }
+import ../plane { Length, Point }
+import ../ring_proof { keeps_side }
+import ../segment { Segment }
+import ./drawing { are_several, is_within }
 
 pub spec fn is_fair_move(from: Point, to: Point, anchors: [Point], tolerance: Int) -> Bool {
   (to.x - from.x) * (to.x - from.x) + (to.y - from.y) * (to.y - from.y) <= tolerance * tolerance
@@ -152,7 +152,7 @@ fn Planner.gathered_at(self, end: Point) -> List<Point> {
 }
 
 fn Planner.has_junction(self, group: [Point]) -> Bool {
-  group.any(point => is_junction(@ends[point].segments, @segments))
+  group.any(point => are_several(@ends[point].segments, @segments))
 }
 
 // The gap that has to stay, if these ends can't all go to the target.

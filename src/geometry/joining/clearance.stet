@@ -1,11 +1,11 @@
 // Finds the loose segments that have to stay as they're drawn, since joining them would do harm.
 import graph
-import ./box_tree { BoxTree }
-import ./contact { contact }
+import ../box_tree { BoxTree }
+import ../contact { contact }
+import ../fault { SegmentId }
+import ../plane { Point }
+import ../segment { Segment }
 import ./dead_ends { Pruned }
-import ./fault { SegmentId }
-import ./plane { Point }
-import ./segment { Segment }
 import ./turns { Shifts, shifted }
 
 // The segments that lead somewhere have made their moves, and the loose ones have planned theirs.

@@ -1,6 +1,6 @@
 // Finds the segments that lead nowhere, even allowing for the tolerance.
-import ./nodes { Neighbours, NodeId, Nodes, is_junction }
-import ./plane { Length, Point, squared_distance }
+import ../plane { Length, Point, squared_distance }
+import ./drawing { Drawing, Neighbours, NodeId, are_several }
 
 // How many different segments are left at a node: none, one or several.
 pub type Degree = bare | lone | junction
@@ -8,26 +8,26 @@ pub type Degree = bare | lone | junction
 pub data Node {
   point: Point,
   degree: Degree,
-  is_drawn_lone: Bool,  // whether it was a lone end before anything was cut
-  near: List<NodeId>,   // those within the tolerance, unless it's still a junction
+  is_unmet: Bool,      // whether just one segment ended here before anything was cut
+  near: List<NodeId>,  // those within the tolerance, unless it's still a junction
 }
 
 // The lines, with each dead end cut back as far as it goes.
 pub type Pruned {
   pub readonly nodes: List<Node>,
   pub readonly is_loose: List<Bool>,  // for each segment, whether it was cut
-  drawn: read Nodes,
+  drawn: read Drawing,
   anchors: [Point],  // in order
 }
 
-pub fn Pruned.new(drawn: Nodes, anchors: [Point], tolerance: Length) -> Pruned {
+pub fn Pruned.new(drawn: Drawing, anchors: [Point], tolerance: Length) -> Pruned {
   neighbours = Neighbours(drawn, tolerance)
   nodes = List.filled_by(drawn.at.size, id => {
     point = drawn.at.key_at(id)
-    if is_junction(drawn.at.value_at(id), drawn.segments) {
-      Node { point, degree: :junction, is_drawn_lone: false, near: [] }
+    if are_several(drawn.at.value_at(id), drawn.segments) {
+      Node { point, degree: :junction, is_unmet: false, near: [] }
     } else {
-      Node { point, degree: :lone, is_drawn_lone: true, near: neighbours.of(id) }
+      Node { point, degree: :lone, is_unmet: true, near: neighbours.of(id) }
     }
   })
 
@@ -59,7 +59,8 @@ fn Pruned.is_dead_end(self, id: NodeId, with_bends: Bool) -> Bool {
   })
 }
 
-// A bend stays a junction when its line is cut back to it, so it leads on only to a lone end.
+// A bend was drawn with two segments, so if its line is cut back to it, it leads on only to a lone
+// end.
 fn Pruned.passes_by(self, lone: NodeId, other: NodeId) -> Bool {
   @is_bend(lone) and (@nodes[other].degree == :junction or @is_bend(other))
 }
@@ -76,7 +77,7 @@ fn Pruned.is_bend(self, id: NodeId) -> Bool {
 fn Pruned.turns_back(self, lone: NodeId, other: NodeId) -> Bool {
   (far, point) = (@far_end(lone), @nodes[other].point)
   squared_distance(far, point) <= squared_distance(@nodes[lone].point, point)
-    and (not @nodes[lone].is_drawn_lone or @nodes[@drawn.id_of(far)].degree == :lone)
+    and (not @nodes[lone].is_unmet or @nodes[@drawn.id_of(far)].degree == :lone)
 }
 
 // The other end of a lone end's segment.
@@ -97,7 +98,7 @@ fn Pruned.cut(edit self, end: NodeId, neighbours: Neighbours, edit pending: List
   if left.is_empty() {
     @nodes[far].degree = :bare
     pending.extend(@nodes[far].near)
-  } else if not is_junction(left, @drawn.segments) {
+  } else if not are_several(left, @drawn.segments) {
     @nodes[far].degree = :lone
     @nodes[far].near = neighbours.of(far)
     pending.extend([@drawn.id_of(@far_end(far)), far])
