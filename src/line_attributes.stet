@@ -1,6 +1,6 @@
 // Finds the LINEATTR values of each straight and arc of a parcel, once its shape is settled.
 import ./geometry/areas { Area }
-import ./geometry/joining { Moves, moved }
+import ./geometry/joining/moves { Moves, moved }
 import ./geometry/plane { Point }
 import ./geometry/ring { Ring }
 import ./geometry/ring_proof { is_partway_along }

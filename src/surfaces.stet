@@ -1,7 +1,7 @@
 // Gives each record the surface that its own lines make, and words what's wrong.
 import ./geometry/areas { Area }
 import ./geometry/assembly
-import ./geometry/joining { Moves }
+import ./geometry/joining/moves { Moves }
 import ./geometry/linework { all_among }
 import ./geometry/plane { Length }
 import ./geometry/polygon { Flaw }

@@ -1,7 +1,8 @@
 // The whole way from loose segments to areas.
 import ./areas { Areas }
 import ./fault { Fault, SegmentId }
-import ./joining { Moves }
+import ./joining
+import ./joining/moves { Moves }
 import ./linework { Linework }
 import ./network { Network }
 import ./plane { Length, Point }

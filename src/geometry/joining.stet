@@ -3,7 +3,8 @@ import ./fault { Gap, SegmentId }
 import ./joining/clearance { harmful_moves }
 import ./joining/dead_ends { Node, Pruned }
 import ./joining/drawing { Drawing, NodeId, is_every_end_met }
-import ./joining/turns { Plan, Shifts, Targets, is_fair_move, is_harmless, plan_moves, shifted }
+import ./joining/moves { Moves, Shifts, is_allowed, moved, shifted }
+import ./joining/turns { Targets, plan_shifts }
 import ./linework { Linework, is_partway, undirected }
 import ./markers { Markers }
 import ./plane { Length, Point }
@@ -17,10 +18,7 @@ pub fn join(lines: Linework, tolerance: Length, markers: [Point] = []) -> Joined
   claim result.segments.size == lines.segments.size
   claim every i, given in lines.segments { result.segments[i] == moved(given, result.moves) }
   claim every i, given in lines.segments {
-    is_fair_move(given.start, result.segments[i].start, lines.anchors, tolerance)
-      and is_fair_move(given.end, result.segments[i].end, lines.anchors, tolerance)
-      and result.segments[i].through == given.through
-      and is_harmless(given, result.segments[i], markers, tolerance)
+    is_allowed(given, result.segments[i], lines.anchors, markers, tolerance)
   }
 
   // If every end meets another segment exactly, the tolerance changes nothing.
@@ -33,7 +31,7 @@ pub fn join(lines: Linework, tolerance: Length, markers: [Point] = []) -> Joined
     return Joined { segments: lines.segments, moves: Moves {}, gaps: [] }
   }
 
-  (moves, gaps) = plan_all(lines, drawn, Markers(markers), tolerance)
+  (moves, gaps) = plan_moves(lines, drawn, Markers(markers), tolerance)
   Joined { segments: lines.segments.map(segment => moved(segment, moves)), moves, gaps }
 }
 
@@ -49,33 +47,8 @@ pub proof fn only_ends_move(lines: [List<Segment>], tolerance: Length, markers: 
   }
 }
 
-pub data Moves {
-  ends: Shifts = Map(),  // those of the segments that lead somewhere
-
-  // Where each of the others lies, if not just where those moves would take it.
-  loose: Map<Segment, Segment> = Map(),
-}
-
-// Where the segment lies once it's joined, in either direction.
-pub fn moved(segment: Segment, moves: Moves) -> Segment {
-  moves.loose.get(undirected(segment)) else shifted(segment, moves.ends)
-}
-
-spec fn is_allowed(
-  given: Segment,
-  moved: Segment,
-  anchors: [Point],
-  markers: [Point],
-  tolerance: Length,
-) -> Bool {
-  is_fair_move(given.start, moved.start, anchors, tolerance)
-    and is_fair_move(given.end, moved.end, anchors, tolerance)
-    and moved.through == given.through
-    and is_harmless(given, moved, markers, tolerance)
-}
-
 // The segments that lead somewhere are joined first, as if there were no others.
-fn plan_all(
+fn plan_moves(
   lines: Linework,
   drawn: Drawing,
   markers: Markers,
@@ -88,15 +61,15 @@ fn plan_all(
   pruned = Pruned(drawn, lines.anchors, tolerance)
   ids = List.filled_by(lines.segments.size, id => SegmentId(id))
   leading = ids.filter(id => not pruned.is_loose[id])
-  first = plan_part(lines, leading, leading_targets(pruned.nodes), markers, tolerance)
+  first = plan_shifts(lines, leading, leading_targets(pruned.nodes), markers, tolerance)
 
   loose = ids.filter(id => pruned.is_loose[id])
-  if loose.is_empty() { return (Moves { ends: first.moves }, first.gaps) }
-  second = plan_part(lines, loose, loose_targets(pruned.nodes, first.moves), markers, tolerance)
-  harmful = harmful_moves(lines.segments, pruned, first.moves, second.moves)
-  var moves = Moves { ends: first.moves }
+  if loose.is_empty() { return (Moves { leading: first.shifts }, first.gaps) }
+  second = plan_shifts(lines, loose, loose_targets(pruned.nodes, first.shifts), markers, tolerance)
+  harmful = harmful_moves(lines.segments, pruned, loose, first.shifts, second.shifts)
+  var moves = Moves { leading: first.shifts }
   for at, id in loose {
-    invariant identical(moves.ends, first.moves)
+    invariant identical(moves.leading, first.shifts)
     invariant every given, place in moves.loose {
       is_allowed(given, place, lines.anchors, markers.points, tolerance)
     }
@@ -104,12 +77,12 @@ fn plan_all(
     invariant every done in loose[..at] {
       given = lines.segments[done]
       moves.loose.has(given)
-        or is_allowed(given, shifted(given, first.moves), lines.anchors, markers.points, tolerance)
+        or is_allowed(given, shifted(given, first.shifts), lines.anchors, markers.points, tolerance)
     }
 
     given = lines.segments[id]
-    place = if harmful.has(id) { given } else { shifted(given, second.moves) }
-    if place != shifted(given, first.moves) { moves.loose[given] = place }
+    place = if harmful.has(id) { given } else { shifted(given, second.shifts) }
+    if place != shifted(given, first.shifts) { moves.loose[given] = place }
   }
 
   prove every id, given in lines.segments {
@@ -117,25 +90,6 @@ fn plan_all(
   }
 
   (moves, first.gaps + second.gaps)
-}
-
-// Joins just these segments.
-fn plan_part(
-  lines: Linework,
-  ids: [SegmentId],
-  take targets: Targets,
-  markers: Markers,
-  tolerance: Length,
-) -> Plan {
-  claim every id, given in lines.segments {
-    if ids.has(id) {
-      is_allowed(given, shifted(given, result.moves), lines.anchors, markers.points, tolerance)
-    }
-  }
-
-  part = ids.map(id => lines.segments[id])
-  Plan { moves, gaps } = plan_moves(part, lines.anchors, targets, markers, tolerance)
-  Plan { moves, gaps: gaps.map(gap => Gap { ..gap, segment: ids[gap.segment] }) }
 }
 
 // A gap has a lone end on at least one side. Two junctions are taken as they're drawn, since they

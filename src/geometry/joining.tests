@@ -186,7 +186,7 @@ fn could_come(from: Point, to: Point, lines: Linework, result: Joined, markers: 
     var trial = result.segments[id]
     if trial.start == from { trial.start = to }
     if trial.end == from { trial.end = to }
-    if turns.obstacle_to(given, trial, Markers(markers), metre / 500) is not none { return false }
+    if moves.obstacle_to(given, trial, Markers(markers), metre / 500) is not none { return false }
   }
 
   true

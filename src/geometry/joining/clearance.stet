@@ -6,17 +6,17 @@ import ../fault { SegmentId }
 import ../plane { Point }
 import ../segment { Segment }
 import ./dead_ends { Pruned }
-import ./turns { Shifts, shifted }
+import ./moves { Shifts, shifted }
 
 // The segments that lead somewhere have made their moves, and the loose ones have planned theirs.
 // Putting one back may leave it in another's way, so this goes on until no harmful move is left.
 pub fn harmful_moves(
   given: [Segment],
   pruned: Pruned,
+  loose: [SegmentId],
   made: Shifts,
   planned: Shifts,
 ) -> Set<SegmentId> {
-  loose = List.filled_by(given.size, id => SegmentId(id)).filter(id => pruned.is_loose[id])
   var moving = loose.filter(id => shifted(given[id], planned) != given[id])
   if moving.is_empty() { return Set() }
 
@@ -86,13 +86,13 @@ fn runs_into(a: Segment, b: Segment) -> Bool {
 // Those of the moving segments that would close a ring, as where a loose end stands in a gap that's
 // too wide. All that leads somewhere counts as connected.
 fn Layout.ring_closers(self, loose: [SegmentId], moving: [SegmentId]) -> List<SegmentId> {
-  moves = Set.of(moving)
+  movers = Set.of(moving)
   var ids = Map<Point?, Size>(), connected = graph.UnionFind.new(), closers = List<SegmentId>()
-  for id in loose.filter(id => not moves.has(id)) + moving {
+  for id in loose.filter(id => not movers.has(id)) + moving {
     Segment { start, end, .. } = @segments[id]
     from = ids.get_or_insert(@place_of(start), ids.size)
     to = ids.get_or_insert(@place_of(end), ids.size)
-    if not connected.union(from, to) and start != end and moves.has(id) { closers.push(id) }
+    if not connected.union(from, to) and start != end and movers.has(id) { closers.push(id) }
   }
 
   closers

@@ -1,44 +1,17 @@
 // Decides which ends move, and where to, once it's known which points they may be merged with.
-import ../drift { keeps_to_curve }
-import ../fault { Gap, Obstacle, SegmentId }
+import ../fault { Gap, SegmentId }
+import ../linework { Linework }
 import ../markers { Markers }
 import ../plane { Length, Point }
-import ../ring_proof { keeps_side }
 import ../segment { Segment }
 import ./drawing { are_several, is_within }
+import ./moves { Shifts, is_allowed, is_fair_move, is_harmless, obstacle_to, shifted }
 
-pub spec fn is_fair_move(from: Point, to: Point, anchors: [Point], tolerance: Int) -> Bool {
-  (to.x - from.x) * (to.x - from.x) + (to.y - from.y) * (to.y - from.y) <= tolerance * tolerance
-    and (to == from or not anchors.has(from))
-}
+pub data Plan { shifts: Shifts, gaps: List<Gap> }
 
-pub spec fn is_harmless(
-  given: Segment,
-  moved: Segment,
-  markers: [Point],
-  tolerance: Length,
-) -> Bool {
-  opaque
-  keeps_to_curve(given, moved, tolerance)
-    and every marker in markers { keeps_side(given, moved, marker) }
-}
-
-// Where each end that was joined has gone.
-pub type Shifts = Map<Point, Point>
-
-pub data Plan { moves: Shifts, gaps: List<Gap> }
-
-pub fn shifted(segment: Segment, moves: Shifts) -> Segment {
-  Segment {
-    start: moves.get(segment.start) else segment.start,
-    end: moves.get(segment.end) else segment.end,
-    through: segment.through,
-  }
-}
-
-// The segment after `moves`, and some more.
-fn shifted_also(segment: Segment, moves: Shifts, from: [Point], to: Point) -> Segment {
-  var trial = shifted(segment, moves)
+// The segment after `shifts`, and some more.
+fn shifted_also(segment: Segment, shifts: Shifts, from: [Point], to: Point) -> Segment {
+  var trial = shifted(segment, shifts)
   if from.has(segment.start) { trial.start = to }
   if from.has(segment.end) { trial.end = to }
   trial
@@ -47,22 +20,28 @@ fn shifted_also(segment: Segment, moves: Shifts, from: [Point], to: Point) -> Se
 // The points that each end may be merged with.
 pub type Targets = List<(Point, List<Point>)>
 
-pub fn plan_moves(
-  segments: [Segment],
-  anchors: [Point],
+// Joins one group of the segments, as if there were no others.
+pub fn plan_shifts(
+  lines: Linework,
+  group: [SegmentId],
   take targets: Targets,
   markers: Markers,
   tolerance: Length,
 ) -> Plan {
-  claim every from, to in result.moves { is_fair_move(from, to, anchors, tolerance) }
-  claim every given in segments {
-    is_harmless(given, shifted(given, result.moves), markers.points, tolerance)
+  claim every id, given in lines.segments {
+    if group.has(id) {
+      is_allowed(given, shifted(given, result.shifts), lines.anchors, markers.points, tolerance)
+    }
   }
 
+  (segments, anchors) = (group.map(id => lines.segments[id]), lines.anchors[..])
   ends = ends_of(segments, anchors, targets, tolerance)
-  var planner = Planner { segments, anchors, markers, tolerance, ends, moves: Shifts() }
+  var planner = Planner { segments, anchors, markers, tolerance, ends, shifts: Shifts() }
   gaps = planner.bring_other_points(planner.take_turns())
-  Plan { moves: take planner.moves, gaps }
+  Plan {
+    shifts: take planner.shifts,
+    gaps: gaps.map(gap => Gap { ..gap, segment: group[gap.segment] }),
+  }
 }
 
 type Planner {
@@ -71,12 +50,12 @@ type Planner {
   markers: read Markers,
   tolerance: Length,
   ends: Ends,
-  moves: Shifts,
+  shifts: Shifts,
 }
   claim are_ends_of(@ends, @segments, @anchors, @tolerance)
-  claim every from, to in @moves { is_fair_move(from, to, @anchors, @tolerance) }
+  claim every from, to in @shifts { is_fair_move(from, to, @anchors, @tolerance) }
   claim every given in @segments {
-    is_harmless(given, shifted(given, @moves), @markers.points, @tolerance)
+    is_harmless(given, shifted(given, @shifts), @markers.points, @tolerance)
   }
 
 // An anchor is fixed. Each end in turn either moves to the nearest fixed point, or becomes one, so
@@ -121,7 +100,9 @@ fn Planner.bring_other_points(edit self, take gaps: List<Gap>) -> List<Gap> {
   var held = Set.of(gaps.map(gap => gap.end))
   loop {
     for gap in gaps {
-      if @bring(@moves.get(gap.target) else gap.target, gap.end, held) { held.swap_remove(gap.end) }
+      if @bring(@shifts.get(gap.target) else gap.target, gap.end, held) {
+        held.swap_remove(gap.end)
+      }
     }
 
     if held.size == gaps.size { return gaps }
@@ -148,7 +129,7 @@ fn Planner.bring(edit self, point: Point, end: Point, held: Set<Point>) -> Bool 
 
 // An end that has stayed put, and those that have joined it.
 fn Planner.gathered_at(self, end: Point) -> List<Point> {
-  [end] + @ends[end].targets.filter(other => @moves.get(other) == end)
+  [end] + @ends[end].targets.filter(other => @shifts.get(other) == end)
 }
 
 fn Planner.has_junction(self, group: [Point]) -> Bool {
@@ -177,13 +158,13 @@ fn Planner.gap_at(self, end: Point, group: [Point], target: Point) -> Gap? {
       0 <= done < @segments.size
         and is_harmless(
           @segments[done],
-          shifted_also(@segments[done], @moves, group, target),
+          shifted_also(@segments[done], @shifts, group, target),
           @markers.points,
           @tolerance,
         )
     }
 
-    trial = shifted_also(@segments[id], @moves, group, target)
+    trial = shifted_also(@segments[id], @shifts, group, target)
     if obstacle_to(@segments[id], trial, @markers, @tolerance) is some(obstacle) {
       return Gap { segment: id, end, target, obstacle }
     }
@@ -195,7 +176,7 @@ fn Planner.gap_at(self, end: Point, group: [Point], target: Point) -> Gap? {
 spec fn Planner.is_free(self, end: Point, group: [Point], target: Point) -> Bool {
   every given in @segments {
     if given.has_end(end) {
-      is_harmless(given, shifted_also(given, @moves, group, target), @markers.points, @tolerance)
+      is_harmless(given, shifted_also(given, @shifts, group, target), @markers.points, @tolerance)
     }
   }
 }
@@ -205,15 +186,15 @@ fn Planner.move(edit self, group: [Point], target: Point) {
     @ends.get(point)?.targets.has(target) == true and @is_free(point, group, target)
   }
 
-  add_moves(edit @moves, group, target)
+  add_shifts(edit @shifts, group, target)
 }
 
-fn add_moves(edit moves: Shifts, from: [Point], to: Point) {
+fn add_shifts(edit shifts: Shifts, from: [Point], to: Point) {
   claim every point: Point {
-    moves.get(point) == if from.has(point) { some(to) } else { (old moves).get(point) }
+    shifts.get(point) == if from.has(point) { some(to) } else { (old shifts).get(point) }
   }
 
-  for point in from { moves[point] = to }
+  for point in from { shifts[point] = to }
 }
 
 // A line's end that has other points within the tolerance.
@@ -223,19 +204,6 @@ data End {
 }
 
 type Ends = Map<Point, End>
-
-pub fn obstacle_to(
-  given: Segment,
-  moved: Segment,
-  markers: Markers,
-  tolerance: Length,
-) -> Obstacle? {
-  claim (result is none) == is_harmless(given, moved, markers.points, tolerance)
-
-  if not keeps_to_curve(given, moved, tolerance) { return :drift }
-
-  :marker(try markers.crossed(given, moved))
-}
 
 spec fn are_ends_of(ends: Ends, segments: [Segment], anchors: [Point], tolerance: Length) -> Bool {
   every point, end in ends {
