@@ -2,9 +2,10 @@
 import ./fault { Gap, SegmentId }
 import ./joining/clearance { harmful_moves }
 import ./joining/dead_ends { Node, Pruned }
-import ./joining/drawing { Drawing, NodeId, is_every_end_met }
+import ./joining/drawing { Drawing, is_every_end_met }
+import ./joining/junctions { Targets, targets_of }
 import ./joining/moves { Moves, Shifts, is_allowed, moved, shifted }
-import ./joining/turns { Targets, plan_shifts }
+import ./joining/turns { plan_shifts }
 import ./linework { Linework, is_partway, undirected }
 import ./markers { Markers }
 import ./plane { Length, Point }
@@ -92,36 +93,19 @@ fn plan_moves(
   (moves, first.gaps + second.gaps)
 }
 
-// A gap has a lone end on at least one side. Two junctions are taken as they're drawn, since they
-// may be the sides of a neck.
-fn leading_targets(all: [Node]) -> Targets {
-  var targets = Targets(), at_junctions = Map<NodeId, List<Point>>()
-  for node in all {
-    if node.degree != :lone { continue }
-    near = node.near.filter(id => all[id].degree != :bare)
-    targets.push((node.point, near.map(id => all[id].point)))
-    for id in near {
-      if all[id].degree == :junction { at_junctions.get_or_insert(id, []).push(node.point) }
-    }
-  }
-
-  for id, lone_ends in take at_junctions { targets.push((all[id].point, lone_ends)) }
-  targets
+fn leading_targets(nodes: [Node]) -> Targets {
+  targets_of(nodes, node => match node.degree {
+    :bare => :absent
+    :lone => :lone
+    :junction => :junction
+  })
 }
 
-// By now the other segments have made their moves, and each of their points counts as a junction.
-// A loose segment that shares one can only follow it.
-fn loose_targets(all: [Node], made: Shifts) -> Targets {
-  var targets: Targets = made.map((from, to) => (from, [to]))
-  for node in all {
-    if node.degree != :bare { continue }
-    near = node.near.filter(id => {
-      if all[id].degree == :bare { return node.is_unmet or all[id].is_unmet }
-      node.is_unmet and not made.has(all[id].point)
-    })
-
-    if not near.is_empty() { targets.push((node.point, near.map(id => all[id].point))) }
-  }
-
-  targets
+// A loose segment that shares a point which has moved can only follow it.
+fn loose_targets(nodes: [Node], made: Shifts) -> Targets {
+  followers: Targets = made.map((from, to) => (from, [to]))
+  followers + targets_of(nodes, node => match node.degree {
+    :bare => if node.is_unmet { :lone } else { :junction }
+    :lone | :junction => if made.has(node.point) { :absent } else { :settled }
+  })
 }

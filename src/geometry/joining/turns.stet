@@ -5,6 +5,7 @@ import ../markers { Markers }
 import ../plane { Length, Point }
 import ../segment { Segment }
 import ./drawing { are_several, is_within }
+import ./junctions { Junctions, Targets }
 import ./moves { Shifts, is_allowed, is_fair_move, is_harmless, obstacle_to, shifted }
 
 pub data Plan { shifts: Shifts, gaps: List<Gap> }
@@ -16,9 +17,6 @@ fn shifted_also(segment: Segment, shifts: Shifts, from: [Point], to: Point) -> S
   if from.has(segment.end) { trial.end = to }
   trial
 }
-
-// The points that each end may be merged with.
-pub type Targets = List<(Point, List<Point>)>
 
 // Joins one group of the segments, as if there were no others.
 pub fn plan_shifts(
@@ -36,7 +34,8 @@ pub fn plan_shifts(
 
   (segments, anchors) = (group.map(id => lines.segments[id]), lines.anchors[..])
   ends = ends_of(segments, anchors, targets, tolerance)
-  var planner = Planner { segments, anchors, markers, tolerance, ends, shifts: Shifts() }
+  junctions = Junctions(ends.keys().filter(point => are_several(ends[point].segments, segments)))
+  var planner = Planner { segments, anchors, markers, tolerance, ends, junctions, shifts: Shifts() }
   gaps = planner.bring_other_points(planner.take_turns())
   Plan {
     shifts: take planner.shifts,
@@ -50,6 +49,7 @@ type Planner {
   markers: read Markers,
   tolerance: Length,
   ends: Ends,
+  junctions: Junctions,
   shifts: Shifts,
 }
   claim are_ends_of(@ends, @segments, @anchors, @tolerance)
@@ -62,19 +62,16 @@ type Planner {
 // a row of ends can't drag each other past the tolerance. Returns the gaps of those held back.
 fn Planner.take_turns(edit self) -> List<Gap> {
   var unfixed = Set.of(@ends.keys()), gaps = List<Gap>()
-
-  // The lone ends that a junction has come to. Another one would be merged with it there.
-  var taken = Set<Point>()
   for point in @in_turn() {
-    is_lone = not @has_junction([point])
-    nearest =
-      @ends[point].targets.first_where(to => not unfixed.has(to) and (is_lone or not taken.has(to)))
+    nearest = @ends[point].targets.first_where(
+      to => not unfixed.has(to) and @junctions.may_merge(point, to)
+    )
     if nearest is some(target) {
       if @held_back([point], target) is some(gap) {
         gaps.push(gap)
       } else {
         @move([point], target)
-        if not is_lone { taken.add(target) }
+        @junctions.merge(point, target)
         continue
       }
     }
@@ -118,22 +115,19 @@ fn Planner.bring(edit self, point: Point, end: Point, held: Set<Point>) -> Bool 
 
   group = @gathered_at(point)
   if not group.all(member => @ends[member].targets.has(end))
-      or (@has_junction(group) and @has_junction(@gathered_at(end)))
+      or not @junctions.may_merge(point, end)
       or @held_back(group, end) is not none {
     return false
   }
 
   @move(group, end)
+  @junctions.merge(point, end)
   true
 }
 
 // An end that has stayed put, and those that have joined it.
 fn Planner.gathered_at(self, end: Point) -> List<Point> {
   [end] + @ends[end].targets.filter(other => @shifts.get(other) == end)
-}
-
-fn Planner.has_junction(self, group: [Point]) -> Bool {
-  group.any(point => are_several(@ends[point].segments, @segments))
 }
 
 // The gap that has to stay, if these ends can't all go to the target.
