@@ -8,6 +8,7 @@ pub type Linework {
   pub readonly anchors: List<Point>,  // the points that are partway along some line
 }
   claim every segment in @segments { segment == undirected(segment) }
+  claim every j in 0..@segments.size, i in 0..j { @segments[i] != @segments[j] }
 
 // Whether the line runs on through the point, from one of its segments to the next.
 pub spec fn is_partway(line: [Segment], point: Point) -> Bool {

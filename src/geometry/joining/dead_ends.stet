@@ -1,4 +1,5 @@
 // Finds the segments that lead nowhere, even allowing for the tolerance.
+import ../fault { SegmentId }
 import ../plane { Length, Point, squared_distance }
 import ./drawing { Drawing, Neighbours, NodeId, are_several }
 
@@ -21,6 +22,8 @@ pub type Pruned {
 }
 
 pub fn Pruned.new(drawn: Drawing, anchors: [Point], tolerance: Length) -> Pruned {
+  claim result.is_loose.size == drawn.segments.size
+
   neighbours = Neighbours(drawn, tolerance)
   nodes = List.filled_by(drawn.at.size, id => {
     point = drawn.at.key_at(id)
@@ -46,6 +49,18 @@ pub fn Pruned.new(drawn: Drawing, anchors: [Point], tolerance: Length) -> Pruned
   }
 
   pruned
+}
+
+pub spec fn Pruned.leads_on(self, id: Int) -> Bool { @is_loose.get(id) == false }
+
+// The segments that lead somewhere, and the loose ones.
+pub fn Pruned.groups(self) -> (List<SegmentId>, List<SegmentId>) {
+  claim every id in 0..@is_loose.size {
+    result.0.has(id) == @leads_on(id) and result.1.has(id) != @leads_on(id)
+  }
+
+  ids = List.filled_by(@is_loose.size, id => SegmentId(id))
+  (ids.filter(id => not @is_loose[id]), ids.filter(id => @is_loose[id]))
 }
 
 // Whether a segment that wasn't cut ends at this node.
