@@ -1,4 +1,5 @@
-// Writes transfer files for the example's model, from drawn lines and points.
+// Writes transfer files for tests, and draws lines for them. In the text of rows, a semicolon
+// stands for the end of a line.
 import random
 import ./geometry/plane { Point, metre }
 import ./geometry/segment { Segment }
@@ -7,31 +8,37 @@ import ./numbers { point_text }
 
 pub type Polyline = List<Segment>
 
-// The records have the ids 0, 1 and so on, and come first so that their lines are known.
-pub fn transfer_text(lines: [Polyline], points: [Point?]) -> Text {
-  var text = "MTID x\nMODL Village\nTOPI Liegenschaften\nTABL Grundstueck\nOBJE 1 1 @ 0 @\nETAB\n"
-  text.add("TABL Liegenschaft\n")
-  for id, point in points {
-    text.add("OBJE {id} 1 {point.map(point_text) else "@ @"} 1\n")
-  }
+// A file with one topic, whose rows start on line 4.
+pub fn transfer_text(model: Str, topic: Str, rows: Str) -> Text {
+  "MTID x;MODL {model};TOPI {topic};{rows}ETOP;EMOD;ENDE".replace(";", "\n")
+}
 
-  text.add("ETAB\nTABL Liegenschaft_Geometrie\n")
-  for id, line in lines { text.add("OBJE {id} @\n{line_text(line)}\nELIN\n") }
-  text + "ETAB\nETOP\nEMOD\nENDE\n"
+// Each record has the fields that follow its id.
+pub fn record_table(name: Str, records: [Text], first_id: Int = 0) -> Text {
+  "TABL {name};{List.filled_by(records.size, i => "OBJE {first_id + i} {records[i]};").join("")}ETAB;"
+}
+
+// Each line has the fields that follow its id, and then its rows.
+pub fn line_table(name: Str, lines: [Text]) -> Text {
+  record_table(name, lines.map(line => "{line};ELIN"), first_id: 101)
 }
 
 // The rows between a line's OBJE and its ELIN.
 pub fn line_text(line: Polyline) -> Text {
   var text = "STPT {point_text(line[0].start)}"
   for segment in line {
-    if segment.through is some(through) { text.add("\nARCP {point_text(through)}") }
-    text.add("\nLIPT {point_text(segment.end)}")
+    if segment.through is some(through) { text.add(";ARCP {point_text(through)}") }
+    text.add(";LIPT {point_text(segment.end)}")
   }
 
   text
 }
 
-pub fn line_of_record(id: Int) -> Int { 8 + id }
+// The rows of a rectangle, which start and end at its south-western corner.
+pub fn box(west: Int, south: Int, east: Int, north: Int) -> Text {
+  "STPT {west} {south};LIPT {east} {south};LIPT {east} {north};LIPT {west} {north};"
+    + "LIPT {west} {south}"
+}
 
 // Strings the segments into lines of random lengths, which may run on where other lines end.
 pub fn chained(take segments: List<Segment>, edit rng: random.Rng) -> List<Polyline> {

@@ -1,8 +1,8 @@
 // These tests run the real main on a simulated machine.
 import json
 import random
-import server/scenarios { CommandResult, run_command, start_command, write_file }
-import ./deliveries { Polyline, line_of_record }
+import server/scenarios { CommandResult, read_file, run_command, start_command, write_file }
+import ./deliveries { Polyline, box, line_table, line_text, record_table, transfer_text }
 import ./geometry/boards { Board, random_board }
 import ./geometry/plane { Point, metre }
 import ./geometry/segment { Segment }
@@ -15,23 +15,70 @@ fn with_tool(scene: fn()) {
   scenarios.run(main, autostart: false, files: [("m.ili", ili.bytes), ("t.itf", itf.bytes)], scene)
 }
 
-fn run_changed(before: Str, after: Str, options: Str = "") -> CommandResult {
-  write_file("t.itf", village.transfer_text().replace(before, after))
+fn run_files(model_text: Str, transfer: Str, options: Str) -> CommandResult {
+  write_file("m.ili", model_text)
+  write_file("t.itf", transfer)
   run_command("m.ili t.itf {options}")
 }
 
-// Each feature's parcel number, area and number of rings.
-fn summary(output: Str) -> List<(Text, F64, Int)> {
-  json.parse(output)
-    .at("features")
-    .list(
-      f: feature => (
-        feature.at("properties").at("Liegenschaft_von.Nummer").text(),
-        feature.at("properties").at("_area").float(),
-        Int(feature.at("geometry").at("coordinates").items().count()),
-      )
-    )
+// Runs the example, with some text in its transfer replaced.
+fn run_changed(before: Str, after: Str, options: Str = "") -> CommandResult {
+  run_files(village.model_text(), village.transfer_text().replace(before, after), options)
 }
+
+// Runs the example's model with these boundaries, whose rows start on line 9. They're followed by
+// the records 0, 1 and so on, which have these points and the parcel number 1.
+fn run_parcels(lines: [Text], points: [Text]) -> CommandResult {
+  rows = "TABL Grundstueck;OBJE 1 1 @ 0 @;ETAB;"
+    + line_table("Liegenschaft_Geometrie", lines.map(line => "@;{line}"))
+    + record_table("Liegenschaft", points.map(point => "1 {point} 1"))
+  run_files(village.model_text(), transfer_text("Village", "Liegenschaften", rows), "")
+}
+
+fn run_drawn(lines: [Polyline], points: [Point?]) -> CommandResult {
+  run_parcels(lines.map(line_text), points.map(point => point.map(numbers.point_text) else "@ @"))
+}
+
+// Runs the topic L with these tables. Its rows start on line 4.
+fn run_topic(tables: Str, rows: Str, options: Str = "") -> CommandResult {
+  coding = "CODE BLANK = DEFAULT, UNDEFINED = DEFAULT, CONTINUE = DEFAULT; TID = ANY; END."
+  model_text = "TRANSFER T; MODEL M TOPIC L = {tables} END L. END M. FORMAT FREE; {coding}"
+  run_files(model_text, transfer_text("M", "L", rows), options)
+}
+
+// Runs the surfaces of the records 1, 2 and so on, which are on lines 5, 6 and so on. Each line
+// starts with its record's id.
+fn run_rights(count: Size, lines: [Text], options: Str = "") -> CommandResult {
+  records = record_table("R", List.filled<Text>(count, "r"), first_id: 1)
+  run_topic(rights_table, records + line_table("R_G", lines), options)
+}
+
+// `number` is the parcel's number in the example's model.
+data Written { id: Int, number: Text?, area: F64, rings: Int }
+
+fn features(output: Str) -> List<Written> {
+  json.parse(output).at("features").list(f: feature => Written {
+    id: feature.at("properties").at("_id").text().to_int() else panic("an id is a number"),
+    number: feature.at("properties").at("Liegenschaft_von.Nummer").opt_text(),
+    area: feature.at("properties").at("_area").float(),
+    rings: feature.at("geometry").at("coordinates").items().count(),
+  })
+}
+
+// Each feature's record and area.
+fn written_areas(output: Str) -> List<(Int, F64)> { features(output).map(it => (it.id, it.area)) }
+
+// The written areas, and the reports without the file's name. The exit code has to agree with them.
+fn outcome(result: CommandResult) -> (List<(Int, F64)>, List<Text>) {
+  told: List<Text> = result.stderr.lines().map(row => {
+    "{row.strip_prefix("t.itf:") else panic("a report is about the transfer")}"
+  })
+
+  expect result.exit_code == if told.is_empty() { 0 } else { 1 }
+  (written_areas(result.stdout), told)
+}
+
+fn line_of(report: Text) -> Int { report.cut(':').0.to_int() else panic("a report has a line") }
 
 fn refused(message: Str) -> CommandResult { CommandResult { exit_code: 2, stderr: "{message}\n" } }
 
@@ -40,8 +87,12 @@ test "the example, whose points are a millimetre to either side of an arc" with 
   with_tool(() => {
     result = run_command("m.ili t.itf")
     expect result.exit_code == 0 and result.stderr == ""
-    expect summary(result.stdout)
-      == [("101", 1801.0197, 2), ("102", 1320.4405, 1), ("103", 78.5398, 1)]
+    expect features(result.stdout) == [
+      Written { id: 11, number: "101", area: 1801.0197, rings: 2 },
+      Written { id: 12, number: "102", area: 1320.4405, rings: 1 },
+      Written { id: 13, number: "103", area: 78.5398, rings: 1 },
+    ]
+
     expect run_command("m.ili t.itf --layer Liegenschaften") == result
     expect run_command("m.ili t.itf --epsg 2056").stdout.contains("EPSG::2056")
   })
@@ -63,7 +114,7 @@ test "problems are reported by line, and the sound parcels are still written" wi
   with_tool(() => {
     result = run_changed("2600049.999", "2600021.000")
     expect result.exit_code == 1
-    expect summary(result.stdout) == [("102", 1320.4405, 1)]
+    expect features(result.stdout) == [Written { id: 12, number: "102", area: 1320.4405, rings: 1 }]
     expect result.stderr
       == "t.itf:16: the area of 1801.0197 m² with a corner at (2600000 1200000) has no reference point\n"
         + "t.itf:40: the area of 78.5398 m² with a corner at (2600015 1200020) has 2 reference points:"
@@ -77,7 +128,8 @@ test "a gap of 2 mm is closed, unless the tolerance is less" with scenarios {
     expect run_command("m.ili t.itf") == run_changed(before, after)
 
     result = run_changed(before, after, "--tolerance 0.0019")
-    expect result.exit_code == 1 and summary(result.stdout) == [("103", 78.5398, 1)]
+    expect result.exit_code == 1
+    expect features(result.stdout) == [Written { id: 13, number: "103", area: 78.5398, rings: 1 }]
     expect result.stderr.contains(
       "t.itf:29: this boundary ends at (2600040 1200039.998) without meeting another\n"
     )
@@ -92,15 +144,6 @@ test "an end that its line gives twice is still joined" with scenarios {
   })
 }
 
-// A transfer with these rows of boundary lines, and a record for each of these points.
-fn transfer_with(lines: [Text], points: [Text]) -> Text {
-  boundaries = List.filled_by(lines.size, i => "OBJE {i} @;{lines[i]};ELIN;").join("")
-  records = List.filled_by(points.size, i => "OBJE {i} 1 {points[i]} 1;").join("")
-  rows = "MTID x;MODL Village;TOPI Liegenschaften;TABL Grundstueck;OBJE 1 1 @ 0 @;ETAB;"
-    + "TABL Liegenschaft_Geometrie;{boundaries}ETAB;TABL Liegenschaft;{records}ETAB;ETOP;EMOD;ENDE"
-  rows.replace(";", "\n")
-}
-
 // Moving this arc's end by a millimetre would lift its top by half a metre, over the first point.
 test "joining never swings an arc past a reference point" with scenarios {
   arc = "STPT 0 0.001;ARCP 0.01 0.001;LIPT 20 0"
@@ -108,14 +151,15 @@ test "joining never swings an arc past a reference point" with scenarios {
   south = "LIPT 0 -20;LIPT 20 -20;LIPT 20 0"
   with_tool(() => {
     // Where the other lines end there too, they come to the arc.
-    write_file("t.itf", transfer_with([arc, north, "STPT 0 0;{south}"], ["10 0.2", "10 -0.2"]))
-    var result = run_command("m.ili t.itf")
+    var result = run_parcels([arc, north, "STPT 0 0;{south}"], ["10 0.2", "10 -0.2"])
     expect result.exit_code == 0
-    expect summary(result.stdout) == [("1", 399.9867, 1), ("1", 400.0133, 1)]
+    expect features(result.stdout) == [
+      Written { id: 0, number: "1", area: 399.9867, rings: 1 },
+      Written { id: 1, number: "1", area: 400.0133, rings: 1 },
+    ]
 
-    write_file("t.itf", transfer_with([arc, "{north};{south}"], ["10 0.2", "10 -0.2"]))
-    result = run_command("m.ili t.itf")
-    expect result.exit_code == 1 and summary(result.stdout) == []
+    result = run_parcels([arc, "{north};{south}"], ["10 0.2", "10 -0.2"])
+    expect result.exit_code == 1 and written_areas(result.stdout) == []
     expect result.stderr.starts_with(
       "t.itf:10: this arc's end at (0 0.001) isn't joined to (0 0), since that would move its curve"
         + " by more than the tolerance\n"
@@ -127,8 +171,7 @@ test "an arc whose points are in a row is joined as a straight" with scenarios {
   ring = "STPT 20 0.001;LIPT 20 20;LIPT 0 20;LIPT 0 0;LIPT 0 -20;LIPT 20 -20;LIPT 20 0.001"
   with_tool(() => {
     border = "STPT 0 0.001;ARCP 1 0.001;LIPT 20 0.001"
-    write_file("t.itf", transfer_with([border, ring], ["10 5", "10 -5"]))
-    result = run_command("m.ili t.itf")
+    result = run_parcels([border, ring], ["10 5", "10 -5"])
     expect result.exit_code == 0 and written_areas(result.stdout) == [(0, 399.99), (1, 400.01)]
   })
 }
@@ -141,8 +184,7 @@ test "an arc that's given again with another middle point costs no parcel" with 
   ]
 
   with_tool(() => {
-    write_file("t.itf", transfer_with(lines, ["50 20", "50 -20"]))
-    result = run_command("m.ili t.itf")
+    result = run_parcels(lines, ["50 20", "50 -20"])
     expect written_areas(result.stdout) == [(0, 4996.5641), (1, 5003.4359)]
     expect result.stderr
       == "t.itf:15: the area of 0.0000 m² with a corner at (0 0) has no reference point\n"
@@ -153,9 +195,8 @@ test "a parcel isn't written if an end in it was left unjoined" with scenarios {
   arc = "STPT 0.001 0.001;ARCP 0.011 0.001;LIPT 20 0"
   ring = "STPT 20 0;LIPT 20 20;LIPT 0 20;LIPT 0 0;LIPT 0 -20;LIPT 20 -20;LIPT 20 0"
   with_tool(() => {
-    write_file("t.itf", transfer_with([arc, ring], ["10 10"]))
-    result = run_command("m.ili t.itf")
-    expect result.exit_code == 1 and summary(result.stdout) == []
+    result = run_parcels([arc, ring], ["10 10"])
+    expect result.exit_code == 1 and written_areas(result.stdout) == []
     expect result.stderr.contains(
       "record 0 at (10 10) is in an area that a faulty boundary reaches"
     )
@@ -171,14 +212,12 @@ test "joining never swaps the owners on either side of an arc" with scenarios {
   points: List<Text> = ["-20 3.984", "12.003 7.955"]
   with_tool(() => {
     // Where the other lines end there too, they come to the arc.
-    write_file("t.itf", transfer_with([arc, north, "STPT -25 0;{south}"], points))
-    var result = run_command("m.ili t.itf")
+    var result = run_parcels([arc, north, "STPT -25 0;{south}"], points)
     expect result.exit_code == 0
     expect written_areas(result.stdout).map(((id, size)) => (id, size.round()))
       == [(0, 1344.0), (1, 1656.0)]
 
-    write_file("t.itf", transfer_with([arc, "{north};{south}"], points))
-    result = run_command("m.ili t.itf")
+    result = run_parcels([arc, "{north};{south}"], points)
     expect result.exit_code == 1 and written_areas(result.stdout) == []
     expect result.stderr.starts_with(
       "t.itf:10: this segment's end at (-25 0.002) isn't joined to (-25 0), since that would move"
@@ -187,26 +226,18 @@ test "joining never swaps the owners on either side of an arc" with scenarios {
   })
 }
 
-// Each written record with its area, and the reports, of a run that has problems.
-fn faulty_run(lines: [Text], points: [Text]) -> (List<(Int, F64)>, List<Text>) {
-  write_file("t.itf", transfer_with(lines, points))
-  result = run_command("m.ili t.itf")
-  expect result.exit_code == 1
-  (written_areas(result.stdout), result.stderr.lines().map(row => "{row.trim_prefix("t.itf:")}"))
-}
-
 fn left_out(line: Int, id: Int, point: Str) -> Text {
   "{line}: the reference point of record {id} at ({point}) is in an area that a faulty boundary"
     + " reaches, so its parcel is left out"
 }
 
-const field = "STPT 0 0;LIPT 30 0;LIPT 30 30;LIPT 0 30;LIPT 0 0"
+const field: Text = box(0, 0, 30, 30)
 const next_field = "STPT 30 0;LIPT 60 0;LIPT 60 30;LIPT 30 30"
-const pond = "STPT 10 10;LIPT 20 10;LIPT 20 20;LIPT 10 20;LIPT 10 10"
+const pond: Text = box(10, 10, 20, 20)
 
 test "a hole whose ring has a gap isn't given the land around it" with scenarios {
   with_tool(() => {
-    (written, told) = faulty_run([field, "{pond}.003", next_field], ["15 15", "45 15"])
+    (written, told) = outcome(run_parcels([field, "{pond}.003", next_field], ["15 15", "45 15"]))
     expect written == [(1, 900.0)]
     expect told == [
       "17: this boundary ends at (10 10) without meeting another",
@@ -219,7 +250,7 @@ test "a hole whose ring has a gap isn't given the land around it" with scenarios
 test "a stub costs the parcel that it's in, and none that it touches from outside" with scenarios {
   stubs: List<Text> = ["STPT 30 0;LIPT 25 5", "STPT 60 30;LIPT 65 35"]
   with_tool(() => {
-    (written, told) = faulty_run(stubs + [field, next_field], ["15 15", "45 15"])
+    (written, told) = outcome(run_parcels(stubs + [field, next_field], ["15 15", "45 15"]))
     expect written == [(1, 900.0)]
     expect told == [
       "10: this boundary ends at (25 5) without meeting another",
@@ -232,7 +263,7 @@ test "a stub costs the parcel that it's in, and none that it touches from outsid
 test "a line from a parcel's edge to its hole costs just that parcel" with scenarios {
   lines: List<Text> = [field, pond, next_field, "STPT 30 0;LIPT 20 10"]
   with_tool(() => {
-    (written, told) = faulty_run(lines, ["5 5", "15 15", "45 15"])
+    (written, told) = outcome(run_parcels(lines, ["5 5", "15 15", "45 15"]))
     expect written == [(1, 100.0), (2, 900.0)]
     expect told == ["30: this boundary has the same area on both sides", left_out(34, 0, "5 5")]
   })
@@ -240,19 +271,11 @@ test "a line from a parcel's edge to its hole costs just that parcel" with scena
 
 test "a stub in a hole doesn't cost the parcel around the hole" with scenarios {
   with_tool(() => {
-    (written, told) = faulty_run([field, pond, "STPT 10 10;LIPT 12 12"], ["5 5", "15 15"])
+    (written, told) = outcome(run_parcels([field, pond, "STPT 10 10;LIPT 12 12"], ["5 5", "15 15"]))
     expect written == [(0, 800.0)]
     expect told
       == ["24: this boundary ends at (12 12) without meeting another", left_out(29, 1, "15 15")]
   })
-}
-
-// Each written record with its area, of a run that has no problem.
-fn sound_run(lines: [Text], points: [Text], options: Str = "") -> List<(Int, F64)> {
-  write_file("t.itf", transfer_with(lines, points))
-  result = run_command("m.ili t.itf {options}")
-  expect result.exit_code == 0 and result.stderr == ""
-  written_areas(result.stdout)
 }
 
 test "an area with a narrow neck is one area" with scenarios {
@@ -262,8 +285,8 @@ test "an area with a narrow neck is one area" with scenarios {
   ]
 
   with_tool(() => {
-    expect sound_run(lines, ["2 5"]) == [(0, 100.02)]
-    (written, told) = faulty_run(lines, ["2 5", "18 5"])
+    expect outcome(run_parcels(lines, ["2 5"])) == ([(0, 100.02)], [])
+    (written, told) = outcome(run_parcels(lines, ["2 5", "18 5"]))
     expect written == []
     expect told == [
       "22: the area of 100.0200 m² with a corner at (0 0) has 2 reference points:"
@@ -275,10 +298,7 @@ test "an area with a narrow neck is one area" with scenarios {
 test "a surface with a narrow neck is one surface" with scenarios {
   corners = ["10 5", "0 0", "0 10", "10 5.002", "20 10", "20 0", "10 5"]
   lines = List.filled_by(6, i => "1;STPT {corners[i]};LIPT {corners[i + 1]}")
-  with_tool(() => {
-    result = run_topic(rights_table, "TABL R;OBJE 1 r;ETAB;{line_table("R_G", lines)}")
-    expect result.exit_code == 0 and written_areas(result.stdout) == [(1, 100.02)]
-  })
+  with_tool(() => { expect outcome(run_rights(1, lines)) == ([(1, 100.02)], []) })
 }
 
 test "a lone end joins a junction, and a ring beside another stays as it's drawn" with scenarios {
@@ -290,7 +310,8 @@ test "a lone end joins a junction, and a ring beside another stays as it's drawn
   ]
 
   with_tool(() => {
-    expect sound_run(lines, ["5 5", "15 5", "25 5"]) == [(0, 100.0), (1, 100.0), (2, 99.99)]
+    expect outcome(run_parcels(lines, ["5 5", "15 5", "25 5"]))
+      == ([(0, 100.0), (1, 100.0), (2, 99.99)], [])
   })
 }
 
@@ -299,24 +320,22 @@ test "a turning circle with a small gap at each end is closed" with scenarios {
   circle = "STPT -6 -8;ARCP 0 10;LIPT 6 -8"
   road = "STPT 5.999 -7.999;LIPT 0 -30;LIPT -6 -8.001"
   with_tool(() => {
-    expect sound_run([circle, road], ["0 0"]) == [(0, 429.8206)]
-    expect sound_run([circle, "{road};LIPT -20 -8;LIPT 0 -30"], ["0 0", "-10 -12"])
-      == [(0, 429.8206), (1, 153.99)]
+    expect outcome(run_parcels([circle, road], ["0 0"])) == ([(0, 429.8206)], [])
+    expect outcome(run_parcels([circle, "{road};LIPT -20 -8;LIPT 0 -30"], ["0 0", "-10 -12"]))
+      == ([(0, 429.8206), (1, 153.99)], [])
 
-    lines = line_table("R_G", ["1;{circle}", "1;{road}"])
-    result = run_topic(rights_table, "TABL R;OBJE 1 r;ETAB;{lines}")
-    expect result.exit_code == 0 and written_areas(result.stdout) == [(1, 429.8206)]
+    expect outcome(run_rights(1, ["1;{circle}", "1;{road}"])) == ([(1, 429.8206)], [])
   })
 }
 
 // Each of these is a square of 1600 m², once its gap is closed.
-const closed_plot = "STPT 0 0;LIPT 40 0;LIPT 40 40;LIPT 0 40;LIPT 0 0"
+const closed_plot: Text = box(0, 0, 40, 40)
 const open_plot = "STPT 0 0;LIPT 0 40;LIPT 40 40;LIPT 40 0;LIPT 0.001 0"
 const wide_open_plot = "STPT 0 0;LIPT 0 40;LIPT 40 40;LIPT 40 0;LIPT 0.002 0"
 
 // What's written beside these loose lines, which have to be reported.
 fn with_loose(plot: Text, loose: [Text]) -> List<(Int, F64)> {
-  (written, told) = faulty_run([plot] + loose, ["20 20"])
+  (written, told) = outcome(run_parcels([plot] + loose, ["20 20"]))
   expect told.any(report => report.ends_with("without meeting another"))
   written
 }
@@ -387,7 +406,8 @@ test "a loose end doesn't come to a corner if that would cost the parcel" with s
       "STPT -0.001 0;LIPT -10 0;LIPT -5 5;LIPT -5 -5;LIPT -5 -9",
       "STPT -0.001 0;ARCP -9 0;LIPT -0.001 0",
     ] {
-      expect faulty_run([closed_plot, loose], ["20 20"]).0 == [(0, 1600.0)]
+      (written, told) = outcome(run_parcels([closed_plot, loose], ["20 20"]))
+      expect written == [(0, 1600.0)] and told != []
     }
   })
 }
@@ -408,7 +428,7 @@ test "an end stays put where a loose line runs on through it, and the gap is sti
 
 test "a loose line that touches the middle of a side counts as crossing it" with scenarios {
   with_tool(() => {
-    (written, told) = faulty_run([closed_plot, "STPT -10 20;LIPT 0 20"], ["20 20"])
+    (written, told) = outcome(run_parcels([closed_plot, "STPT -10 20;LIPT 0 20"], ["20 20"]))
     expect written == [] and told.any(report => report.contains("runs into"))
     expect with_loose(closed_plot, ["STPT -10 20;LIPT -0.001 20"]) == [(0, 1600.0)]
   })
@@ -416,9 +436,7 @@ test "a loose line that touches the middle of a side counts as crossing it" with
 
 // The lines that slivers are reported by.
 fn sliver_lines(told: [Text]) -> List<Int> {
-  told
-    .filter(report => report.contains("inside out"))
-    .filter_map(report => report.cut(':').0.to_int())
+  told.filter(report => report.contains("inside out")).map(line_of)
 }
 
 // A border from (0 0) to the east, which is given twice, and a field on either side of it.
@@ -443,7 +461,7 @@ fn split_border() -> List<Text> {
 test "a border that's given whole and split costs just the parcels at its ends" with scenarios {
   beyond = "STPT 0 30;LIPT 0 50;LIPT 16.651 50;LIPT 16.651 30"
   with_tool(() => {
-    (written, told) = faulty_run(split_border() + [beyond], ["5 20", "5 -20", "5 40"])
+    (written, told) = outcome(run_parcels(split_border() + [beyond], ["5 20", "5 -20", "5 40"]))
     expect written == [(2, 333.02)]
     expect sliver_lines(told) is [10 | 15 | 17] and told.size == 2
     expect told[1].ends_with("2 reference points: record 0 (line 40), record 1 (line 41)")
@@ -462,7 +480,7 @@ test "each sliver is reported, and an overlap that does no harm stays allowed" w
 
   points: List<Text> = ["109 0.05", "5 20", "5 -20", "50 20", "50 -20"]
   with_tool(() => {
-    (written, told) = faulty_run(split_border() + others, points)
+    (written, told) = outcome(run_parcels(split_border() + others, points))
     expect written == [(0, 0.5925)]
     expect sliver_lines(told) is [10 | 15 | 17, 34 | 39] and told.size == 4
     expect told[2].ends_with("record 1 (line 67), record 2 (line 68)")
@@ -473,13 +491,10 @@ test "each sliver is reported, and an overlap that does no harm stays allowed" w
 test "a sliver that reaches a hole's ring costs the parcel around it, and no other hole"
     with scenarios {
   island = doubled_border("12.991", "ARCP 6.495 0.037", "LIPT 8.937 0.048")
-  others: List<Text> = [
-    "STPT -50 -50;LIPT 80 -50;LIPT 80 50;LIPT -50 50;LIPT -50 -50",
-    "STPT 40 0;LIPT 50 0;LIPT 50 10;LIPT 40 10;LIPT 40 0",
-  ]
+  others: List<Text> = [box(-50, -50, 80, 50), box(40, 0, 50, 10)]
 
   with_tool(() => {
-    (written, told) = faulty_run(island + others, ["5 20", "5 -20", "-40 0", "45 5"])
+    (written, told) = outcome(run_parcels(island + others, ["5 20", "5 -20", "-40 0", "45 5"]))
     expect written == [(3, 100.0)]
     expect sliver_lines(told) is [10 | 15] and told.size == 3
     expect told[1].ends_with("record 0 (line 46), record 1 (line 47)")
@@ -492,13 +507,13 @@ test "two arcs that are too close to tell apart cost no parcel that they don't r
   lines: List<Text> = [
     "STPT -30 0;ARCP 0 10;LIPT 30 0",
     "STPT -30 0;ARCP 7.000358807 9.507524444;LIPT 30 0",
-    "STPT 100 0;LIPT 110 0;LIPT 110 10;LIPT 100 10;LIPT 100 0",
+    box(100, 0, 110, 10),
   ]
 
   fields = "STPT 30 0;LIPT 30 30;LIPT -30 30;LIPT -30 0;LIPT 30 0"
   with_tool(() => {
     (written, told) =
-      faulty_run(if each(false, true) { lines + [fields] } else { lines }, ["105 5"])
+      outcome(run_parcels(if each(false, true) { lines + [fields] } else { lines }, ["105 5"]))
     expect written == [(0, 100.0)]
     expect sliver_lines(told) is [10 | 15]
   })
@@ -528,34 +543,18 @@ test "shuffling and reversing the lines doesn't change a byte of the output" (se
   })
 }
 
-fn run_drawn(lines: [Polyline], points: [Point?]) -> CommandResult {
-  write_file("t.itf", deliveries.transfer_text(lines, points))
-  run_command("m.ili t.itf")
+// The rows of the transfer that was run last.
+fn rows_run() -> List<Text> {
+  (read_file("t.itf") else panic("a transfer was written")).lines().map(row => "{row}")
 }
 
-// Each feature's record and area.
-fn written_areas(output: Str) -> List<(Int, F64)> {
-  json.parse(output)
-    .at("features")
-    .list(
-      f: feature => (
-        feature.at("properties").at("_id").text().to_int() else panic("an id is a number"),
-        feature.at("properties").at("_area").float(),
-      )
-    )
+// The line of record 0 in what `run_parcels` wrote last. The others follow it.
+fn first_record_line() -> Int {
+  2 + (rows_run().find("TABL Liegenschaft") else panic("the records have a table"))
 }
 
-// Each report's line and message.
-fn reports(errors: Str) -> List<(Int, Text)> {
-  errors.lines().map(row => {
-    (line, some(message)) = row.trim_prefix("t.itf:").cut(':') else panic("a report has a line")
-    (line.to_int() else panic("a line is a number"), "{message}")
-  })
-}
-
-fn names_record(report: (Int, Text), id: Int) -> Bool {
-  line = line_of_record(id)
-  report.0 == line or report.1.contains("record {id} (line {line})")
+fn names_record(report: Text, id: Int, line: Int) -> Bool {
+  line_of(report) == line or report.contains("record {id} (line {line})")
 }
 
 // A record's point, and the region that the model says it's in.
@@ -598,7 +597,7 @@ test "a drawn board's parcels and reports are those of a flood fill" (seed: u64)
   owners = ids.filter(id => records[id].region is some(region) and counts[region] == 1)
   with_tool(() => {
     result = run_drawn(lines, records.map(record => record.point))
-    (written, told) = (written_areas(result.stdout), reports(result.stderr))
+    (written, told) = outcome(result)
     expect written.map(((id, _)) => id) == owners
 
     // A gap shifts a border by up to 2 mm, and a border is up to 340 m long.
@@ -608,15 +607,16 @@ test "a drawn board's parcels and reports are those of a flood fill" (seed: u64)
         <= 0.0001 + F64(gap * 4 * cells.size) * 0.002 * 340.0
     }
 
+    first = first_record_line()
     for id in ids {
-      expect told.count(report => names_record(report, id)) == if owners.has(id) { 0 } else { 1 }
+      expect told.count(report => names_record(report, id, first + id))
+        == if owners.has(id) { 0 } else { 1 }
     }
 
-    expect told.count(((_, message)) => message.ends_with("has no reference point"))
+    expect told.count(report => report.ends_with("has no reference point"))
       == counts.count(count => count == 0)
     expect told.size
       == counts.count(count => count != 1) + records.count(record => record.region is none)
-    expect result.exit_code == if told.is_empty() { 0 } else { 1 }
   })
 }
 
@@ -726,10 +726,11 @@ fn damage(edit segments: List<Segment>, board: Board, edit rng: random.Rng) {
 }
 
 // The reports, without the line numbers of boundaries, which shuffling changes.
-fn wordings(errors: Str) -> List<Text> {
-  reports(errors)
-    .map(((_, message)) => {
-      (before, some(after)) = message.cut_text("the one on line ") else return message
+fn wordings(told: [Text]) -> List<Text> {
+  told
+    .map(report => {
+      message = report.cut(':').1 else panic("a report has a line")
+      (before, some(after)) = message.cut_text("the one on line ") else return "{message}"
       "{before}{after.cut(' ').1 else ""}"
     })
     .sorted()
@@ -749,29 +750,30 @@ test "with gaps and faults, no record goes missing, and order and direction chan
   others = deliveries.shuffled(lines, edit rng)
   with_tool(() => {
     result = run_drawn(lines, points)
-    (written, told) = (written_areas(result.stdout), reports(result.stderr))
-    expect result.exit_code == if told.is_empty() { 0 } else { 1 }
+    (written, told) = outcome(result)
+    first = first_record_line()
     for id in 0..points.size {
       expect written.count(parcel => parcel.0 == id)
-          + told.count(report => names_record(report, id))
+          + told.count(report => names_record(report, id, first + id))
         == 1
     }
 
     // Any other report is on a row that gives a segment.
-    rows = deliveries.transfer_text(lines, points).lines().map(row => "{row}")
-    for (line, _) in told.filter(report => report.0 >= line_of_record(points.size)) {
+    rows = rows_run()
+    for line in told.map(line_of).filter(line => not (first <= line < first + points.size)) {
       expect rows[line - 1].starts_with("LIPT") or rows[line - 1].starts_with("ARCP")
     }
 
     other = run_drawn(others, points)
     expect other.stdout == result.stdout and other.exit_code == result.exit_code
-    expect wordings(other.stderr) == wordings(result.stderr)
+    expect wordings(outcome(other).1) == wordings(told)
   })
 }
 
-// Survey perimeters, parcels and rights, as in the cases that the owner gave for surfaces.
 const line_form = "WITH (STRAIGHTS, ARCS) VERTEX COORD2 0 0 9 9 WITHOUT OVERLAPS > 0.050"
 const rights_table: Text = "TABLE R = Nummer: TEXT*12; G: SURFACE {line_form}; NO IDENT END R;"
+
+// Survey perimeters, parcels and rights.
 const cadastre_tables: Text = """
   TABLE N = Name: TEXT*12; Perimeter: OPTIONAL SURFACE {line_form}; NO IDENT END N;
   TABLE P = Nummer: TEXT*12; G: AREA {line_form}; NO IDENT END P;
@@ -781,24 +783,6 @@ const cadastre_tables: Text = """
     Nummer: TEXT*12;
   NO IDENT END R;
   """
-
-// Runs a topic with these tables. Its rows each end in a semicolon, and start on line 4.
-fn run_topic(tables: Str, rows: Str, options: Str = "") -> CommandResult {
-  coding = "CODE BLANK = DEFAULT, UNDEFINED = DEFAULT, CONTINUE = DEFAULT; TID = ANY; END."
-  write_file("m.ili", "TRANSFER T; MODEL M TOPIC L = {tables} END L. END M. FORMAT FREE; {coding}")
-  write_file("t.itf", "MTID T;MODL M;TOPI L;{rows}ETOP;EMOD;ENDE".replace(";", "\n"))
-  run_command("m.ili t.itf {options}")
-}
-
-// Each line has the fields that follow its id, and then its rows.
-fn line_table(name: Str, lines: [Text]) -> Text {
-  "TABL {name};{List.filled_by(lines.size, i => "OBJE {101 + i} {lines[i]};ELIN;").join("")}ETAB;"
-}
-
-fn box(west: Int, south: Int, east: Int, north: Int) -> Text {
-  "STPT {west} {south};LIPT {east} {south};LIPT {east} {north};LIPT {west} {north};"
-    + "LIPT {west} {south}"
-}
 
 // Each feature's properties as they're written, but without quotes.
 fn properties(output: Str) -> List<Text> {
@@ -862,15 +846,6 @@ test "a surface has the rings that its lines give for an AREA" with scenarios {
   })
 }
 
-// Each written record with its area, and the lines of the reports, of a run that has problems. The
-// records 1, 2 and so on are on lines 5, 6 and so on.
-fn faulty_rights(count: Size, lines: [Text], options: Str = "") -> (List<(Int, F64)>, List<Int>) {
-  records = List.filled_by(count, i => "OBJE {i + 1} r;").join("")
-  result = run_topic(rights_table, "TABL R;{records}ETAB;{line_table("R_G", lines)}", options)
-  expect result.exit_code == 1
-  (written_areas(result.stdout), reports(result.stderr).map(report => report.0))
-}
-
 test "a surface doesn't borrow its neighbour's line, or join its points" with scenarios {
   lines: List<Text> = [
     "1;STPT 10 0;LIPT 0 0;LIPT 0 10;LIPT 10 10",
@@ -879,7 +854,8 @@ test "a surface doesn't borrow its neighbour's line, or join its points" with sc
   ]
 
   with_tool(() => {
-    expect faulty_rights(3, lines) == ([(2, 100.0), (3, 99.99)], [5, 12, 14])
+    (written, told) = outcome(run_rights(3, lines))
+    expect written == [(2, 100.0), (3, 99.99)] and told.map(line_of) == [5, 12, 14]
   })
 }
 
@@ -901,14 +877,17 @@ test "no part of a surface is picked if any of its segments is off its rings" wi
   ]
 
   with_tool(() => {
-    expect faulty_rights(6, lines) == ([(6, 100.0)], [5, 6, 7, 8, 9, 68, 68, 79])
+    (written, told) = outcome(run_rights(6, lines))
+    expect written == [(6, 100.0)] and told.map(line_of) == [5, 6, 7, 8, 9, 68, 68, 79]
   })
 }
 
 test "a line needs a record, and a record needs a line that's defined" with scenarios {
   with_tool(() => {
-    expect faulty_rights(1, ["1;{field}", "9;{pond}"]) == ([(1, 900.0)], [15])
-    expect faulty_rights(2, ["1", "2;{pond}", "9"]) == ([(2, 100.0)], [5])
+    (written, told) = outcome(run_rights(1, ["1;{field}", "9;{pond}"]))
+    expect written == [(1, 900.0)] and told.map(line_of) == [15]
+    expect outcome(run_rights(2, ["1", "2;{pond}", "9"]))
+      == ([(2, 100.0)], ["5: record 1 has no surface for G, since it has no lines"])
     expect run_topic(rights_table, line_table("R_G", ["1;{pond}"])).stderr
       == "t.itf:5: this line belongs to record 1, which isn't there\n"
     expect run_topic(rights_table, line_table("R_G", ["@;{pond}"]) + "TABL R;OBJE @ r;ETAB;").stderr
@@ -919,8 +898,8 @@ test "a line needs a record, and a record needs a line that's defined" with scen
 
 test "a surface's gap stays open if the tolerance is less" with scenarios {
   with_tool(() => {
-    expect faulty_rights(2, ["1;{pond}.001", "2;{pond}.002"], "--tolerance 0.001")
-      == ([(1, 100.0)], [6, 18, 21])
+    (written, told) = outcome(run_rights(2, ["1;{pond}.001", "2;{pond}.002"], "--tolerance 0.001"))
+    expect written == [(1, 100.0)] and told.map(line_of) == [6, 18, 21]
   })
 }
 
@@ -989,16 +968,14 @@ fn random_right(gap: Int, edit rng: random.Rng) -> Right {
 
 // Runs the lines of the records 0, 1 and so on, all mixed, and in any direction.
 fn run_mixed(owned: [List<Polyline>], edit rng: random.Rng) -> CommandResult {
-  var records = "", lines = List<Text>()
+  var lines = List<Text>()
   for id, own in owned {
-    records.add("OBJE {id} r;")
-    for line in deliveries.shuffled(own, edit rng) {
-      lines.push("{id};{deliveries.line_text(line)}")
-    }
+    for line in deliveries.shuffled(own, edit rng) { lines.push("{id};{line_text(line)}") }
   }
 
   rng.shuffle(edit lines)
-  run_topic(rights_table, "TABL R;{records}ETAB;{line_table("R_G", lines)}")
+  records = record_table("R", owned.map(_ => "r"))
+  run_topic(rights_table, records + line_table("R_G", lines))
 }
 
 fn feature_of(output: Str, id: Int) -> Text? {
@@ -1015,11 +992,10 @@ test "each surface is written or reported, whatever the other lines and their or
   owned = rights.map(right => right.lines)
   with_tool(() => {
     result = run_mixed(owned, edit rng)
-    (written, told) = (written_areas(result.stdout), reports(result.stderr))
-    expect result.exit_code == if told.is_empty() { 0 } else { 1 }
+    (written, told) = outcome(result)
     for id, right in rights {
       sizes = written.filter(surface => surface.0 == id).map(surface => surface.1)
-      expect sizes.size + told.count(report => report.0 == 5 + id) == 1
+      expect sizes.size + told.count(report => line_of(report) == 5 + id) == 1
 
       board = right.board else continue
       expect sizes.is_empty() == (board.sole_region() is none)
@@ -1035,11 +1011,11 @@ test "each surface is written or reported, whatever the other lines and their or
 
     other = run_mixed(owned, edit rng)
     expect other.stdout == result.stdout and other.exit_code == result.exit_code
-    expect wordings(other.stderr) == wordings(result.stderr)
+    expect wordings(outcome(other).1) == wordings(told)
   })
 }
 
-// Parcels and rights, as in the cases that the owner gave for line attributes.
+// Parcels and rights whose lines may be disputed or incomplete.
 const with_kinds: Text = "{line_form} LINEATTR = Art: OPTIONAL (streitig, unvollstaendig); END"
 const marked_parcels: Text = "TABLE P = Nummer: TEXT*12; G: AREA {with_kinds}; NO IDENT END P;"
 
@@ -1358,12 +1334,11 @@ data Named { name: Text?, line: Polyline }
 fn run_named(named: [Named], points: [Point], edit rng: random.Rng) -> CommandResult {
   form = "{line_form} LINEATTR = Name: OPTIONAL TEXT*9; END"
   tables = "TABLE P = G: AREA {form}; NO IDENT END P; TABLE R = G: SURFACE {form}; NO IDENT END R;"
-  var lines = named.map(
-    it => "{it.name else "@"};{deliveries.line_text(deliveries.shuffled([it.line], edit rng)[0])}"
-  )
+  var lines =
+    named.map(it => "{it.name else "@"};{line_text(deliveries.shuffled([it.line], edit rng)[0])}")
   rng.shuffle(edit lines)
-  records = List.filled_by(points.size, i => "OBJE {i} {numbers.point_text(points[i])};").join("")
-  rows = "{line_table("P_G", lines)}TABL P;{records}ETAB;"
+  rows = line_table("P_G", lines)
+    + record_table("P", points.map(numbers.point_text))
     + "TABL R;OBJE 1;ETAB;{line_table("R_G", lines.map(line => "1 {line}"))}"
   run_topic(tables, rows, "--line-attributes")
 }
@@ -1396,7 +1371,7 @@ test "each entry is from a line that's drawn there, and nothing else changes" (s
     plain = run_command("m.ili t.itf")
     expect without_names(result.stdout).join("\n") + "\n" == plain.stdout
     expect result.exit_code == if result.stderr.contains("G.Name") { 1 } else { plain.exit_code }
-    expect reports(result.stderr).filter(it => not it.1.contains("G.Name")) == reports(plain.stderr)
+    expect outcome(result).1.filter(report => not report.contains("G.Name")) == outcome(plain).1
     expect run_named(named, points, edit rng).stdout == result.stdout
 
     for feature in json.parse(result.stdout).at("features").items() {

@@ -1,3 +1,4 @@
+import ./deliveries
 import ./geometry/shapes { at }
 import ./village
 
@@ -60,8 +61,7 @@ test "geometry that's left out is reported by its line in the model" {
   topic = "TOPIC T = TABLE U = {kinds_used} NO IDENT END U; TABLE Empty = {kinds_used} NO IDENT END Empty; END T."
   declared =
     model.read_model(village.model_text().replace("MODEL Village", "MODEL Village {topic}"))
-  text =
-    "MTID x;MODL Village;TOPI T;TABL U;OBJE 1 0 0 0;ELIN;ETAB;ETOP;EMOD;ENDE".replace(";", "\n")
+  text = deliveries.transfer_text("Village", "T", "TABL U;OBJE 1 0 0 0;ELIN;ETAB;")
   (baskets, layers) = (transfer.read_transfer(text, declared), layers_of(declared))
   expect omissions(baskets, layers) == [
     Remark { line: 7, message: "unsupported: U.A has heights, which its boundaries lose" },

@@ -1,3 +1,4 @@
+import /src/deliveries { transfer_text }
 import /src/geometry/shapes { arc, straight }
 import /src/remark { Remark }
 import /src/village
@@ -34,9 +35,9 @@ test "polylines, surfaces, heights and a repeated topic" {
       + " N: [0..9]; NO IDENT END A; END T."
   declared =
     model.read_model(village.model_text().replace("MODEL Village", "MODEL Village {topic}"))
-  rows = "MTID x;MODL Village;TOPI T;TABL A;OBJE a 7;STPT 0 0 0;ARCP 1 1;LIPT 2 0 0;ELIN;ELIN;ETAB;"
-    + "TABL A_S;OBJE 1 a;STPT 0 0 5;LIPT 3 0 5;ELIN;ETAB;ETOP;TOPI T;ETOP;EMOD;ENDE"
-  baskets = read_transfer(rows.replace(";", "\n"), declared)
+  rows = "TABL A;OBJE a 7;STPT 0 0 0;ARCP 1 1;LIPT 2 0 0;ELIN;ELIN;ETAB;"
+    + "TABL A_S;OBJE 1 a;STPT 0 0 5;LIPT 3 0 5;ELIN;ETAB;ETOP;TOPI T;"
+  baskets = read_transfer(transfer_text("Village", "T", rows), declared)
   expect baskets.size == 2
   expect baskets[0].records.get("A")?.get("a")?.values
     == [:undefined, :undefined, :undefined, :number("7")]
@@ -52,7 +53,7 @@ test "polylines, surfaces, heights and a repeated topic" {
 // Reads these tables by the example's model, with a SURFACE in place of its AREA.
 fn with_surface(tables: Str) -> List<Basket> {
   read_transfer(
-    "MTID x;MODL Village;TOPI Liegenschaften;{tables};ETOP;EMOD;ENDE".replace(";", "\n"),
+    transfer_text("Village", "Liegenschaften", "{tables};"),
     model.read_model(village.model_text().replace("AREA", "SURFACE")),
   )
 }
