@@ -3,28 +3,38 @@ import ./deliveries { Polyline }
 import ./geometry/boards { Board, Border, random_board }
 import ./geometry/contact { contact }
 import ./geometry/joining
-import ./geometry/ring { Ring }
 import ./geometry/plane { metre }
+import ./geometry/ring { Ring }
 import ./geometry/shapes { arc, at, nudged, path, square }
 import ./interlis/transfer { Piece }
 
 fn record_id(position: Int) -> Text { "{Char(u8(97 + position))}" }
 
 // The segments are on lines 1, 2 and so on, and the records a, b and so on are on lines from 101.
-fn matched(segments: [Segment], points: [Point], max_overlap: Length) -> Matching {
-  lines: List<Line> = List.filled_by(segments.size, i => Line {
-    pieces: [Piece { segment: segments[i], line: i + 1 }],
-    values: [],
-  })
+fn matched(
+  lines: [Polyline],
+  points: [Point],
+  tolerance: Length = 0,
+  max_overlap: Length = 0,
+) -> Matching {
+  var boundaries = List<Line>(), next = 1
+  for line in lines {
+    pieces = List.filled_by(line.size, i => Piece { segment: line[i], line: next + i })
+    boundaries.push(Line { pieces, values: [] })
+    next += line.size
+  }
 
   claimants =
     List.filled_by(points.size, i => Claimant { id: record_id(i), line: 101 + i, point: points[i] })
 
-  match_areas(lines, claimants, 0, max_overlap)
+  match_areas(boundaries, claimants, tolerance, max_overlap)
 }
 
+// Makes each segment a line of its own.
+fn separate(segments: [Segment]) -> List<Polyline> { segments.map(segment => [segment]) }
+
 fn outcome(segments: [Segment], points: [Point], max_overlap: Length = 0) -> List<Text> {
-  matching = matched(segments, points, max_overlap)
+  matching = matched(separate(segments), points, max_overlap: max_overlap)
   matching.parcels.map((id, area) => "{id} has {numbers.square_metres(area.size())}")
     + matching.problems.map(problem => "{problem.line}: {problem.message}")
 }
@@ -141,8 +151,8 @@ test "a sliver costs the parcels at its ends, and the rest are as they'd be with
   }
 
   points = regions.map(region => board.centre(region.keys()[0]))
-  without = matched(lines + harmless, points, metre / 20)
-  result = matched(lines + harmless + harmful, points, metre / 20)
+  without = matched(separate(lines + harmless), points, max_overlap: metre / 20)
+  result = matched(separate(lines + harmless + harmful), points, max_overlap: metre / 20)
   expect result.problems.count(problem => problem.message.contains("inside out"))
     == harmful.size / 2
   for i, region in regions {
@@ -154,14 +164,6 @@ test "a sliver costs the parcels at its ends, and the rest are as they'd be with
       expect rings_of(result, record_id(i)) == rings_of(without, record_id(i))
     }
   }
-}
-
-fn joined_and_matched(lines: [Polyline], points: [Point]) -> Matching {
-  boundaries =
-    lines.map(line => Line { pieces: line.map(segment => Piece { segment, line: 1 }), values: [] })
-  claimants =
-    List.filled_by(points.size, i => Claimant { id: record_id(i), line: 2, point: points[i] })
-  match_areas(boundaries, claimants, metre / 500, 0)
 }
 
 fn jittered(point: Point, edit rng: random.Rng) -> Point {
@@ -235,7 +237,7 @@ test "a line that leads nowhere costs the parcel that it's in, and changes no ot
   has_gaps = rng.chance(0.7)
   if has_gaps { deliveries.open_gaps(edit lines, 1, edit rng) }
   borders = joining.join(Linework(lines), metre / 500, points).segments
-  without = joined_and_matched(lines, points)
+  without = matched(lines, points, tolerance: metre / 500)
   expect without.problems == []
 
   // These may cross each other, but no border.
@@ -256,7 +258,7 @@ test "a line that leads nowhere costs the parcel that it's in, and changes no ot
     }
   }
 
-  result = joined_and_matched(lines + loose, points)
+  result = matched(lines + loose, points, tolerance: metre / 500)
   has_crossing = result.problems.any(problem => problem.message.contains("runs into"))
   expect result.problems.is_empty() == loose.is_empty()
   ends = loose.flat_map(line => line.flat_map(segment => [segment.start, segment.end]))
