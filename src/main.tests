@@ -1,12 +1,23 @@
-// These tests run the real main on a simulated machine.
+// These tests run the real main on a simulated machine. Those in command/ do too, with a file for
+// each of the program's rules.
 import json
 import random
-import server/scenarios { CommandResult, read_file, run_command, start_command, write_file }
-import ./deliveries { Polyline, box, line_table, line_text, record_table, transfer_text }
+import server/scenarios { CommandResult, run_command, start_command, write_file }
+import ./command/running {
+  Written, features, first_record_line, left_out, line_of, names_record, outcome, properties,
+  refused, rows_run, run_changed, run_drawn, run_parcels, run_rights, run_topic, wordings,
+  written_areas,
+}
+import ./command/samples {
+  cadastre_tables, damage, field, line_form, marked_parcels, marked_rights, pond, random_records,
+  rights_table, with_kinds,
+}
+import ./deliveries { Polyline, box, line_table, line_text, record_table }
 import ./geometry/boards { Board, random_board }
 import ./geometry/plane { Point, metre }
 import ./geometry/segment { Segment }
 import ./geometry/shapes { nudged, path }
+import ./numbers
 import ./village
 
 // The machine starts with the example's model as m.ili, and its transfer as t.itf.
@@ -14,73 +25,6 @@ fn with_tool(scene: fn()) {
   (ili, itf) = (village.model_text(), village.transfer_text())
   scenarios.run(main, autostart: false, files: [("m.ili", ili.bytes), ("t.itf", itf.bytes)], scene)
 }
-
-fn run_files(model_text: Str, transfer: Str, options: Str) -> CommandResult {
-  write_file("m.ili", model_text)
-  write_file("t.itf", transfer)
-  run_command("m.ili t.itf {options}")
-}
-
-// Runs the example, with some text in its transfer replaced.
-fn run_changed(before: Str, after: Str, options: Str = "") -> CommandResult {
-  run_files(village.model_text(), village.transfer_text().replace(before, after), options)
-}
-
-// Runs the example's model with these boundaries, whose rows start on line 9. They're followed by
-// the records 0, 1 and so on, which have these points and the parcel number 1.
-fn run_parcels(lines: [Text], points: [Text]) -> CommandResult {
-  rows = "TABL Grundstueck;OBJE 1 1 @ 0 @;ETAB;"
-    + line_table("Liegenschaft_Geometrie", lines.map(line => "@;{line}"))
-    + record_table("Liegenschaft", points.map(point => "1 {point} 1"))
-  run_files(village.model_text(), transfer_text("Village", "Liegenschaften", rows), "")
-}
-
-fn run_drawn(lines: [Polyline], points: [Point?]) -> CommandResult {
-  run_parcels(lines.map(line_text), points.map(point => point.map(numbers.point_text) else "@ @"))
-}
-
-// Runs the topic L with these tables. Its rows start on line 4.
-fn run_topic(tables: Str, rows: Str, options: Str = "") -> CommandResult {
-  coding = "CODE BLANK = DEFAULT, UNDEFINED = DEFAULT, CONTINUE = DEFAULT; TID = ANY; END."
-  model_text = "TRANSFER T; MODEL M TOPIC L = {tables} END L. END M. FORMAT FREE; {coding}"
-  run_files(model_text, transfer_text("M", "L", rows), options)
-}
-
-// Runs the surfaces of the records 1, 2 and so on, which are on lines 5, 6 and so on. Each line
-// starts with its record's id.
-fn run_rights(count: Size, lines: [Text], options: Str = "") -> CommandResult {
-  records = record_table("R", List.filled<Text>(count, "r"), first_id: 1)
-  run_topic(rights_table, records + line_table("R_G", lines), options)
-}
-
-// `number` is the parcel's number in the example's model.
-data Written { id: Int, number: Text?, area: F64, rings: Int }
-
-fn features(output: Str) -> List<Written> {
-  json.parse(output).at("features").list(f: feature => Written {
-    id: feature.at("properties").at("_id").text().to_int() else panic("an id is a number"),
-    number: feature.at("properties").at("Liegenschaft_von.Nummer").opt_text(),
-    area: feature.at("properties").at("_area").float(),
-    rings: feature.at("geometry").at("coordinates").items().count(),
-  })
-}
-
-// Each feature's record and area.
-fn written_areas(output: Str) -> List<(Int, F64)> { features(output).map(it => (it.id, it.area)) }
-
-// The written areas, and the reports without the file's name. The exit code has to agree with them.
-fn outcome(result: CommandResult) -> (List<(Int, F64)>, List<Text>) {
-  told: List<Text> = result.stderr.lines().map(row => {
-    "{row.strip_prefix("t.itf:") else panic("a report is about the transfer")}"
-  })
-
-  expect result.exit_code == if told.is_empty() { 0 } else { 1 }
-  (written_areas(result.stdout), told)
-}
-
-fn line_of(report: Text) -> Int { report.cut(':').0.to_int() else panic("a report has a line") }
-
-fn refused(message: Str) -> CommandResult { CommandResult { exit_code: 2, stderr: "{message}\n" } }
 
 // The arc between 101 and 102 cuts off 625 asin(0.8) - 300 m², and the hole has 25π m².
 test "the example, whose points are a millimetre to either side of an arc" with scenarios {
@@ -226,14 +170,7 @@ test "joining never swaps the owners on either side of an arc" with scenarios {
   })
 }
 
-fn left_out(line: Int, id: Int, point: Str) -> Text {
-  "{line}: the reference point of record {id} at ({point}) is in an area that a faulty boundary"
-    + " reaches, so its parcel is left out"
-}
-
-const field: Text = box(0, 0, 30, 30)
 const next_field = "STPT 30 0;LIPT 60 0;LIPT 60 30;LIPT 30 30"
-const pond: Text = box(10, 10, 20, 20)
 
 test "a hole whose ring has a gap isn't given the land around it" with scenarios {
   with_tool(() => {
@@ -543,45 +480,6 @@ test "shuffling and reversing the lines doesn't change a byte of the output" (se
   })
 }
 
-// The rows of the transfer that was run last.
-fn rows_run() -> List<Text> {
-  (read_file("t.itf") else panic("a transfer was written")).lines().map(row => "{row}")
-}
-
-// The line of record 0 in what `run_parcels` wrote last. The others follow it.
-fn first_record_line() -> Int {
-  2 + (rows_run().find("TABL Liegenschaft") else panic("the records have a table"))
-}
-
-fn names_record(report: Text, id: Int, line: Int) -> Bool {
-  line_of(report) == line or report.contains("record {id} (line {line})")
-}
-
-// A record's point, and the region that the model says it's in.
-data Drawn { point: Point?, region: Int? = none }
-
-// Most regions get one point, and the others none or several. Some records have a point in no area,
-// on a boundary, or none at all.
-fn random_records(board: Board, edit rng: random.Rng) -> List<Drawn> {
-  var records = List<Drawn>()
-  for region, cells in board.regions() {
-    count = if rng.chance(0.7) { 1 } else { rng.below(4) }
-    for _ in 0..count {
-      place = rng.choice(cells.keys()) else panic("a region has cells")
-      records.push(Drawn { point: board.centre(place), region })
-    }
-  }
-
-  if rng.chance(0.2) { records.push(Drawn { point: none }) }
-  if rng.chance(0.2) { records.push(Drawn { point: board.centre((-1, 2)) }) }
-  if rng.chance(0.2) and rng.choice(board.lines().filter_map(line => line.through)) is some(point) {
-    records.push(Drawn { point })
-  }
-
-  rng.shuffle(edit records)
-  records
-}
-
 test "a drawn board's parcels and reports are those of a flood fill" (seed: u64) with scenarios {
   set_time_limit(120s)
   var rng = random.new(seed)
@@ -695,47 +593,6 @@ test "whatever is joined, a record gets the field on its side of the border as g
   })
 }
 
-// Two arcs that stay within a few millimetres of a straight, and often make a sliver with it.
-fn wavy_copy(start: Point, end: Point, edit rng: random.Rng) -> List<Segment> {
-  inner = List.filled_by(3, i => {
-    point = nudged(start, (end.x - start.x) / 4 * (i + 1), (end.y - start.y) / 4 * (i + 1))
-    nudged(point, rng.between(-3, 3) * metre / 1000, rng.between(-3, 3) * metre / 1000)
-  })
-
-  [
-    Segment { start, through: inner[0], end: inner[1] },
-    Segment { start: inner[1], through: inner[2], end },
-  ]
-}
-
-// Leaves a segment out, repeats one exactly or roughly, or adds a bad arc, an arc that swings
-// easily or any straight.
-fn damage(edit segments: List<Segment>, board: Board, edit rng: random.Rng) {
-  if segments.is_empty() { return }
-  at = rng.below(segments.size)
-  Segment { start, end, .. } = segments[at]
-  inland = board.centre((rng.below(6), rng.below(6)))
-  match rng.below(6) {
-    0 => _ = segments.remove(at)
-    1 => segments.push(segments[at])
-    2 => segments.push(Segment { start, through: inland, end: start })
-    3 => segments[at].through = nudged(start, (end.x - start.x) / 1000, (end.y - start.y) / 1000)
-    4 => segments.append(wavy_copy(start, end, edit rng))
-    else => segments.push(Segment { start, end: inland })
-  }
-}
-
-// The reports, without the line numbers of boundaries, which shuffling changes.
-fn wordings(told: [Text]) -> List<Text> {
-  told
-    .map(report => {
-      message = report.cut(':').1 else panic("a report has a line")
-      (before, some(after)) = message.cut_text("the one on line ") else return "{message}"
-      "{before}{after.cut(' ').1 else ""}"
-    })
-    .sorted()
-}
-
 test "with gaps and faults, no record goes missing, and order and direction change nothing" (
   seed: u64,
 ) with scenarios {
@@ -767,28 +624,6 @@ test "with gaps and faults, no record goes missing, and order and direction chan
     other = run_drawn(others, points)
     expect other.stdout == result.stdout and other.exit_code == result.exit_code
     expect wordings(outcome(other).1) == wordings(told)
-  })
-}
-
-const line_form = "WITH (STRAIGHTS, ARCS) VERTEX COORD2 0 0 9 9 WITHOUT OVERLAPS > 0.050"
-const rights_table: Text = "TABLE R = Nummer: TEXT*12; G: SURFACE {line_form}; NO IDENT END R;"
-
-// Survey perimeters, parcels and rights.
-const cadastre_tables: Text = """
-  TABLE N = Name: TEXT*12; Perimeter: OPTIONAL SURFACE {line_form}; NO IDENT END N;
-  TABLE P = Nummer: TEXT*12; G: AREA {line_form}; NO IDENT END P;
-  TABLE R =
-    Von: -> N;
-    G: SURFACE {line_form} LINEATTR = Art: OPTIONAL (streitig, unvollstaendig); END;
-    Nummer: TEXT*12;
-  NO IDENT END R;
-  """
-
-// Each feature's properties as they're written, but without quotes.
-fn properties(output: Str) -> List<Text> {
-  output.lines().filter_map(row => {
-    rest = try row.cut_text(`"properties":{`).1
-    rest.cut('}').0.replace(`"`, "")
   })
 }
 
@@ -1014,13 +849,6 @@ test "each surface is written or reported, whatever the other lines and their or
     expect wordings(outcome(other).1) == wordings(told)
   })
 }
-
-// Parcels and rights whose lines may be disputed or incomplete.
-const with_kinds: Text = "{line_form} LINEATTR = Art: OPTIONAL (streitig, unvollstaendig); END"
-const marked_parcels: Text = "TABLE P = Nummer: TEXT*12; G: AREA {with_kinds}; NO IDENT END P;"
-
-const marked_rights: Text =
-  "TABLE R = Umriss: SURFACE {with_kinds}; Nummer: TEXT*12; NO IDENT END R;"
 
 const two_plots = "STPT 0 0;LIPT 10 0;LIPT 20 0;LIPT 20 10;LIPT 10 10;LIPT 0 10;LIPT 0 0"
 
