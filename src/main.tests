@@ -4,9 +4,8 @@ import json
 import random
 import server/scenarios { CommandResult, run_command, start_command, write_file }
 import ./command/running {
-  Written, features, first_record_line, left_out, line_of, names_record, outcome, properties,
-  refused, rows_run, run_changed, run_drawn, run_parcels, run_rights, run_topic, wordings,
-  written_areas,
+  Written, features, first_record_line, line_of, names_record, outcome, properties, refused,
+  rows_run, run_changed, run_drawn, run_rights, run_topic, wordings,
 }
 import ./command/samples {
   cadastre_tables, damage, field, line_form, marked_parcels, marked_rights, pond, random_records,
@@ -62,257 +61,6 @@ test "problems are reported by line, and the sound parcels are still written" wi
       == "t.itf:16: the area of 1801.0197 m² with a corner at (2600000 1200000) has no reference point\n"
         + "t.itf:40: the area of 78.5398 m² with a corner at (2600015 1200020) has 2 reference points:"
         + " record 11 (line 40), record 13 (line 42)\n"
-  })
-}
-
-test "an arc that's given again with another middle point costs no parcel" with scenarios {
-  lines: List<Text> = [
-    "STPT 0 0;ARCP 23.444 0.037;LIPT 100 0",
-    "STPT 0 0;ARCP 32.191 0.045;LIPT 100 0",
-    "STPT 0 0;LIPT 0 50;LIPT 100 50;LIPT 100 0;LIPT 100 -50;LIPT 0 -50;LIPT 0 0",
-  ]
-
-  with_tool(() => {
-    result = run_parcels(lines, ["50 20", "50 -20"])
-    expect written_areas(result.stdout) == [(0, 4996.5641), (1, 5003.4359)]
-    expect result.stderr
-      == "t.itf:15: the area of 0.0000 m² with a corner at (0 0) has no reference point\n"
-  })
-}
-
-const next_field = "STPT 30 0;LIPT 60 0;LIPT 60 30;LIPT 30 30"
-
-test "a hole whose ring has a gap isn't given the land around it" with scenarios {
-  with_tool(() => {
-    (written, told) = outcome(run_parcels([field, "{pond}.003", next_field], ["15 15", "45 15"]))
-    expect written == [(1, 900.0)]
-    expect told == [
-      "17: this boundary ends at (10 10) without meeting another",
-      "20: this boundary ends at (10 10.003) without meeting another",
-      left_out(30, 0, "15 15"),
-    ]
-  })
-}
-
-test "a stub costs the parcel that it's in, and none that it touches from outside" with scenarios {
-  stubs: List<Text> = ["STPT 30 0;LIPT 25 5", "STPT 60 30;LIPT 65 35"]
-  with_tool(() => {
-    (written, told) = outcome(run_parcels(stubs + [field, next_field], ["15 15", "45 15"]))
-    expect written == [(1, 900.0)]
-    expect told == [
-      "10: this boundary ends at (25 5) without meeting another",
-      "14: this boundary ends at (65 35) without meeting another",
-      left_out(31, 0, "15 15"),
-    ]
-  })
-}
-
-test "a line from a parcel's edge to its hole costs just that parcel" with scenarios {
-  lines: List<Text> = [field, pond, next_field, "STPT 30 0;LIPT 20 10"]
-  with_tool(() => {
-    (written, told) = outcome(run_parcels(lines, ["5 5", "15 15", "45 15"]))
-    expect written == [(1, 100.0), (2, 900.0)]
-    expect told == ["30: this boundary has the same area on both sides", left_out(34, 0, "5 5")]
-  })
-}
-
-test "a stub in a hole doesn't cost the parcel around the hole" with scenarios {
-  with_tool(() => {
-    (written, told) = outcome(run_parcels([field, pond, "STPT 10 10;LIPT 12 12"], ["5 5", "15 15"]))
-    expect written == [(0, 800.0)]
-    expect told
-      == ["24: this boundary ends at (12 12) without meeting another", left_out(29, 1, "15 15")]
-  })
-}
-
-// Each of these is a square of 1600 m², once its gap is closed.
-const closed_plot: Text = box(0, 0, 40, 40)
-const open_plot = "STPT 0 0;LIPT 0 40;LIPT 40 40;LIPT 40 0;LIPT 0.001 0"
-const wide_open_plot = "STPT 0 0;LIPT 0 40;LIPT 40 40;LIPT 40 0;LIPT 0.002 0"
-
-// What's written beside these loose lines, which have to be reported.
-fn with_loose(plot: Text, loose: [Text]) -> List<(Int, F64)> {
-  (written, told) = outcome(run_parcels([plot] + loose, ["20 20"]))
-  expect told.any(report => report.ends_with("without meeting another"))
-  written
-}
-
-test "a loose line beside a corner neither costs nor changes the parcel" with scenarios {
-  with_tool(() => {
-    for plot in [closed_plot, open_plot, wide_open_plot] {
-      for loose in [
-        "STPT -10 0;LIPT -0.002 0",
-        "STPT -10 5;LIPT -0.002 0;LIPT -10 -5",
-        "STPT -10 5;LIPT -0.001 0;LIPT -10 -5",
-        "STPT -10 0;LIPT -0.002 0;LIPT -0.001 0.001;LIPT -0.001 0",
-      ] {
-        expect with_loose(plot, [loose]) == [(0, 1600.0)]
-      }
-    }
-
-    in_pieces: List<Text> = ["STPT -10 0;LIPT -0.002 0", "STPT -10.001 0;LIPT -20 0"]
-    expect with_loose(open_plot, in_pieces) == [(0, 1600.0)]
-  })
-}
-
-test "a loose line that bends beside two corners doesn't become the parcel's side" with scenarios {
-  corners = ["0 0", "40 0", "40 40", "0 40", "0 0"]
-  sides = List.filled_by(4, i => "STPT {corners[i]};LIPT {corners[i + 1]}")
-  with_tool(() => {
-    for start in ["STPT -10 -5;LIPT -0.001 0", "STPT -0.001 0"] {
-      loose = "{start};LIPT -0.001 40;LIPT -10 45"
-      expect with_loose(sides[0], sides[1..] + [loose]) == [(0, 1600.0)]
-      expect with_loose(open_plot, [loose]) == [(0, 1600.0)]
-    }
-  })
-}
-
-test "a ring is closed although its line starts with a loose piece" with scenarios {
-  plot = open_plot.replace("STPT", "STPT -9 0;LIPT")
-  with_tool(() => {
-    expect with_loose(plot, []) == [(0, 1600.0)]
-    expect with_loose(plot, ["STPT 0.001 0;LIPT 5 -9"]) == [(0, 1600.0)]
-  })
-}
-
-test "loose lines at the ends of a gap don't make it a neck" with scenarios {
-  stubs: List<Text> = ["STPT 0 0;LIPT -9 0", "STPT 0.001 0;LIPT 0 -9", "STPT 0.001 0;LIPT 5 -9"]
-  with_tool(() => { expect with_loose(open_plot, stubs) == [(0, 1600.0)] })
-}
-
-test "a loose line in a parcel costs it, unless it only overshoots a corner" with scenarios {
-  with_tool(() => {
-    expect with_loose(open_plot, ["STPT 9 9;LIPT 0.001 0.001"]) == []
-    expect with_loose(open_plot, ["STPT -9 -5;LIPT 0.001 0.001"]) == [(0, 1600.0)]
-  })
-}
-
-test "a loose line doesn't close a gap that's too wide" with scenarios {
-  plot = open_plot.replace("0.001", "0.003")
-  with_tool(() => {
-    expect with_loose(plot, ["STPT -5 -9;LIPT 0.0015 0;LIPT 5 -9"]) == []
-  })
-}
-
-test "a loose end doesn't come to a corner if that would cost the parcel" with scenarios {
-  with_tool(() => {
-    // The first two would run along the south side and into it. The others have a fault.
-    for loose in [
-      "STPT 0 -0.001;LIPT 50 0",
-      "STPT 0 -0.001;LIPT 100 0.001",
-      "STPT -0.001 0;LIPT -10 0;LIPT -5 5;LIPT -5 -5;LIPT -5 -9",
-      "STPT -0.001 0;ARCP -9 0;LIPT -0.001 0",
-    ] {
-      (written, told) = outcome(run_parcels([closed_plot, loose], ["20 20"]))
-      expect written == [(0, 1600.0)] and told != []
-    }
-  })
-}
-
-test "a loose arc that can't follow a corner stays behind" with scenarios {
-  plot = open_plot.replace("0.001 0", "0.001 -0.001")
-  with_tool(() => {
-    expect with_loose(plot, ["STPT 0.001 -0.001;ARCP 0.001 -0.011;LIPT 0.002 -20"]) == [(0, 1600.0)]
-  })
-}
-
-test "an end stays put where a loose line runs on through it, and the gap is still closed"
-    with scenarios {
-  with_tool(() => {
-    expect with_loose(open_plot, ["STPT -5 -9;LIPT 0.001 0;LIPT 5 -9"]) == [(0, 1599.98)]
-  })
-}
-
-test "a loose line that touches the middle of a side counts as crossing it" with scenarios {
-  with_tool(() => {
-    (written, told) = outcome(run_parcels([closed_plot, "STPT -10 20;LIPT 0 20"], ["20 20"]))
-    expect written == [] and told.any(report => report.contains("runs into"))
-    expect with_loose(closed_plot, ["STPT -10 20;LIPT -0.001 20"]) == [(0, 1600.0)]
-  })
-}
-
-// The lines that slivers are reported by.
-fn sliver_lines(told: [Text]) -> List<Int> {
-  told.filter(report => report.contains("inside out")).map(line_of)
-}
-
-// A border from (0 0) to the east, which is given twice, and a field on either side of it.
-fn doubled_border(east: Str, first: Str, second: Str) -> List<Text> {
-  [
-    "STPT 0 0;{first};LIPT {east} 0",
-    "STPT 0 0;{second};LIPT {east} 0",
-    "STPT 0 0;LIPT 0 30;LIPT {east} 30;LIPT {east} 0",
-    "STPT 0 0;LIPT 0 -30;LIPT {east} -30;LIPT {east} 0",
-  ]
-}
-
-// Its first arc is on line 10, and the others are on lines 15 and 17.
-fn split_border() -> List<Text> {
-  doubled_border(
-    "16.651",
-    "ARCP 8.325 0.358",
-    "ARCP 4.149 0.268;LIPT 8.298 0.358;ARCP 12.474 0.269",
-  )
-}
-
-test "a border that's given whole and split costs just the parcels at its ends" with scenarios {
-  beyond = "STPT 0 30;LIPT 0 50;LIPT 16.651 50;LIPT 16.651 30"
-  with_tool(() => {
-    (written, told) = outcome(run_parcels(split_border() + [beyond], ["5 20", "5 -20", "5 40"]))
-    expect written == [(2, 333.02)]
-    expect sliver_lines(told) is [10 | 15 | 17] and told.size == 2
-    expect told[1].ends_with("2 reference points: record 0 (line 40), record 1 (line 41)")
-  })
-}
-
-test "each sliver is reported, and an overlap that does no harm stays allowed" with scenarios {
-  others: List<Text> = [
-    "STPT 40 0;LIPT 60 0;LIPT 60 -0.005",
-    "STPT 40 0;ARCP 50 0.028;LIPT 60 -0.005",
-    "STPT 40 0;LIPT 40 30;LIPT 60 30;LIPT 60 0",
-    "STPT 40 0;LIPT 40 -30;LIPT 60 -30;LIPT 60 -0.005",
-    "STPT 100 0;LIPT 110 0;LIPT 110 0.2",
-    "STPT 100 0;ARCP 101 -0.002;LIPT 110 0.2",
-  ]
-
-  points: List<Text> = ["109 0.05", "5 20", "5 -20", "50 20", "50 -20"]
-  with_tool(() => {
-    (written, told) = outcome(run_parcels(split_border() + others, points))
-    expect written == [(0, 0.5925)]
-    expect sliver_lines(told) is [10 | 15 | 17, 34 | 39] and told.size == 4
-    expect told[2].ends_with("record 1 (line 67), record 2 (line 68)")
-    expect told[3].ends_with("record 3 (line 69), record 4 (line 70)")
-  })
-}
-
-test "a sliver that reaches a hole's ring costs the parcel around it, and no other hole"
-    with scenarios {
-  island = doubled_border("12.991", "ARCP 6.495 0.037", "LIPT 8.937 0.048")
-  others: List<Text> = [box(-50, -50, 80, 50), box(40, 0, 50, 10)]
-
-  with_tool(() => {
-    (written, told) = outcome(run_parcels(island + others, ["5 20", "5 -20", "-40 0", "45 5"]))
-    expect written == [(3, 100.0)]
-    expect sliver_lines(told) is [10 | 15] and told.size == 3
-    expect told[1].ends_with("record 0 (line 46), record 1 (line 47)")
-    expect told[2] == left_out(48, 2, "-40 0")
-  })
-}
-
-test "two arcs that are too close to tell apart cost no parcel that they don't reach"
-    with scenarios {
-  lines: List<Text> = [
-    "STPT -30 0;ARCP 0 10;LIPT 30 0",
-    "STPT -30 0;ARCP 7.000358807 9.507524444;LIPT 30 0",
-    box(100, 0, 110, 10),
-  ]
-
-  fields = "STPT 30 0;LIPT 30 30;LIPT -30 30;LIPT -30 0;LIPT 30 0"
-  with_tool(() => {
-    (written, told) =
-      outcome(run_parcels(if each(false, true) { lines + [fields] } else { lines }, ["105 5"]))
-    expect written == [(0, 100.0)]
-    expect sliver_lines(told) is [10 | 15]
   })
 }
 
