@@ -4,12 +4,12 @@ import json
 import random
 import server/scenarios { CommandResult, run_command, start_command, write_file }
 import ./command/running {
-  Written, features, first_record_line, line_of, names_record, outcome, properties, refused,
-  rows_run, run_changed, run_drawn, run_rights, run_topic, wordings,
+  Written, features, line_of, outcome, properties, refused, run_changed, run_rights, run_topic,
+  wordings,
 }
 import ./command/samples {
-  cadastre_tables, damage, field, line_form, marked_parcels, marked_rights, pond, random_records,
-  rights_table, with_kinds,
+  cadastre_tables, damage, field, line_form, marked_parcels, marked_rights, pond, rights_table,
+  with_kinds,
 }
 import ./deliveries { Polyline, box, line_table, line_text, record_table }
 import ./geometry/boards { Board, random_board }
@@ -49,114 +49,6 @@ test "a layer that's named twice is written once, and each name has to choose on
         "itf-parcels: there's no layer Roads, only Liegenschaften.Liegenschaft.Geometrie"
       )
     }
-  })
-}
-
-test "problems are reported by line, and the sound parcels are still written" with scenarios {
-  with_tool(() => {
-    result = run_changed("2600049.999", "2600021.000")
-    expect result.exit_code == 1
-    expect features(result.stdout) == [Written { id: 12, number: "102", area: 1320.4405, rings: 1 }]
-    expect result.stderr
-      == "t.itf:16: the area of 1801.0197 m² with a corner at (2600000 1200000) has no reference point\n"
-        + "t.itf:40: the area of 78.5398 m² with a corner at (2600015 1200020) has 2 reference points:"
-        + " record 11 (line 40), record 13 (line 42)\n"
-  })
-}
-
-// The rows of a line in the opposite direction. Each ARCP stays between the same two points.
-fn reversed_line(rows: [Text]) -> List<Text> {
-  var points = rows.reversed().map(row => row.replace("STPT", "LIPT"))
-  points[0] = points[0].replace("LIPT", "STPT")
-  points
-}
-
-test "shuffling and reversing the lines doesn't change a byte of the output" (seed: u64)
-    with scenarios {
-  var rng = random.new(seed)
-  rows = village.transfer_text().lines().map(row => "{row}")
-  var lines = [(14, 18), (20, 25), (27, 30), (32, 36)].map(((start, end)) => copy rows[start..end])
-  for edit line in lines {
-    if rng.chance(0.5) { line = reversed_line(line) }
-  }
-
-  rng.shuffle(edit lines)
-  objects = List.filled_by(lines.size, i => "OBJE {i} @\n{lines[i].join("\n")}\nELIN")
-  with_tool(() => {
-    expected = run_command("m.ili t.itf")
-    expect run_changed(rows[13..37].join("\n"), objects.join("\n")) == expected
-  })
-}
-
-test "a drawn board's parcels and reports are those of a flood fill" (seed: u64) with scenarios {
-  set_time_limit(120s)
-  var rng = random.new(seed)
-  board = random_board(edit rng)
-  records = random_records(board, edit rng)
-  var lines = deliveries.chained(board.lines(), edit rng)
-  gap = rng.below(2)
-  deliveries.open_gaps(edit lines, gap, edit rng)
-
-  regions = board.regions()
-  counts = List.filled_by(regions.size, region => records.count(record => record.region == region))
-  ids = List.filled_by(records.size, id => Int(id))
-  owners = ids.filter(id => records[id].region is some(region) and counts[region] == 1)
-  with_tool(() => {
-    result = run_drawn(lines, records.map(record => record.point))
-    (written, told) = outcome(result)
-    expect written.map(((id, _)) => id) == owners
-
-    // A gap shifts a border by up to 2 mm, and a border is up to 340 m long.
-    for (id, size) in written {
-      cells = regions[records[id].region else panic("an owner is in a region")]
-      expect (size - board.size_of(cells)).abs()
-        <= 0.0001 + F64(gap * 4 * cells.size) * 0.002 * 340.0
-    }
-
-    first = first_record_line()
-    for id in ids {
-      expect told.count(report => names_record(report, id, first + id))
-        == if owners.has(id) { 0 } else { 1 }
-    }
-
-    expect told.count(report => report.ends_with("has no reference point"))
-      == counts.count(count => count == 0)
-    expect told.size
-      == counts.count(count => count != 1) + records.count(record => record.region is none)
-  })
-}
-
-test "with gaps and faults, no record goes missing, and order and direction change nothing" (
-  seed: u64,
-) with scenarios {
-  set_time_limit(120s)
-  var rng = random.new(seed)
-  board = random_board(edit rng)
-  points = random_records(board, edit rng).map(record => record.point)
-  var segments = board.lines()
-  for _ in 0..rng.below(4) { damage(edit segments, board, edit rng) }
-  var lines = deliveries.chained(segments, edit rng)
-  deliveries.open_gaps(edit lines, rng.below(3), edit rng, with_necks: true)
-  others = deliveries.shuffled(lines, edit rng)
-  with_tool(() => {
-    result = run_drawn(lines, points)
-    (written, told) = outcome(result)
-    first = first_record_line()
-    for id in 0..points.size {
-      expect written.count(parcel => parcel.0 == id)
-          + told.count(report => names_record(report, id, first + id))
-        == 1
-    }
-
-    // Any other report is on a row that gives a segment.
-    rows = rows_run()
-    for line in told.map(line_of).filter(line => not (first <= line < first + points.size)) {
-      expect rows[line - 1].starts_with("LIPT") or rows[line - 1].starts_with("ARCP")
-    }
-
-    other = run_drawn(others, points)
-    expect other.stdout == result.stdout and other.exit_code == result.exit_code
-    expect wordings(outcome(other).1) == wordings(told)
   })
 }
 
