@@ -1,7 +1,7 @@
 // Gaps are closed within the tolerance, but no arc swings, no owner changes and no neck closes.
 import random
 import server/scenarios { run_command }
-import /src/deliveries { Polyline }
+import /src/deliveries { Polyline, box }
 import /src/geometry/boards { random_board }
 import /src/geometry/plane { Point, metre }
 import /src/geometry/segment { Segment }
@@ -38,6 +38,25 @@ test "a gap of 2 mm is closed, unless the tolerance is less" with scenarios {
     expect result.stderr.contains(
       "t.itf:29: this boundary ends at (2600040 1200039.998) without meeting another\n"
     )
+  })
+}
+
+test "a gap of exactly the tolerance is closed, and one that's a millimetre wider isn't"
+    with scenarios {
+  lines: List<Text> = [
+    box(0, 0, 10, 10),
+    "STPT 20 0;LIPT 30 0;LIPT 30 10;LIPT 20 10;LIPT 20.03 0.04",
+    "{box(40, 0, 50, 10)}.051",
+  ]
+
+  with_tool(() => {
+    (written, told) = outcome(run_parcels(lines, ["5 5", "25 5", "45 5"], "--tolerance 0.05"))
+    expect written == [(0, 100.0), (1, 100.0)]
+    expect told == [
+      "24: this boundary ends at (40 0) without meeting another",
+      "27: this boundary ends at (40 0.051) without meeting another",
+      "33: the reference point of record 2 at (45 5) is in no closed area",
+    ]
   })
 }
 

@@ -5,7 +5,7 @@ import /src/deliveries
 import /src/geometry/boards { random_board }
 import /src/main { with_tool }
 import ./running {
-  Written, features, first_record_line, names_record, outcome, run_changed, run_drawn,
+  Written, features, first_record_line, names_record, outcome, run_changed, run_drawn, run_parcels,
 }
 import ./samples { random_records }
 
@@ -18,6 +18,22 @@ test "problems are reported by line, and the sound parcels are still written" wi
       == "t.itf:16: the area of 1801.0197 m² with a corner at (2600000 1200000) has no reference point\n"
         + "t.itf:40: the area of 78.5398 m² with a corner at (2600015 1200020) has 2 reference points:"
         + " record 11 (line 40), record 13 (line 42)\n"
+  })
+}
+
+test "a point that's a nanometre from an arc has its side, and one on the arc has none"
+    with scenarios {
+  lines: List<Text> = [
+    "STPT 2600022 1200010;LIPT 2600000 1200010;LIPT 2600000 1200000;LIPT 2600022 1200000;"
+      + "LIPT 2600040 1200000;LIPT 2600040 1200010;LIPT 2600022 1200010",
+    "STPT 2600022 1200000;ARCP 2600023 1200005;LIPT 2600022 1200010",
+  ]
+
+  points = ["2600022.999999999", "2600023.000000001", "2600023"].map(east => "{east} 1200005")
+  with_tool(() => {
+    (written, told) = outcome(run_parcels(lines, points))
+    expect written == [(0, 226.7197), (1, 173.2803)]
+    expect told == ["26: the reference point of record 2 at (2600023 1200005) is on a boundary"]
   })
 }
 

@@ -3,7 +3,7 @@ import server/scenarios { CommandResult, run_command, write_file }
 import /src/deliveries { box, line_table }
 import /src/main { with_tool }
 import /src/village
-import ./running { refused, run_changed, run_topic }
+import ./running { outcome, properties, refused, run_changed, run_files, run_topic }
 import ./samples { line_form, rights_table, with_kinds }
 
 test "text may be in UTF-8 or Latin-1, and lines may end in CR LF" with scenarios {
@@ -13,6 +13,55 @@ test "text may be in UTF-8 or Latin-1, and lines may end in CR LF" with scenario
     text = village.transfer_text().replace("Matte", "M#hle").replace("\n", "\r\n")
     write_file("t.itf", text.bytes.map(byte => if byte == '#' { u8(0xfc) } else { byte }))
     expect run_command("m.ili t.itf") == result
+  })
+}
+
+test "a model's own special characters take the place of the usual ones" with scenarios {
+  model_text = village.model_text()
+    .replace("BLANK = DEFAULT", "BLANK = 0x7E")
+    .replace("UNDEFINED = DEFAULT", "UNDEFINED = 63")
+    .replace("CONTINUE = DEFAULT", "CONTINUE = 0x26")
+  transfer = village.transfer_text()
+    .replace("@", "?")
+    .replace("\\", "&")
+    .replace("101 Obere_Matte", "@ Obere~Mühle_2")
+    .replace("\n", "\r\n")
+  with_tool(() => {
+    result = run_files(model_text, transfer)
+    expect outcome(result) == ([(11, 1801.0197), (12, 1320.4405), (13, 78.5398)], [])
+    expect result.stdout.contains(`Nummer":"@","Liegenschaft_von.Flurname":"Obere Mühle_2"`)
+    expect result.stdout.contains(`Nummer":"102","Liegenschaft_von.Flurname":null`)
+  })
+}
+
+test "a reference is followed one step, and one that's broken costs no parcel" with scenarios {
+  tables = "TABLE N = Name: TEXT*12; Vor: OPTIONAL -> N; NO IDENT END N;"
+    + " TABLE P = Von: -> N; G: AREA {line_form}; NO IDENT END P;"
+  rows = "TABL N;OBJE 1 a 2;OBJE 2 b @;ETAB;TABL P;OBJE 0 1 5 5;OBJE 1 9 15 5;ETAB;"
+    + line_table("P_G", [";{box(0, 0, 10, 10)}", ";{box(10, 0, 20, 10)}"])
+  with_tool(() => {
+    result = run_topic(tables, rows)
+    expect outcome(result).1 == ["10: Von refers to record 9 of N, which isn't there"]
+    expect properties(result.stdout) == [
+      "_layer:L.P.G,_id:0,_area:100.0000,Von:1,Von.Name:a,Von.Vor:2,G:[5,5]",
+      "_layer:L.P.G,_id:1,_area:100.0000,Von:9,G:[15,5]",
+    ]
+  })
+}
+
+test "lost heights and a POLYLINE are reported, but aren't problems" with scenarios {
+  form = "WITH (STRAIGHTS, ARCS) VERTEX COORD3 0 0 0 9 9 9"
+  tables = "TABLE P = G: AREA {form};\nWeg: POLYLINE {form}; NO IDENT END P;"
+  ring = "{box(0, 0, 10, 10).replace(";", " 412.5;")} 412.5"
+  rows =
+    line_table("P_G", [";{ring}"]) + "TABL P;OBJE 0 5 5 413.25;STPT 1 1 4;LIPT 9 9 4;ELIN;ETAB;"
+  with_tool(() => {
+    result = run_topic(tables, rows)
+    expect result.exit_code == 0
+    expect properties(result.stdout) == ["_layer:L.P.G,_id:0,_area:100.0000,G:[5,5,413.25]"]
+    expect result.stderr
+      == "m.ili:1: unsupported: P.G has heights, which its boundaries lose\n"
+        + "m.ili:2: unsupported: P.Weg is a POLYLINE, which isn't written\n"
   })
 }
 
@@ -36,6 +85,8 @@ test "what can't be read is refused, and nothing is written" with scenarios {
     expect run_command("m.ili t.itf --layer Roads")
       == refused("itf-parcels: there's no layer Roads, only Liegenschaften.Liegenschaft.Geometrie")
     expect run_changed("OBJE 4 @", "EDGE 4") == refused("t.itf:32: unsupported: the EDGE record")
+    expect run_changed("OBJE 11", "PERI x\nOBJE 11")
+      == refused("t.itf:40: unsupported: the PERI record")
 
     write_file("m.ili", village.model_text().replace("AREA", "POLYLINE"))
     expect run_command("m.ili t.itf") == refused(
@@ -51,6 +102,13 @@ test "a line's value that doesn't fit its type is refused, with the option or wi
       expect run_changed("OBJE 4 @", "OBJE 4 2", options)
         == refused("t.itf:32: '2' isn't a code from 0 to 1, for Linienart")
     }
+  })
+}
+
+test "a table that's declared twice is refused, even if it has no layer" with scenarios {
+  tables = "{rights_table}\nTABLE Q = Name: TEXT*12; NO IDENT END Q;\nTABLE Q = Flur: TEXT*12; NO IDENT END Q;"
+  with_tool(() => {
+    expect run_topic(tables, "") == refused("m.ili:3: the table Q is declared twice")
   })
 }
 

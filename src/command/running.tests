@@ -7,7 +7,7 @@ import /src/numbers
 import /src/village
 import ./samples { rights_table }
 
-fn run_files(model_text: Str, transfer: Str, options: Str) -> CommandResult {
+pub fn run_files(model_text: Str, transfer: Str, options: Str = "") -> CommandResult {
   write_file("m.ili", model_text)
   write_file("t.itf", transfer)
   run_command("m.ili t.itf {options}")
@@ -20,11 +20,11 @@ pub fn run_changed(before: Str, after: Str, options: Str = "") -> CommandResult 
 
 // Runs the example's model with these boundaries, whose rows start on line 9. They're followed by
 // the records 0, 1 and so on, which have these points and the parcel number 1.
-pub fn run_parcels(lines: [Text], points: [Text]) -> CommandResult {
+pub fn run_parcels(lines: [Text], points: [Text], options: Str = "") -> CommandResult {
   rows = "TABL Grundstueck;OBJE 1 1 @ 0 @;ETAB;"
     + line_table("Liegenschaft_Geometrie", lines.map(line => "@;{line}"))
     + record_table("Liegenschaft", points.map(point => "1 {point} 1"))
-  run_files(village.model_text(), transfer_text("Village", "Liegenschaften", rows), "")
+  run_files(village.model_text(), transfer_text("Village", "Liegenschaften", rows), options)
 }
 
 pub fn run_drawn(lines: [Polyline], points: [Point?]) -> CommandResult {
