@@ -8,8 +8,10 @@ import ./geojson
 import ./geometry/plane { Length }
 import ./interlis/model { Model }
 import ./interlis/transfer
+import ./layers { Layer, layers_of }
 import ./numbers
-import ./parcels { Layer }
+import ./omissions { omissions }
+import ./parcels
 import ./remark { Remark }
 
 // Assembles the parcels and surfaces of an INTERLIS 1 transfer, and writes them as GeoJSON.
@@ -57,7 +59,7 @@ fn read_text(file: cli.File) -> Text {
 }
 
 fn chosen_layers(declared: Model, names: [Text], with_line_attributes: Bool) -> List<Layer> {
-  layers = parcels.layers_of(declared, with_line_attributes)
+  layers = layers_of(declared, with_line_attributes)
   if layers.is_empty() {
     fail refusal("the model has no AREA or SURFACE attribute, so there's nothing to assemble")
   }
@@ -109,7 +111,7 @@ fn run(options: Options) -> Exit {
     fail Stop { exit: :refused, message: located(options.transfer, remark) }
   }
 
-  for remark in parcels.omissions(baskets, layers) { tell(located(options.model, remark)) }
+  for remark in omissions(baskets, layers) { tell(located(options.model, remark)) }
   found = parcels.survey(baskets, layers, tolerance)
   for problem in found.problems { tell(located(options.transfer, problem)) }
   io.with_stdout(add => geojson.write(found.parcels, options.epsg, add)) catch e {

@@ -2,24 +2,16 @@
 // is written in the same form, so from here on it counts as a parcel too.
 import ./geometry/areas { Area }
 import ./geometry/plane { Length, Point }
-import ./interlis/kinds { Attribute, Lines }
-import ./interlis/model { Model, Table, line_table_name }
+import ./interlis/kinds { Attribute }
+import ./interlis/model { line_table_name }
 import ./interlis/transfer { Basket, Record, Records }
 import ./interlis/values { Value }
-import ./line_attributes { Column, LineProperty }
+import ./layers { Layer }
+import ./line_attributes { LineProperty }
 import ./matching { Claimant, Matching, is_reported }
+import ./properties { properties_of }
 import ./remark { Remark }
 import ./surfaces
-
-// One AREA or SURFACE attribute. Its lines are assembled apart from any other's.
-pub data Layer {
-  name: Text,  // as Topic.Table.Attribute
-  topic: Text,
-  owner: Table,
-  column: Int,  // the attribute's position in its table
-  lines: Lines,
-  shown: List<Column>,  // its LINEATTR attributes, if they were asked for
-}
 
 pub data Parcel {
   layer: Text,
@@ -33,44 +25,6 @@ pub data Survey {
   parcels: List<Parcel>,   // in the order of their records, for each topic and layer in turn
   problems: List<Remark>,  // by line of the transfer file
 }
-
-pub fn layers_of(model: Model, with_line_attributes: Bool = false) -> List<Layer> {
-  // No AREA or SURFACE attribute is passed over.
-  claim every topic in model.topics, owner in topic.tables, column, attribute in owner.attributes {
-    if attribute.kind is :area(lines) | :surface(lines) {
-      any layer in result {
-        layer.topic == topic.name
-          and layer.owner == owner
-          and layer.column == column
-          and layer.lines == lines
-      }
-    }
-  }
-
-  var layers = List<Layer>()
-  for topic in model.topics {
-    for owner in topic.tables {
-      for column, attribute in owner.attributes {
-        (:area(lines) | :surface(lines)) = attribute.kind else continue
-        name = "{topic.name}.{owner.name}.{attribute.name}"
-        shown: List<Column> = if with_line_attributes { line_columns(attribute, lines) } else { [] }
-        layers.push(Layer { name, topic: topic.name, owner, column, lines, shown })
-      }
-    }
-  }
-
-  layers
-}
-
-fn line_columns(attribute: Attribute, lines: Lines) -> List<Column> {
-  List.filled_by(lines.attributes.size, position => Column {
-    name: "{attribute.name}.{lines.attributes[position].name}",
-    position,
-  })
-}
-
-// A layer can be chosen by its topic, its topic and table, or its whole name.
-pub fn Layer.is_named(self, name: Str) -> Bool { "{@name}.".starts_with("{name}.") }
 
 // Whether the survey has each parcel and each problem that matching found in the layer.
 spec fn has_all_of(found: Survey, layer: Layer, matched: Matching) -> Bool {
@@ -284,69 +238,4 @@ fn missing_points(records: Records, column: Int, attribute: Attribute) -> List<R
   }
 
   problems
-}
-
-// A record's own values, and those of the records that it refers to, named Reference.Attribute.
-// Swiss models keep a parcel's number in such a record.
-fn properties_of(
-  record: Record,
-  owner: Table,
-  basket: Basket,
-  edit problems: List<Remark>,
-) -> List<(Text, Value)> {
-  claim every problem in old problems { problems.has(problem) }
-
-  var properties = List<(Text, Value)>()
-  for column, attribute in owner.attributes {
-    if not has_value(attribute) { continue }
-    properties.push((attribute.name, record.values[column]))
-
-    :reference(target_name) = attribute.kind else continue
-    :text(id) = record.values[column] else continue
-    target = basket.topic.table(target_name) else panic("the model's references were checked")
-    linked = basket.records.get(target_name)?.get(id) else {
-      message = "{attribute.name} refers to record {id} of {target_name}, which isn't there"
-      problems.push(Remark { line: record.line, message })
-      continue
-    }
-
-    for at, inner in target.attributes {
-      if has_value(inner) {
-        properties.push(("{attribute.name}.{inner.name}", linked.values[at]))
-      }
-    }
-  }
-
-  properties
-}
-
-fn has_value(attribute: Attribute) -> Bool { values.field_count(attribute.kind) > 0 }
-
-// The geometry that the output leaves out, by line of the model. A table with no records has none.
-pub fn omissions(baskets: [Basket], layers: [Layer]) -> List<Remark> {
-  var remarks = List<Remark>()
-  for basket in baskets {
-    for owner in basket.topic.tables {
-      if basket.records.get(owner.name)?.size is none | some(0) { continue }
-      chosen =
-        layers.filter(layer => layer.topic == basket.topic.name and layer.owner.name == owner.name)
-      if chosen.is_empty() { continue }
-      for column, attribute in owner.attributes {
-        what = omission(attribute, chosen.any(layer => layer.column == column)) else continue
-        message = "unsupported: {owner.name}.{attribute.name} {what}"
-        remarks.push_unique(Remark { line: attribute.line, message })
-      }
-    }
-  }
-
-  remarks
-}
-
-fn omission(attribute: Attribute, is_chosen: Bool) -> Text? {
-  match attribute.kind {
-    :polyline(_) => "is a POLYLINE, which isn't written"
-    :area(lines) | :surface(lines) if is_chosen and lines.dimensions == 3 =>
-      "has heights, which its boundaries lose"
-    else => none
-  }
 }

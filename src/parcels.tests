@@ -1,5 +1,5 @@
-import ./deliveries
 import ./geometry/shapes { at }
+import ./layers { layers_of }
 import ./village
 
 fn survey_of(model_text: Str, transfer_text: Str) -> Survey {
@@ -45,31 +45,4 @@ test "each TOPI section is assembled by itself" {
   section = text[(text.find_bytes("TOPI") else 0)..(text.find_bytes("EMOD") else 0)]
   found = survey_of(village.model_text(), text.replace(section, section.repeat(2)))
   expect found.problems == [] and found.parcels.size == 6
-}
-
-test "a layer is chosen by whole parts of its name" {
-  layer = layers_of(model.read_model(village.model_text()))[0]
-  expect layer.is_named(
-    each("Liegenschaften", "Liegenschaften.Liegenschaft", "Liegenschaften.Liegenschaft.Geometrie")
-  )
-  expect not layer.is_named(each("Liegenschaft", "Geometrie", ""))
-}
-
-test "geometry that's left out is reported by its line in the model" {
-  form = "WITH (ARCS) VERTEX COORD3 0 0 0 9 9 9"
-  kinds_used = "A: AREA {form};\nB: POLYLINE {form};\nC: SURFACE {form};"
-  topic = "TOPIC T = TABLE U = {kinds_used} NO IDENT END U; TABLE Empty = {kinds_used} NO IDENT END Empty; END T."
-  declared =
-    model.read_model(village.model_text().replace("MODEL Village", "MODEL Village {topic}"))
-  text = deliveries.transfer_text("Village", "T", "TABL U;OBJE 1 0 0 0;ELIN;ETAB;")
-  (baskets, layers) = (transfer.read_transfer(text, declared), layers_of(declared))
-  expect omissions(baskets, layers) == [
-    Remark { line: 7, message: "unsupported: U.A has heights, which its boundaries lose" },
-    Remark { line: 8, message: "unsupported: U.B is a POLYLINE, which isn't written" },
-    Remark { line: 9, message: "unsupported: U.C has heights, which its boundaries lose" },
-  ]
-
-  expect omissions(baskets, layers[..1]).map(remark => remark.line) == [7, 8]
-  expect omissions(baskets, layers[1..]).map(remark => remark.line) == [8, 9]
-  expect omissions(baskets, layers[2..]) == []
 }
