@@ -1,4 +1,4 @@
-// Writes parcels as GeoJSON, with one feature on each line.
+// Writes features as GeoJSON, with one on each line.
 import io
 import json
 import ./geometry/areas { Area }
@@ -8,10 +8,10 @@ import ./geometry/ring { Ring }
 import ./geometry/segment { Segment }
 import ./interlis/values { Value }
 import ./numbers { metres, point_text }
-import ./parcels { Parcel }
+import ./survey { Feature }
 
 // `epsg` names the coordinate system, which an INTERLIS 1 model doesn't state.
-pub fn write(parcels: [Parcel], epsg: Int?, add: fn([u8]) fails io.Error) {
+pub fn write(features: [Feature], epsg: Int?, add: fn([u8]) fails io.Error) {
   add(`{"type":"FeatureCollection",`)
   if epsg is some(code) {
     add(
@@ -22,34 +22,34 @@ pub fn write(parcels: [Parcel], epsg: Int?, add: fn([u8]) fails io.Error) {
   }
 
   add(`"features":[`)
-  for at, parcel in parcels {
+  for at, feature in features {
     add(if at == 0 { "\n" } else { ",\n" })
-    add(feature(parcel))
+    add(feature_json(feature))
   }
 
   add("\n]}\n")
 }
 
-fn feature(parcel: Parcel) -> Text {
+fn feature_json(feature: Feature) -> Text {
   // No INTERLIS name starts with an underscore, so these can't clash with an attribute.
   var properties: List<(Text, Text)> = [
-    ("_layer", json.quote(parcel.layer)),
-    ("_id", json.quote(parcel.id)),
-    ("_area", numbers.square_metres(parcel.area.size())),
+    ("_layer", json.quote(feature.layer)),
+    ("_id", json.quote(feature.id)),
+    ("_area", numbers.square_metres(feature.area.size())),
   ]
 
-  for (name, value) in parcel.properties { properties.push((name, value_json(value))) }
-  for property in parcel.line_properties {
+  for (name, value) in feature.properties { properties.push((name, value_json(value))) }
+  for property in feature.line_properties {
     lists = property.rings.map(entries => array(entries.map(value_json)))
     properties.push((property.name, array(lists)))
   }
 
-  rings = for_rings(parcel.area, ring => array(flatten.outline(ring).map(position)))
+  rings = for_rings(feature.area, ring => array(flatten.outline(ring).map(position)))
   object([
     ("type", `"Feature"`),
     ("properties", object(properties)),
     ("geometry", object([("type", `"Polygon"`), ("coordinates", array(rings))])),
-    ("curves", json.quote("CURVEPOLYGON({for_rings(parcel.area, compound_curve).join(",")})")),
+    ("curves", json.quote("CURVEPOLYGON({for_rings(feature.area, compound_curve).join(",")})")),
   ])
 }
 

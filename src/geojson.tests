@@ -5,7 +5,11 @@ fn written(lines: [Segment], properties: List<(Text, Value)>, epsg: Int?) -> Tex
   areas = assembly.assemble(linework_of(lines), 0, 0).areas.all
   area = areas.max_by(it => it.size()) else panic("expected an area")
   var output = List<u8>()
-  write([Parcel { layer: "T.U.A", id: "7", area, properties }], epsg, bytes => output.extend(bytes))
+  write(
+    [Feature { layer: "T.U.A", id: "7", area, properties }],
+    epsg,
+    bytes => output.extend(bytes),
+  )
   output.utf8_lossy()
 }
 

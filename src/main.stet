@@ -1,6 +1,6 @@
 // itf-parcels MODEL TRANSFER
 //
-// Reads the two files, writes the parcels to standard output, and reports on standard error.
+// Reads the two files, writes the features to standard output, and reports on standard error.
 import cli
 import io
 import system
@@ -11,8 +11,8 @@ import ./interlis/transfer
 import ./layers { Layer, layers_of }
 import ./numbers
 import ./omissions { omissions }
-import ./parcels
 import ./remark { Remark }
+import ./survey { survey }
 
 // Assembles the parcels and surfaces of an INTERLIS 1 transfer, and writes them as GeoJSON.
 data Options {
@@ -73,26 +73,25 @@ fn chosen_layers(declared: Model, names: [Text], with_line_attributes: Bool) -> 
 }
 
 fn run(options: Options) -> Exit {
-  // What's written is the survey's parcels, and each of its problems has been told by then.
+  // What's written is the survey's features, and each of its problems has been told by then.
   claim before geojson.write(written, _, _) {
-    last parcels.survey returned surveyed
-      and identical(written, surveyed.parcels)
+    last survey returned surveyed
+      and identical(written, surveyed.features)
       and every problem in surveyed.problems {
         any tell(message) returned _ { message == located(options.transfer, problem) }
       }
   }
 
-  // The exit code is 0 only if the parcels were written and there was no problem.
+  // The exit code is 0 only if the features were written and there was no problem.
   claim if succeeds {
     geojson.write returned _
-      and last parcels.survey returned surveyed
+      and last survey returned surveyed
       and (result == :complete) == surveyed.problems.is_empty()
   }
 
-  // Whatever is told once the parcels are assembled is a problem, so it can't end in exit code 0.
+  // Whatever is told once the features are assembled is a problem, so it can't end in exit code 0.
   claim before tell(_) {
-    parcels.survey never called
-      or (last parcels.survey returned surveyed and not surveyed.problems.is_empty())
+    survey never called or (last survey returned surveyed and not surveyed.problems.is_empty())
   }
 
   tolerance: Length = numbers.parse_length(options.tolerance)
@@ -112,9 +111,9 @@ fn run(options: Options) -> Exit {
   }
 
   for remark in omissions(baskets, layers) { tell(located(options.model, remark)) }
-  found = parcels.survey(baskets, layers, tolerance)
+  found = survey(baskets, layers, tolerance)
   for problem in found.problems { tell(located(options.transfer, problem)) }
-  io.with_stdout(add => geojson.write(found.parcels, options.epsg, add)) catch e {
+  io.with_stdout(add => geojson.write(found.features, options.epsg, add)) catch e {
     fail Stop { exit: :output_lost, message: "itf-parcels: the output is incomplete: {e}" }
   }
 

@@ -6,7 +6,9 @@ import ./geometry/linework { all_among }
 import ./geometry/plane { Length }
 import ./geometry/polygon { Flaw }
 import ./interlis/kinds { Attribute }
-import ./interlis/transfer { Line, Records, SurfaceLine }
+import ./interlis/model { line_table_name }
+import ./interlis/transfer { Basket, Line, Records, SurfaceLine }
+import ./layers { Layer }
 import ./line_attributes { Column, LineProperty, Stretches, are_shown }
 import ./matching { Matching, describe, first_lines, linework_of, shapes_of }
 import ./remark { Remark }
@@ -58,7 +60,27 @@ spec fn shows_own_values(
     and are_shown(properties, area, shown, boundaries_of(own), moves)
 }
 
-pub fn match_surfaces(
+pub fn match_surface_layer(basket: Basket, layer: Layer, tolerance: Length) -> Matching {
+  spec declared = layer.owner.attributes[layer.column]
+  claim identical(
+    result,
+    match_surfaces(
+      basket.surface_lines.get(line_table_name(layer.owner, declared)) else [],
+      basket.records.get(layer.owner.name) else Records(),
+      declared,
+      tolerance,
+      layer.lines.max_overlap,
+      layer.shown,
+    ),
+  )
+
+  attribute = layer.owner.attributes[layer.column]
+  records = basket.records.get(layer.owner.name) else Records()
+  lines = basket.surface_lines.get(line_table_name(layer.owner, attribute)) else []
+  match_surfaces(lines, records, attribute, tolerance, layer.lines.max_overlap, layer.shown)
+}
+
+fn match_surfaces(
   lines: [SurfaceLine],
   records: Records,
   attribute: Attribute,

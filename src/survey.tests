@@ -1,4 +1,5 @@
 import ./geometry/shapes { at }
+import ./interlis/model
 import ./layers { layers_of }
 import ./village
 
@@ -10,8 +11,8 @@ fn survey_of(model_text: Str, transfer_text: Str) -> Survey {
 test "a parcel has its own attributes, and those of the record that it refers to" {
   found = survey_of(village.model_text(), village.transfer_text())
   expect found.problems == []
-  expect found.parcels.map(parcel => parcel.id) == ["11", "12", "13"]
-  expect found.parcels[2].properties == [
+  expect found.features.map(feature => feature.id) == ["11", "12", "13"]
+  expect found.features[2].properties == [
     ("Liegenschaft_von", :text("3")),
     ("Liegenschaft_von.Nummer", :text("103")),
     ("Liegenschaft_von.Flurname", :text("Beim Brunnen")),
@@ -24,7 +25,7 @@ test "a parcel has its own attributes, and those of the record that it refers to
 
 test "a broken reference is reported, and its parcel is kept" {
   found = survey_of(village.model_text(), village.transfer_text().replace("OBJE 13 3", "OBJE 13 9"))
-  expect found.parcels.size == 3
+  expect found.features.size == 3
   expect found.problems == [
     Remark {
       line: 42,
@@ -44,5 +45,5 @@ test "each TOPI section is assembled by itself" {
   text = village.transfer_text()
   section = text[(text.find_bytes("TOPI") else 0)..(text.find_bytes("EMOD") else 0)]
   found = survey_of(village.model_text(), text.replace(section, section.repeat(2)))
-  expect found.problems == [] and found.parcels.size == 6
+  expect found.problems == [] and found.features.size == 6
 }
