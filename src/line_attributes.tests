@@ -1,8 +1,8 @@
+import ./boundaries { linework_of }
 import ./geometry/assembly
 import ./geometry/plane { metre }
 import ./geometry/shapes { arc, at, nudged, path, square, straight }
 import ./interlis/transfer { Piece }
-import ./matching
 
 type Drawn = (Value, List<Segment>)
 
@@ -13,7 +13,7 @@ fn entries_of(drawn: [Drawn]) -> List<List<List<Value>>> {
     values: [value],
   })
 
-  built = assembly.assemble(matching.linework_of(lines), metre / 500, 0)
+  built = assembly.assemble(linework_of(lines), metre / 500, 0)
   expect built.faults == []
   stretches = Stretches(lines, built.moves)
   built.areas.all

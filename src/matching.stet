@@ -1,11 +1,10 @@
 // Gives areas to the records whose reference points they hold, and words what's wrong.
+import ./boundaries { describe, first_lines, linework_of, segments_of }
 import ./geometry/areas { Area, Areas, Place }
 import ./geometry/assembly { Assembly }
-import ./geometry/fault { Fault, Gap }
-import ./geometry/linework { Linework, undirected }
+import ./geometry/linework
 import ./geometry/ownership { Verdict }
 import ./geometry/plane { Length, Point }
-import ./geometry/segment { Segment }
 import ./interlis/transfer { Line }
 import ./line_attributes { Column, LineProperty, Stretches, are_shown }
 import ./numbers { point_text }
@@ -168,14 +167,14 @@ pub proof fn order_and_direction_change_no_parcel(
   shown_of_a: [Column],
   shown_of_b: [Column],
 ) {
-  require linework.all_among(shapes_of(a), shapes_of(b)),
-    linework.all_among(shapes_of(b), shapes_of(a))
+  require linework.all_among(segments_of(a), segments_of(b)),
+    linework.all_among(segments_of(b), segments_of(a))
   claim if match_areas(a, claimants, tolerance, max_overlap, shown_of_a) returns one
       and match_areas(b, claimants, tolerance, max_overlap, shown_of_b) returns other {
     identical(one.parcels, other.parcels)
   }
 
-  linework.order_and_direction_are_forgotten(shapes_of(a), shapes_of(b))
+  linework.order_and_direction_are_forgotten(segments_of(a), segments_of(b))
 }
 
 fn points_of(claimants: [Claimant]) -> List<Point> { claimants.map(claimant => claimant.point) }
@@ -352,58 +351,6 @@ fn unowned_areas(
 
   problems
 }
-
-pub fn linework_of(boundaries: [Line]) -> Linework { Linework(shapes_of(boundaries)) }
-
-// The lines, without their line numbers and values.
-pub fn shapes_of(boundaries: [Line]) -> List<List<Segment>> {
-  claim result.size == boundaries.size
-  claim every i, boundary in boundaries { result[i] == boundary.pieces.map(piece => piece.segment) }
-
-  boundaries.map(boundary => boundary.pieces.map(piece => piece.segment))
-}
-
-// For each segment of the linework, the first line of the file that gives it.
-pub fn first_lines(lines: Linework, boundaries: [Line]) -> List<Int> {
-  var firsts = Map<Segment, Int>()
-  for boundary in boundaries {
-    for piece in boundary.pieces {
-      _ = firsts.get_or_insert(undirected(piece.segment), piece.line)
-    }
-  }
-
-  lines.segments.map(segment => firsts.get(segment) else panic("each segment came from a piece"))
-}
-
-pub fn describe(fault: Fault, line_numbers: [Int]) -> Remark {
-  (id, message) = match fault {
-    :bad_arc(id) => (id, "this arc's three points make no circle, or one that's out of range")
-    :crossing(id, other, point) => (
-      id,
-      "this segment runs into the one on line {line_numbers[other]} near ({millimetres(point)})",
-    )
-    :loose_end(id, point) =>
-      (id, "this boundary ends at ({point_text(point)}) without meeting another")
-    :bridge(id) => (id, "this boundary has the same area on both sides")
-    :unjoined(gap) => (gap.segment, gap_text(gap))
-    :inside_out(sliver) => (
-      sliver.segments[0],
-      "this segment and the one on line {line_numbers[sliver.segments[1]]} turn a sliver inside out near ({millimetres(sliver.near)})",
-    )
-  }
-
-  Remark { line: line_numbers[id], message }
-}
-
-fn gap_text(gap: Gap) -> Text {
-  what = "end at ({point_text(gap.end)}) isn't joined to ({point_text(gap.target)})"
-  match gap.obstacle {
-    :drift => "this arc's {what}, since that would move its curve by more than the tolerance"
-    :marker(point) => "this segment's {what}, since that would move it across the reference point at ({point_text(point)})"
-  }
-}
-
-fn millimetres(point: Point) -> Text { point_text(point.rounded(plane.metre / 1000)) }
 
 fn Claimant.remark(self, what: Str) -> Remark {
   Remark {

@@ -1,10 +1,12 @@
 import random
 import ./deliveries { Polyline }
-import ./geometry/boards { Board, Border, random_board }
+import ./geometry/boards { Board, Border, Cell, random_board }
 import ./geometry/contact { contact }
 import ./geometry/joining
+import ./geometry/linework { Linework }
 import ./geometry/plane { metre }
 import ./geometry/ring { Ring }
+import ./geometry/segment { Segment }
 import ./geometry/shapes { arc, at, nudged, path, square }
 import ./interlis/transfer { Piece }
 
@@ -143,7 +145,7 @@ test "a sliver costs the parcels at its ends, and the rest are as they'd be with
     if is_inside_out(whole, halves) { harmful.append(halves) } else { harmless.append(halves) }
   }
 
-  var reached = Set<boards.Cell>()
+  var reached = Set<Cell>()
   for i, line in lines {
     if harmful.any(half => line.has_end(half.start) or line.has_end(half.end)) {
       reached.extend([borders[i].0, borders[i].1])

@@ -1,4 +1,5 @@
 // Gives each record the surface that its own lines make, and words what's wrong.
+import ./boundaries { describe, first_lines, linework_of, segments_of }
 import ./geometry/areas { Area }
 import ./geometry/assembly
 import ./geometry/joining/moves { Moves }
@@ -10,7 +11,7 @@ import ./interlis/model { line_table_name }
 import ./interlis/transfer { Basket, Line, Records, SurfaceLine }
 import ./layers { Layer }
 import ./line_attributes { Column, LineProperty, Stretches, are_shown }
-import ./matching { Matching, describe, first_lines, linework_of, shapes_of }
+import ./matching { Matching }
 import ./remark { Remark }
 
 // The lines that name this record.
@@ -234,14 +235,14 @@ pub proof fn order_and_direction_change_no_outcome(
   tolerance: Length,
   max_overlap: Length,
 ) {
-  require all_among(shapes_of(a), shapes_of(b)), all_among(shapes_of(b), shapes_of(a))
+  require all_among(segments_of(a), segments_of(b)), all_among(segments_of(b), segments_of(a))
   claim if surface_of(a, tolerance, max_overlap) returns one
       and surface_of(b, tolerance, max_overlap) returns other
       and one is :sound(area, _) {
     other is :sound(same, _) and identical(area, same)
   }
 
-  linework.order_and_direction_are_forgotten(shapes_of(a), shapes_of(b))
+  linework.order_and_direction_are_forgotten(segments_of(a), segments_of(b))
 }
 
 fn flaw_text(flaw: Flaw) -> Text {
