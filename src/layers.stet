@@ -1,7 +1,6 @@
 // Finds a model's layers, which are its AREA and SURFACE attributes.
 import ./interlis/kinds { Attribute, Lines }
 import ./interlis/model { Model, Table }
-import ./line_attributes { Column }
 
 // One AREA or SURFACE attribute. Its lines are assembled apart from any other's.
 pub data Layer {
@@ -10,7 +9,7 @@ pub data Layer {
   owner: Table,
   column: Int,  // the attribute's position in its table
   lines: Lines,
-  shown: List<Column>,  // its LINEATTR attributes, if they were asked for
+  shown: List<Text>,  // its LINEATTR properties, as Geometrie.Linienart, if they were asked for
 }
 
 pub fn layers_of(model: Model, with_line_attributes: Bool = false) -> List<Layer> {
@@ -32,7 +31,11 @@ pub fn layers_of(model: Model, with_line_attributes: Bool = false) -> List<Layer
       for column, attribute in owner.attributes {
         (:area(lines) | :surface(lines)) = attribute.kind else continue
         name = "{topic.name}.{owner.name}.{attribute.name}"
-        shown: List<Column> = if with_line_attributes { line_columns(attribute, lines) } else { [] }
+        shown: List<Text> = if with_line_attributes {
+          line_property_names(attribute, lines)
+        } else {
+          []
+        }
 
         layers.push(Layer { name, topic: topic.name, owner, column, lines, shown })
       }
@@ -42,11 +45,8 @@ pub fn layers_of(model: Model, with_line_attributes: Bool = false) -> List<Layer
   layers
 }
 
-fn line_columns(attribute: Attribute, lines: Lines) -> List<Column> {
-  List.filled_by(lines.attributes.size, position => Column {
-    name: "{attribute.name}.{lines.attributes[position].name}",
-    position,
-  })
+fn line_property_names(attribute: Attribute, lines: Lines) -> List<Text> {
+  lines.attributes.map(inner => "{attribute.name}.{inner.name}")
 }
 
 // A layer can be chosen by its topic, its topic and table, or its whole name.

@@ -1,4 +1,5 @@
-// Finds the LINEATTR values of each straight and arc of a parcel, once its shape is settled.
+// Finds the LINEATTR values of each straight and arc of a feature, once its rings are settled.
+// `names` has a property's name for each of a line's values, and `at` is a position in both.
 import ./geometry/areas { Area }
 import ./geometry/joining/moves { Moves, moved }
 import ./geometry/plane { Point }
@@ -9,12 +10,6 @@ import ./interlis/transfer { Line, Piece }
 import ./interlis/values { Value }
 import ./numbers
 import ./remark { Remark }
-
-// A LINEATTR attribute that's to be written.
-pub data Column {
-  name: Text,     // the property's, such as Geometrie.Linienart
-  position: Int,  // among each line's values
-}
 
 // It has a list for the shell and then for each hole, with an entry for each of their segments.
 pub data LineProperty { name: Text, rings: List<List<Value>> }
@@ -34,59 +29,41 @@ spec fn is_on_curve(a: Segment, b: Segment) -> Bool {
   a.through == b.through or (a.through is some(point) and is_partway_along(b, point))
 }
 
-spec fn value_in(line_values: [Value], column: Column) -> Value? {
-  line_values.get(column.position)
-}
-
 // An entry is from a line that runs along its segment. It's undefined only if it is on every such
 // line, so a disputed border never looks unmarked.
-spec fn is_entry(
-  entry: Value,
-  segment: Segment,
-  column: Column,
-  lines: [Line],
-  moves: Moves,
-) -> Bool {
+spec fn is_entry(entry: Value, segment: Segment, at: Int, lines: [Line], moves: Moves) -> Bool {
   opaque
   (any line in lines {
-    runs_along(line, moves, segment) and value_in(line.values, column) == entry
+    runs_along(line, moves, segment) and line.values.get(at) == entry
   })
     and every line in lines {
-      if entry == :undefined and runs_along(line, moves, segment) {
-        value_in(line.values, column) == entry
-      }
+      if entry == :undefined and runs_along(line, moves, segment) { line.values.get(at) == entry }
     }
 }
 
-spec fn are_entries(
-  entries: [Value],
-  ring: Ring,
-  column: Column,
-  lines: [Line],
-  moves: Moves,
-) -> Bool {
+spec fn are_entries(entries: [Value], ring: Ring, at: Int, lines: [Line], moves: Moves) -> Bool {
   entries.size == ring.segments.size
-    and every i, segment in ring.segments { is_entry(entries[i], segment, column, lines, moves) }
+    and every i, segment in ring.segments { is_entry(entries[i], segment, at, lines, moves) }
 }
 
-// Whether each segment of each ring has just one such entry for each column, all in their order.
+// Whether each segment of each ring has just one such entry for each name, all in their order.
 pub spec fn are_shown(
   properties: [LineProperty],
   area: Area,
-  columns: [Column],
+  names: [Text],
   lines: [Line],
   moves: Moves,
 ) -> Bool {
-  properties.size == columns.size
-    and every at, column in columns { properties[at].shows(area, column, lines, moves) }
+  properties.size == names.size and every at, name in names {
+    properties[at].name == name and properties[at].shows(area, at, lines, moves)
+  }
 }
 
-spec fn LineProperty.shows(self, area: Area, column: Column, lines: [Line], moves: Moves) -> Bool {
+spec fn LineProperty.shows(self, area: Area, at: Int, lines: [Line], moves: Moves) -> Bool {
   opaque
-  @name == column.name
-    and @rings.size == 1 + area.holes.size
-    and are_entries(@rings[0], area.shell, column, lines, moves)
-    and every i, hole in area.holes { are_entries(@rings[i + 1], hole, column, lines, moves) }
+  @rings.size == 1 + area.holes.size
+    and are_entries(@rings[0], area.shell, at, lines, moves)
+    and every i, hole in area.holes { are_entries(@rings[i + 1], hole, at, lines, moves) }
 }
 
 // A piece of a line, as it lies once its ends are joined, with that line's values.
@@ -148,56 +125,56 @@ fn sorted_ends(segment: Segment) -> (Point, Point) {
 }
 
 // The area has to be one that these lines made.
-pub fn Stretches.properties_of(self, area: Area, columns: [Column]) -> List<LineProperty> {
+pub fn Stretches.properties_of(self, area: Area, names: [Text]) -> List<LineProperty> {
   claim every lines: List<Line>, moves: Moves {
-    if @are_of(lines, moves) { are_shown(result, area, columns, lines, moves) }
+    if @are_of(lines, moves) { are_shown(result, area, names, lines, moves) }
   }
 
-  columns.map(column => LineProperty {
-    name: column.name,
-    rings: [@entries(area.shell, column)] + area.holes.map(hole => @entries(hole, column)),
+  List.filled_by(names.size, at => LineProperty {
+    name: names[at],
+    rings: [@entries(area.shell, at)] + area.holes.map(hole => @entries(hole, at)),
   })
 }
 
-fn Stretches.entries(self, ring: Ring, column: Column) -> List<Value> {
+fn Stretches.entries(self, ring: Ring, at: Int) -> List<Value> {
   claim every lines: List<Line>, moves: Moves {
-    if @are_of(lines, moves) { are_entries(result, ring, column, lines, moves) }
+    if @are_of(lines, moves) { are_entries(result, ring, at, lines, moves) }
   }
 
-  ring.segments.map(segment => @entry(segment, column))
+  ring.segments.map(segment => @entry(segment, at))
 }
 
-fn Stretches.entry(self, segment: Segment, column: Column) -> Value {
+fn Stretches.entry(self, segment: Segment, at: Int) -> Value {
   claim every lines: List<Line>, moves: Moves {
-    if @are_of(lines, moves) { is_entry(result, segment, column, lines, moves) }
+    if @are_of(lines, moves) { is_entry(result, segment, at, lines, moves) }
   }
 
-  prevailing(@along(segment), column).value(column)
+  prevailing(@along(segment), at).values[at]
 }
 
 // Each defined value on the area's rings that isn't shown, because another line's prevails.
-pub fn Stretches.lost_values(self, area: Area, columns: [Column]) -> List<Remark> {
-  @lost_on(area.shell, columns) + area.holes.flat_map(hole => @lost_on(hole, columns))
+pub fn Stretches.lost_values(self, area: Area, names: [Text]) -> List<Remark> {
+  @lost_on(area.shell, names) + area.holes.flat_map(hole => @lost_on(hole, names))
 }
 
-fn Stretches.lost_on(self, ring: Ring, columns: [Column]) -> List<Remark> {
+fn Stretches.lost_on(self, ring: Ring, names: [Text]) -> List<Remark> {
   var remarks = List<Remark>()
   for segment in ring.segments {
     given = @along(segment)
-    for column in columns { remarks.append(overruled(given, column)) }
+    for at, name in names { remarks.append(overruled(given, at, name)) }
   }
 
   remarks
 }
 
-fn overruled(given: [Stretch], column: Column) -> List<Remark> {
-  winner = prevailing(given, column)
-  shown = winner.value(column)
+fn overruled(given: [Stretch], at: Int, name: Str) -> List<Remark> {
+  winner = prevailing(given, at)
+  shown = winner.values[at]
   var remarks = List<Remark>()
   for stretch in given {
-    value = stretch.value(column)
+    value = stretch.values[at]
     if value == :undefined or are_equal(value, shown) { continue }
-    message = "this segment's {column.name} is '{value_text(value)}', but the same segment on line"
+    message = "this segment's {name} is '{value_text(value)}', but the same segment on line"
       + " {winner.line} has '{value_text(shown)}', which is written instead"
     remarks.push(Remark { line: stretch.line, message })
   }
@@ -257,16 +234,14 @@ fn on_curve_of(segment: Segment, stretches: [Stretch]) -> List<Stretch> {
   found
 }
 
-fn Stretch.value(self, column: Column) -> Value { @values[column.position] }
-
 // A segment may be given several times. The values alone decide, so that the lines' order can't.
-fn prevailing(given: [Stretch], column: Column) -> Stretch {
+fn prevailing(given: [Stretch], at: Int) -> Stretch {
   claim any stretch in given { identical(stretch, result) }
-  claim if value_in(result.values, column) == Value.undefined {
-    every stretch in given { value_in(stretch.values, column) == Value.undefined }
+  claim if result.values.get(at) == Value.undefined {
+    every stretch in given { stretch.values.get(at) == Value.undefined }
   }
 
-  given.min_by(stretch => rank(stretch.value(column))) else panic("each segment came from a line")
+  given.min_by(stretch => rank(stretch.values[at])) else panic("each segment came from a line")
 }
 
 // An undefined value comes last, so that a copy of a border can't hide its dispute.

@@ -18,7 +18,7 @@ fn entries_of(drawn: [Drawn]) -> List<List<List<Value>>> {
   stretches = Stretches(lines, built.moves)
   built.areas.all
     .sorted_by(area => -area.size())
-    .map(area => stretches.properties_of(area, [Column { name: "G.A", position: 0 }])[0].rings)
+    .map(area => stretches.properties_of(area, ["G.A"])[0].rings)
 }
 
 // The same, with a word for each ring, in which a dash is an entry with no text.

@@ -6,7 +6,7 @@ import ./geometry/linework
 import ./geometry/ownership { Verdict }
 import ./geometry/plane { Length, Point }
 import ./interlis/transfer { Line }
-import ./line_attributes { Column, LineProperty, Stretches, are_shown }
+import ./line_attributes { LineProperty, Stretches, are_shown }
 import ./numbers { point_text }
 import ./remark { Remark }
 
@@ -97,7 +97,7 @@ pub fn match_areas(
   claimants: [Claimant],
   tolerance: Length,
   max_overlap: Length,
-  shown: [Column] = [],
+  shown: [Text] = [],
 ) -> Matching {
   spec markers = points_of(claimants)
   claim if assembly.assemble(
@@ -164,8 +164,8 @@ pub proof fn order_and_direction_change_no_parcel(
   claimants: [Claimant],
   tolerance: Length,
   max_overlap: Length,
-  shown_of_a: [Column],
-  shown_of_b: [Column],
+  shown_of_a: [Text],
+  shown_of_b: [Text],
 ) {
   require linework.all_among(segments_of(a), segments_of(b)),
     linework.all_among(segments_of(b), segments_of(a))

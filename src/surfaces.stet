@@ -10,7 +10,7 @@ import ./interlis/kinds { Attribute }
 import ./interlis/model { line_table_name }
 import ./interlis/transfer { Basket, Line, Records, SurfaceLine }
 import ./layers { Layer }
-import ./line_attributes { Column, LineProperty, Stretches, are_shown }
+import ./line_attributes { LineProperty, Stretches, are_shown }
 import ./matching { Matching }
 import ./remark { Remark }
 
@@ -51,7 +51,7 @@ spec fn is_settled(
 spec fn shows_own_values(
   properties: [LineProperty],
   area: Area,
-  shown: [Column],
+  shown: [Text],
   own: [SurfaceLine],
   tolerance: Length,
   max_overlap: Length,
@@ -87,7 +87,7 @@ fn match_surfaces(
   attribute: Attribute,
   tolerance: Length,
   max_overlap: Length,
-  shown: [Column] = [],
+  shown: [Text] = [],
 ) -> Matching {
   // A record gets what all of its own lines make, and no other line has a say.
   claim every id, record in records {
