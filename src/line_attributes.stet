@@ -69,8 +69,8 @@ spec fn LineProperty.shows(self, area: Area, at: Int, lines: [Line], moves: Move
 // A piece of a line, as it lies once its ends are joined, with that line's values.
 data Stretch { segment: Segment, line: Int, values: [Value] }
 
-// The pieces of the lines that were assembled together.
-pub type Stretches { by_ends: Map<(Point, Point), List<Stretch>> }
+// The pieces of the lines that were assembled together. With no names to show, it keeps none.
+pub type Stretches { pub readonly names: [Text], by_ends: Map<(Point, Point), List<Stretch>> }
 
 spec fn Stretch.is_of(self, line: Line, piece: Piece, moves: Moves) -> Bool {
   @segment == moved(piece.segment, moves) and identical(@values, line.values[..])
@@ -88,11 +88,13 @@ pub spec fn Stretches.are_of(self, lines: [Line], moves: Moves) -> Bool {
     }
 }
 
-pub fn Stretches.new(lines: [Line], moves: Moves) -> Stretches {
-  claim result.are_of(lines, moves)
+pub fn Stretches.new(lines: [Line], moves: Moves, names: [Text]) -> Stretches {
+  claim result.names == names
+  claim names.is_empty() or result.are_of(lines, moves)
 
+  if names.is_empty() { return Stretches { names, by_ends: Map() } }
   all = stretches_of(lines, moves)
-  Stretches { by_ends: all.group_by(stretch => sorted_ends(stretch.segment)) }
+  Stretches { names, by_ends: all.group_by(stretch => sorted_ends(stretch.segment)) }
 }
 
 fn stretches_of(lines: [Line], moves: Moves) -> List<Stretch> {
@@ -124,51 +126,55 @@ fn sorted_ends(segment: Segment) -> (Point, Point) {
   }
 }
 
-// The area has to be one that these lines made.
-pub fn Stretches.properties_of(self, area: Area, names: [Text]) -> List<LineProperty> {
+// The area has to be one that these lines made. Each defined value on its rings that isn't shown,
+// because another line's prevails, is added to the problems.
+pub fn Stretches.properties_of(
+  self,
+  area: Area,
+  edit problems: List<Remark>,
+) -> List<LineProperty> {
   claim every lines: List<Line>, moves: Moves {
-    if @are_of(lines, moves) { are_shown(result, area, names, lines, moves) }
+    if @names.is_empty() or @are_of(lines, moves) { are_shown(result, area, @names, lines, moves) }
   }
 
-  List.filled_by(names.size, at => LineProperty {
-    name: names[at],
-    rings: [@entries(area.shell, at)] + area.holes.map(hole => @entries(hole, at)),
-  })
+  claim every problem in old problems { problems.has(problem) }
+
+  var properties = List<LineProperty>()
+  for at, name in @names {
+    var rings: List<List<Value>> = [@entries(area.shell, at, edit problems)]
+    for hole in area.holes { rings.push(@entries(hole, at, edit problems)) }
+    properties.push(LineProperty { name, rings })
+  }
+
+  properties
 }
 
-fn Stretches.entries(self, ring: Ring, at: Int) -> List<Value> {
+fn Stretches.entries(self, ring: Ring, at: Int, edit problems: List<Remark>) -> List<Value> {
   claim every lines: List<Line>, moves: Moves {
     if @are_of(lines, moves) { are_entries(result, ring, at, lines, moves) }
   }
 
-  ring.segments.map(segment => @entry(segment, at))
+  claim every problem in old problems { problems.has(problem) }
+
+  var entries = List<Value>()
+  for segment in ring.segments { entries.push(@entry(segment, at, edit problems)) }
+  entries
 }
 
-fn Stretches.entry(self, segment: Segment, at: Int) -> Value {
+fn Stretches.entry(self, segment: Segment, at: Int, edit problems: List<Remark>) -> Value {
   claim every lines: List<Line>, moves: Moves {
     if @are_of(lines, moves) { is_entry(result, segment, at, lines, moves) }
   }
 
-  prevailing(@along(segment), at).values[at]
-}
+  claim every problem in old problems { problems.has(problem) }
 
-// Each defined value on the area's rings that isn't shown, because another line's prevails.
-pub fn Stretches.lost_values(self, area: Area, names: [Text]) -> List<Remark> {
-  @lost_on(area.shell, names) + area.holes.flat_map(hole => @lost_on(hole, names))
-}
-
-fn Stretches.lost_on(self, ring: Ring, names: [Text]) -> List<Remark> {
-  var remarks = List<Remark>()
-  for segment in ring.segments {
-    given = @along(segment)
-    for at, name in names { remarks.append(overruled(given, at, name)) }
-  }
-
-  remarks
-}
-
-fn overruled(given: [Stretch], at: Int, name: Str) -> List<Remark> {
+  given = @along(segment)
   winner = prevailing(given, at)
+  problems.append(overruled(given, winner, at, @names[at]))
+  winner.values[at]
+}
+
+fn overruled(given: [Stretch], winner: Stretch, at: Int, name: Str) -> List<Remark> {
   shown = winner.values[at]
   var remarks = List<Remark>()
   for stretch in given {

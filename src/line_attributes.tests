@@ -15,10 +15,12 @@ fn entries_of(drawn: [Drawn]) -> List<List<List<Value>>> {
 
   built = assembly.assemble(linework_of(lines), metre / 500, 0)
   expect built.faults == []
-  stretches = Stretches(lines, built.moves)
+  names: List<Text> = ["G.A"]
+  stretches = Stretches(lines, built.moves, names)
+  var lost = List<Remark>()
   built.areas.all
     .sorted_by(area => -area.size())
-    .map(area => stretches.properties_of(area, ["G.A"])[0].rings)
+    .map(area => stretches.properties_of(area, edit lost)[0].rings)
 }
 
 // The same, with a word for each ring, in which a dash is an entry with no text.

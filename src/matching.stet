@@ -140,17 +140,14 @@ pub fn match_areas(
   line_numbers = first_lines(lines, boundaries)
   built = assembly.assemble(lines, tolerance, max_overlap, points_of(claimants))
   var matched = settle(built, claimants, line_numbers)
-  if shown.is_empty() { return matched }
-
-  stretches = Stretches(boundaries, built.moves)
+  stretches = Stretches(boundaries, built.moves, shown)
   for id, area in matched.parcels {
     invariant every key, done in matched.parcels {
       _rest.has(key)
         or are_shown(matched.line_properties.get(key) else [], done, shown, boundaries, built.moves)
     }
 
-    matched.line_properties[id] = stretches.properties_of(area, shown)
-    matched.problems.append(stretches.lost_values(area, shown))
+    matched.line_properties[id] = stretches.properties_of(area, edit matched.problems)
   }
 
   matched

@@ -136,7 +136,6 @@ fn match_surfaces(
         )
     }
 
-    invariant if shown.is_empty() { matched.line_properties.is_empty() }
     invariant every key, done in matched.parcels {
       shows_own_values(
         matched.line_properties.get(key) else [],
@@ -154,12 +153,8 @@ fn match_surfaces(
     boundaries = boundaries_of(own)
     match surface_of(boundaries, tolerance, max_overlap) {
       :sound(area, moves) => {
-        if not shown.is_empty() {
-          stretches = Stretches(boundaries, moves)
-          matched.line_properties[id] = stretches.properties_of(area, shown)
-          matched.problems.append(stretches.lost_values(area, shown))
-        }
-
+        stretches = Stretches(boundaries, moves, shown)
+        matched.line_properties[id] = stretches.properties_of(area, edit matched.problems)
         matched.parcels[id] = area
       }
       :left_out(reason, faults) => {
