@@ -35,21 +35,24 @@ fn feature_json(feature: Feature) -> Text {
   var properties: List<(Text, Text)> = [
     ("_layer", json.quote(feature.layer)),
     ("_id", json.quote(feature.id)),
-    ("_area", numbers.square_metres(feature.area.size())),
+    ("_area", numbers.square_metres(feature.shape.area.size())),
   ]
 
   for (name, value) in feature.properties { properties.push((name, value_json(value))) }
-  for property in feature.line_properties {
+  for property in feature.shape.line_properties {
     lists = property.rings.map(entries => array(entries.map(value_json)))
     properties.push((property.name, array(lists)))
   }
 
-  rings = for_rings(feature.area, ring => array(flatten.outline(ring).map(position)))
+  rings = for_rings(feature.shape.area, ring => array(flatten.outline(ring).map(position)))
   object([
     ("type", `"Feature"`),
     ("properties", object(properties)),
     ("geometry", object([("type", `"Polygon"`), ("coordinates", array(rings))])),
-    ("curves", json.quote("CURVEPOLYGON({for_rings(feature.area, compound_curve).join(",")})")),
+    (
+      "curves",
+      json.quote("CURVEPOLYGON({for_rings(feature.shape.area, compound_curve).join(",")})"),
+    ),
   ])
 }
 

@@ -1,3 +1,4 @@
+import ./findings { Shape }
 import ./geometry/assembly
 import ./geometry/shapes { arc, at, linework_of, path, square, straight }
 
@@ -6,7 +7,7 @@ fn written(lines: [Segment], properties: List<(Text, Value)>, epsg: Int?) -> Tex
   area = areas.max_by(it => it.size()) else panic("expected an area")
   var output = List<u8>()
   write(
-    [Feature { layer: "T.U.A", id: "7", area, properties }],
+    [Feature { layer: "T.U.A", id: "7", shape: Shape { area }, properties }],
     epsg,
     bytes => output.extend(bytes),
   )

@@ -1,23 +1,18 @@
 // Gives areas to the records whose reference points they hold, and words what's wrong.
 import ./boundaries { describe, first_lines, linework_of, segments_of }
+import ./findings { Findings, Shape }
 import ./geometry/areas { Area, Areas, Place }
 import ./geometry/assembly { Assembly }
 import ./geometry/linework
 import ./geometry/ownership { Verdict }
 import ./geometry/plane { Length, Point }
 import ./interlis/transfer { Line }
-import ./line_attributes { LineProperty, Stretches, are_shown }
+import ./line_attributes { Stretches, are_shown }
 import ./numbers { point_text }
 import ./remark { Remark }
 
 // A record's reference point.
 pub data Claimant { id: Text, line: Int, point: Point }
-
-pub data Matching {
-  parcels: Map<Text, Area>,  // by the record's id
-  problems: List<Remark>,
-  line_properties: Map<Text, List<LineProperty>> = Map(),  // by the same ids, if any are shown
-}
 
 spec fn is_in(claimant: Claimant, areas: Areas, area: Int) -> Bool {
   opaque
@@ -30,11 +25,11 @@ spec fn is_alone_in(claimants: [Claimant], at: Int, areas: Areas, area: Int) -> 
 }
 
 // Each parcel is an area that no fault reaches, and that holds its record's point and no other.
-spec fn has_no_guess(parcels: Map<Text, Area>, built: Assembly, claimants: [Claimant]) -> Bool {
+spec fn has_no_guess(parcels: Map<Text, Shape>, built: Assembly, claimants: [Claimant]) -> Bool {
   every id, parcel in parcels {
     any at in 0..claimants.size, area in 0..built.areas.all.size {
       claimants[at].id == id
-        and identical(parcel, built.areas.all[area])
+        and identical(parcel.area, built.areas.all[area])
         and is_alone_in(claimants, at, built.areas, area)
         and not built.doubtful.has(area)
         and built.areas.all[area].holds(claimants[at].point)
@@ -49,16 +44,16 @@ pub spec fn is_reported(line: Int, problems: [Remark]) -> Bool {
   }
 }
 
-spec fn has_every_record(matching: Matching, claimants: [Claimant]) -> Bool {
+spec fn has_every_record(matched: Findings, claimants: [Claimant]) -> Bool {
   every claimant in claimants {
-    matching.parcels.has(claimant.id) or is_reported(claimant.line, matching.problems)
+    matched.shapes.has(claimant.id) or is_reported(claimant.line, matched.problems)
   }
 }
 
 // An area with one point and no fault becomes a parcel. Any other is reported, by the line of each
 // record that has its point there, or if there's none, by the line of one of its segments.
 spec fn has_every_area(
-  matching: Matching,
+  matched: Findings,
   built: Assembly,
   claimants: [Claimant],
   line_numbers: [Int],
@@ -67,29 +62,35 @@ spec fn has_every_area(
     (every at, claimant in claimants {
       if is_in(claimant, built.areas, area) {
         if is_alone_in(claimants, at, built.areas, area) and not built.doubtful.has(area) {
-          matching.parcels.has(claimant.id)
+          matched.shapes.has(claimant.id)
         } else {
-          is_reported(claimant.line, matching.problems)
+          is_reported(claimant.line, matched.problems)
         }
       }
     })
       and ((any claimant in claimants { is_in(claimant, built.areas, area) })
-        or any problem in matching.problems {
+        or any problem in matched.problems {
           line_numbers.get(built.areas.all[area].landmark) == problem.line
         })
   }
 }
 
 spec fn is_settled(
-  matching: Matching,
+  matched: Findings,
   built: Assembly,
   claimants: [Claimant],
   line_numbers: [Int],
 ) -> Bool {
-  has_no_guess(matching.parcels, built, claimants)
-    and has_every_record(matching, claimants)
-    and has_every_area(matching, built, claimants, line_numbers)
-    and every fault in built.faults { matching.problems.has(describe(fault, line_numbers)) }
+  has_no_guess(matched.shapes, built, claimants)
+    and has_every_record(matched, claimants)
+    and has_every_area(matched, built, claimants, line_numbers)
+    and every fault in built.faults { matched.problems.has(describe(fault, line_numbers)) }
+}
+
+spec fn have_same_areas(a: Map<Text, Shape>, b: Map<Text, Shape>) -> Bool {
+  a.keys() == b.keys() and every id, shape in a {
+    b.get(id) is some(other) and identical(shape.area, other.area)
+  }
 }
 
 pub fn match_areas(
@@ -98,7 +99,7 @@ pub fn match_areas(
   tolerance: Length,
   max_overlap: Length,
   shown: [Text] = [],
-) -> Matching {
+) -> Findings {
   spec markers = points_of(claimants)
   claim if assembly.assemble(
     linework_of(boundaries),
@@ -116,23 +117,23 @@ pub fn match_areas(
     max_overlap,
     markers,
   ) returns built {
-    identical(
-      result.parcels,
+    have_same_areas(
+      result.shapes,
       owned_areas(
         built,
         ownership.judge(places_of(claimants, built.areas), built.areas.all.size),
         claimants,
       ),
     )
-      and every id, area in result.parcels {
-        are_shown(result.line_properties.get(id) else [], area, shown, boundaries, built.moves)
+      and every _, shape in result.shapes {
+        are_shown(shape.line_properties, shape.area, shown, boundaries, built.moves)
       }
   }
 
   claim linework_of(boundaries) returns _
   claim assembly.assemble(linework_of(boundaries), tolerance, max_overlap, markers) returns _
   claim has_every_record(result, claimants)
-  claim every id, _ in result.parcels {
+  claim every id, _ in result.shapes {
     any claimant in claimants { claimant.id == id }
   }
 
@@ -140,14 +141,12 @@ pub fn match_areas(
   line_numbers = first_lines(lines, boundaries)
   built = assembly.assemble(lines, tolerance, max_overlap, points_of(claimants))
   var matched = settle(built, claimants, line_numbers)
+  spec bare = matched.shapes
   stretches = Stretches(boundaries, built.moves, shown)
-  for id, area in matched.parcels {
-    invariant every key, done in matched.parcels {
-      _rest.has(key)
-        or are_shown(matched.line_properties.get(key) else [], done, shown, boundaries, built.moves)
-    }
+  for _, edit shape in matched.shapes {
+    invariant have_same_areas(matched.shapes, bare)
 
-    matched.line_properties[id] = stretches.properties_of(area, edit matched.problems)
+    shape.line_properties = stretches.properties_of(shape.area, edit matched.problems)
   }
 
   matched
@@ -168,7 +167,7 @@ pub proof fn order_and_direction_change_no_parcel(
     linework.all_among(segments_of(b), segments_of(a))
   claim if match_areas(a, claimants, tolerance, max_overlap, shown_of_a) returns one
       and match_areas(b, claimants, tolerance, max_overlap, shown_of_b) returns other {
-    identical(one.parcels, other.parcels)
+    have_same_areas(one.shapes, other.shapes)
   }
 
   linework.order_and_direction_are_forgotten(segments_of(a), segments_of(b))
@@ -180,13 +179,12 @@ fn places_of(claimants: [Claimant], areas: Areas) -> List<Place> {
   claimants.map(claimant => areas.locate(claimant.point))
 }
 
-fn settle(built: Assembly, claimants: [Claimant], line_numbers: [Int]) -> Matching {
+fn settle(built: Assembly, claimants: [Claimant], line_numbers: [Int]) -> Findings {
   claim is_settled(result, built, claimants, line_numbers)
-  claim result.line_properties.is_empty()
 
   // The line numbers have no say in the parcels.
   claim identical(
-    result.parcels,
+    result.shapes,
     owned_areas(
       built,
       ownership.judge(places_of(claimants, built.areas), built.areas.all.size),
@@ -196,14 +194,14 @@ fn settle(built: Assembly, claimants: [Claimant], line_numbers: [Int]) -> Matchi
 
   places = places_of(claimants, built.areas)
   verdicts = ownership.judge(places, built.areas.all.size)
-  matching = Matching {
-    parcels: owned_areas(built, verdicts, claimants),
+  matched = Findings {
+    shapes: owned_areas(built, verdicts, claimants),
     problems: built.faults.map(fault => describe(fault, line_numbers))
       + stray_points(places, claimants)
       + unowned_areas(built, verdicts, claimants, line_numbers),
   }
 
-  spec problems = matching.problems
+  spec problems = matched.problems
 
   prove every area, verdict in verdicts {
     is_explained(
@@ -244,19 +242,19 @@ fn settle(built: Assembly, claimants: [Claimant], line_numbers: [Int]) -> Matchi
     }
   }
 
-  prove has_every_area(matching, built, claimants, line_numbers)
-  prove has_every_record(matching, claimants)
-  matching
+  prove has_every_area(matched, built, claimants, line_numbers)
+  prove has_every_record(matched, claimants)
+  matched
 }
 
 // This is given no line numbers of boundaries, so their order in the file can't affect it.
-fn owned_areas(built: Assembly, verdicts: [Verdict], claimants: [Claimant]) -> Map<Text, Area> {
+fn owned_areas(built: Assembly, verdicts: [Verdict], claimants: [Claimant]) -> Map<Text, Shape> {
   claim every id, parcel in result {
     any area in 0..verdicts.size {
       verdicts[area] is :owned(owner)
         and claimants.get(owner)?.id == id
         and area < built.areas.all.size
-        and identical(parcel, built.areas.all[area])
+        and identical(parcel.area, built.areas.all[area])
         and not built.doubtful.has(area)
     }
   }
@@ -267,10 +265,10 @@ fn owned_areas(built: Assembly, verdicts: [Verdict], claimants: [Claimant]) -> M
     }
   }
 
-  var parcels = Map<Text, Area>()
+  var parcels = Map<Text, Shape>()
   for area, verdict in verdicts {
     if verdict is :owned(owner) and not built.doubtful.has(area) {
-      parcels[claimants[owner].id] = built.areas.all[area]
+      parcels[claimants[owner].id] = Shape { area: built.areas.all[area] }
     }
   }
 

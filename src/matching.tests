@@ -18,7 +18,7 @@ fn matched(
   points: [Point],
   tolerance: Length = 0,
   max_overlap: Length = 0,
-) -> Matching {
+) -> Findings {
   var boundaries = List<Line>(), next = 1
   for line in lines {
     pieces = List.filled_by(line.size, i => Piece { segment: line[i], line: next + i })
@@ -36,9 +36,9 @@ fn matched(
 fn separate(segments: [Segment]) -> List<Polyline> { segments.map(segment => [segment]) }
 
 fn outcome(segments: [Segment], points: [Point], max_overlap: Length = 0) -> List<Text> {
-  matching = matched(separate(segments), points, max_overlap: max_overlap)
-  matching.parcels.map((id, area) => "{id} has {numbers.square_metres(area.size())}")
-    + matching.problems.map(problem => "{problem.line}: {problem.message}")
+  found = matched(separate(segments), points, max_overlap: max_overlap)
+  found.shapes.map((id, shape) => "{id} has {numbers.square_metres(shape.area.size())}")
+    + found.problems.map(problem => "{problem.line}: {problem.message}")
 }
 
 fn ring_and_hole() -> List<Segment> { square(0, 0, 10) + square(4, 4, 2) }
@@ -126,8 +126,8 @@ fn is_inside_out(whole: Segment, halves: [Segment]) -> Bool {
   F64(side) * Ring(halves + [whole.reversed()]).signed_area > 0.0
 }
 
-fn rings_of(matching: Matching, id: Text) -> List<Ring>? {
-  area = try matching.parcels.get(id)
+fn rings_of(found: Findings, id: Text) -> List<Ring>? {
+  area = try found.shapes.get(id)?.area
   [area.shell] + area.holes
 }
 
@@ -158,9 +158,9 @@ test "a sliver costs the parcels at its ends, and the rest are as they'd be with
   expect result.problems.count(problem => problem.message.contains("inside out"))
     == harmful.size / 2
   for i, region in regions {
-    expect without.parcels.has(record_id(i))
+    expect without.shapes.has(record_id(i))
     if region.has_any(reached) {
-      expect not result.parcels.has(record_id(i))
+      expect not result.shapes.has(record_id(i))
       expect result.problems.any(problem => problem.message.contains("record {record_id(i)} "))
     } else {
       expect rings_of(result, record_id(i)) == rings_of(without, record_id(i))
@@ -264,10 +264,10 @@ test "a line that leads nowhere costs the parcel that it's in, and changes no ot
   has_crossing = result.problems.any(problem => problem.message.contains("runs into"))
   expect result.problems.is_empty() == loose.is_empty()
   ends = loose.flat_map(line => line.flat_map(segment => [segment.start, segment.end]))
-  for id, area in without.parcels {
-    if ends.any(end => area.side_of(end) == :inside) {
-      expect not result.parcels.has(id)
-    } else if not (has_crossing and ends.any(end => area.side_of(end) == :on_edge)) {
+  for id, shape in without.shapes {
+    if ends.any(end => shape.area.side_of(end) == :inside) {
+      expect not result.shapes.has(id)
+    } else if not (has_crossing and ends.any(end => shape.area.side_of(end) == :on_edge)) {
       expect rings_of(result, id) == rings_of(without, id)
     }
   }

@@ -1,13 +1,14 @@
 // Turns the records of a layer whose attribute is an AREA into parcels.
+import ./findings { Findings }
 import ./geometry/plane { Length, Point }
 import ./interlis/kinds { Attribute }
 import ./interlis/model { line_table_name }
 import ./interlis/transfer { Basket, Record, Records }
 import ./layers { Layer }
-import ./matching { Claimant, Matching, is_reported }
+import ./matching { Claimant, is_reported }
 import ./remark { Remark }
 
-pub fn match_area_layer(basket: Basket, layer: Layer, tolerance: Length) -> Matching {
+pub fn match_area_layer(basket: Basket, layer: Layer, tolerance: Length) -> Findings {
   spec in_layer = matching.match_areas(
     basket.boundaries.get(line_table_name(layer.owner, layer.owner.attributes[layer.column]))
       else [],
@@ -17,21 +18,20 @@ pub fn match_area_layer(basket: Basket, layer: Layer, tolerance: Length) -> Matc
     layer.shown,
   )
 
-  claim identical(result.parcels, in_layer.parcels)
-  claim identical(result.line_properties, in_layer.line_properties)
+  claim identical(result.shapes, in_layer.shapes)
   claim every problem in in_layer.problems { result.problems.has(problem) }
 
   // A record has a parcel or is reported, unless it has no point and needs none.
   claim if basket.records.get(layer.owner.name) is some(records) {
     every id, record in records {
-      result.parcels.has(id)
+      result.shapes.has(id)
         or is_reported(record.line, result.problems)
         or (point_of(record, layer.column) is none
           and layer.owner.attributes.get(layer.column)?.is_optional == true)
     }
   }
 
-  claim every id, _ in result.parcels { basket.records.get(layer.owner.name)?.has(id) == true }
+  claim every id, _ in result.shapes { basket.records.get(layer.owner.name)?.has(id) == true }
 
   attribute = layer.owner.attributes[layer.column]
   records = basket.records.get(layer.owner.name) else Records()

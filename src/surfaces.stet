@@ -1,5 +1,6 @@
 // Gives each record the surface that its own lines make, and words what's wrong.
 import ./boundaries { describe, first_lines, linework_of, segments_of }
+import ./findings { Findings, Shape }
 import ./geometry/areas { Area }
 import ./geometry/assembly
 import ./geometry/joining/moves { Moves }
@@ -10,8 +11,7 @@ import ./interlis/kinds { Attribute }
 import ./interlis/model { line_table_name }
 import ./interlis/transfer { Basket, Line, Records, SurfaceLine }
 import ./layers { Layer }
-import ./line_attributes { LineProperty, Stretches, are_shown }
-import ./matching { Matching }
+import ./line_attributes { Stretches, are_shown }
 import ./remark { Remark }
 
 // The lines that name this record.
@@ -24,17 +24,17 @@ spec fn has_line(problems: [Remark], line: Int) -> Bool {
 }
 
 // Whether the record has this surface, or else has none and is reported along with these faults.
-spec fn has_outcome(matched: Matching, id: Text, line: Int, outcome: Outcome) -> Bool {
+spec fn has_outcome(matched: Findings, id: Text, line: Int, outcome: Outcome) -> Bool {
   match outcome {
-    :sound(area, _) => matched.parcels.get(id) is some(kept) and identical(kept, area)
-    :left_out(_, faults) => not matched.parcels.has(id)
+    :sound(area, _) => matched.shapes.get(id) is some(kept) and identical(kept.area, area)
+    :left_out(_, faults) => not matched.shapes.has(id)
       and has_line(matched.problems, line)
       and every fault in faults { matched.problems.has(fault) }
   }
 }
 
 spec fn is_settled(
-  matched: Matching,
+  matched: Findings,
   id: Text,
   line: Int,
   own: [SurfaceLine],
@@ -42,15 +42,14 @@ spec fn is_settled(
   tolerance: Length,
   max_overlap: Length,
 ) -> Bool {
-  if own.is_empty() and attribute.is_optional { return not matched.parcels.has(id) }
+  if own.is_empty() and attribute.is_optional { return not matched.shapes.has(id) }
 
   surface_of(boundaries_of(own), tolerance, max_overlap) returns _
     and has_outcome(matched, id, line, surface_of(boundaries_of(own), tolerance, max_overlap))
 }
 
 spec fn shows_own_values(
-  properties: [LineProperty],
-  area: Area,
+  shape: Shape,
   shown: [Text],
   own: [SurfaceLine],
   tolerance: Length,
@@ -58,10 +57,10 @@ spec fn shows_own_values(
 ) -> Bool {
   surface_of(boundaries_of(own), tolerance, max_overlap) returns _
     and surface_of(boundaries_of(own), tolerance, max_overlap) is :sound(_, moves)
-    and are_shown(properties, area, shown, boundaries_of(own), moves)
+    and are_shown(shape.line_properties, shape.area, shown, boundaries_of(own), moves)
 }
 
-pub fn match_surface_layer(basket: Basket, layer: Layer, tolerance: Length) -> Matching {
+pub fn match_surface_layer(basket: Basket, layer: Layer, tolerance: Length) -> Findings {
   spec declared = layer.owner.attributes[layer.column]
   claim identical(
     result,
@@ -88,28 +87,21 @@ fn match_surfaces(
   tolerance: Length,
   max_overlap: Length,
   shown: [Text] = [],
-) -> Matching {
+) -> Findings {
   // A record gets what all of its own lines make, and no other line has a say.
   claim every id, record in records {
     is_settled(result, id, record.line, lines_of(id, lines), attribute, tolerance, max_overlap)
   }
 
   // A surface shows the values of its own lines.
-  claim every id, area in result.parcels {
-    shows_own_values(
-      result.line_properties.get(id) else [],
-      area,
-      shown,
-      lines_of(id, lines),
-      tolerance,
-      max_overlap,
-    )
+  claim every id, shape in result.shapes {
+    shows_own_values(shape, shown, lines_of(id, lines), tolerance, max_overlap)
   }
 
   // No record or line goes missing in silence, and no surface is made up.
   claim every id, record in records {
     if not attribute.is_optional or (any given in lines { given.owner == some(id) }) {
-      result.parcels.has(id) or has_line(result.problems, record.line)
+      result.shapes.has(id) or has_line(result.problems, record.line)
     }
   }
 
@@ -117,12 +109,12 @@ fn match_surfaces(
     (given.owner is some(id) and records.has(id)) or has_line(result.problems, given.line)
   }
 
-  claim every id, _ in result.parcels { records.has(id) }
+  claim every id, _ in result.shapes { records.has(id) }
 
-  var matched = Matching { parcels: Map(), problems: ownerless_lines(lines, records) }
+  var matched = Findings { shapes: Map(), problems: ownerless_lines(lines, records) }
   by_owner = lines.group_by(it => it.owner)
   for id, record in records {
-    invariant every key, _ in matched.parcels { records.has(key) and not _rest.has(key) }
+    invariant every key, _ in matched.shapes { records.has(key) and not _rest.has(key) }
     invariant every key, done in records {
       _rest.has(key)
         or is_settled(
@@ -136,15 +128,8 @@ fn match_surfaces(
         )
     }
 
-    invariant every key, done in matched.parcels {
-      shows_own_values(
-        matched.line_properties.get(key) else [],
-        done,
-        shown,
-        lines_of(key, lines),
-        tolerance,
-        max_overlap,
-      )
+    invariant every key, done in matched.shapes {
+      shows_own_values(done, shown, lines_of(key, lines), tolerance, max_overlap)
     }
 
     own = by_owner.get(some(id)) else []
@@ -154,8 +139,8 @@ fn match_surfaces(
     match surface_of(boundaries, tolerance, max_overlap) {
       :sound(area, moves) => {
         stretches = Stretches(boundaries, moves, shown)
-        matched.line_properties[id] = stretches.properties_of(area, edit matched.problems)
-        matched.parcels[id] = area
+        line_properties = stretches.properties_of(area, edit matched.problems)
+        matched.shapes[id] = Shape { area, line_properties }
       }
       :left_out(reason, faults) => {
         message = "record {id} has no surface for {attribute.name}, since {reason}"

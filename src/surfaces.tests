@@ -22,7 +22,7 @@ fn outcome(
   kind = kinds.Kind.surface(kinds.Lines { dimensions: 2, max_overlap, attributes: [] })
   attribute = Attribute { name: "G", line: 1, is_optional, kind }
   matched = match_surfaces(lines, records, attribute, metre / 500, max_overlap)
-  matched.parcels.map((id, area) => "{id} has {numbers.square_metres(area.size())}")
+  matched.shapes.map((id, shape) => "{id} has {numbers.square_metres(shape.area.size())}")
     + matched.problems.map(problem => "{problem.line}: {problem.message}")
 }
 

@@ -1,24 +1,16 @@
 // Assembles each chosen layer of a transfer, and collects the features and the problems.
-import ./geometry/areas { Area }
+import ./findings { Findings, Shape }
 import ./geometry/plane { Length }
 import ./interlis/transfer { Basket }
 import ./interlis/values { Value }
 import ./layers { Layer }
-import ./line_attributes { LineProperty }
-import ./matching { Matching }
 import ./parcels { match_area_layer }
 import ./properties { properties_of }
 import ./remark { Remark }
 import ./surfaces { match_surface_layer }
 
 // A parcel or a surface.
-pub data Feature {
-  layer: Text,
-  id: Text,
-  area: Area,
-  properties: List<(Text, Value)>,
-  line_properties: List<LineProperty> = [],
-}
+pub data Feature { layer: Text, id: Text, shape: Shape, properties: List<(Text, Value)> }
 
 pub data Survey {
   features: List<Feature>,  // in the order of their records, for each topic and layer in turn
@@ -26,22 +18,21 @@ pub data Survey {
 }
 
 // Whether the survey has each feature and each problem that matching found in the layer.
-spec fn has_all_of(found: Survey, layer: Layer, matched: Matching) -> Bool {
-  (every id, area in matched.parcels { has_feature(found.features, layer, id, area) })
+spec fn has_all_of(found: Survey, layer: Layer, matched: Findings) -> Bool {
+  (every id, shape in matched.shapes { has_feature(found.features, layer, id, shape) })
     and every problem in matched.problems { found.problems.has(problem) }
 }
 
-spec fn has_feature(features: [Feature], layer: Layer, id: Text, area: Area) -> Bool {
+spec fn has_feature(features: [Feature], layer: Layer, id: Text, shape: Shape) -> Bool {
   any feature in features {
-    feature.layer == layer.name and feature.id == id and identical(feature.area, area)
+    feature.layer == layer.name and feature.id == id and identical(feature.shape, shape)
   }
 }
 
-spec fn is_from(feature: Feature, layer: Layer, matched: Matching) -> Bool {
+spec fn is_from(feature: Feature, layer: Layer, matched: Findings) -> Bool {
   feature.layer == layer.name
-    and matched.parcels.get(feature.id) is some(area)
-    and identical(feature.area, area)
-    and identical(feature.line_properties, matched.line_properties.get(feature.id) else [])
+    and matched.shapes.get(feature.id) is some(shape)
+    and identical(feature.shape, shape)
 }
 
 pub fn survey(baskets: [Basket], layers: [Layer], tolerance: Length) -> Survey {
@@ -92,39 +83,32 @@ fn Survey.add_layer(edit self, basket: Basket, layer: Layer, tolerance: Length) 
   @problems.extend(matched.problems)
   records = basket.records.get(layer.owner.name) else return
   for id, record in records {
-    invariant every key, area in all.parcels {
+    invariant every key, shape in all.shapes {
       if _rest.has(key) {
-        matched.parcels.get(key) is some(left) and identical(left, area)
+        matched.shapes.get(key) is some(left) and identical(left, shape)
       } else {
-        has_feature(@features, layer, key, area)
+        has_feature(@features, layer, key, shape)
       }
     }
 
-    invariant every key, left in matched.parcels {
-      all.parcels.get(key) is some(area) and identical(left, area)
+    invariant every key, left in matched.shapes {
+      all.shapes.get(key) is some(shape) and identical(left, shape)
     }
 
-    invariant every key: Text {
-      if _rest.has(key) {
-        identical(matched.line_properties.get(key), all.line_properties.get(key))
-      }
-    }
-
-    area = matched.parcels.swap_remove(id) else continue
+    shape = matched.shapes.swap_remove(id) else continue
     properties = properties_of(record, layer.owner, basket, edit @problems)
-    line_properties = matched.line_properties.swap_remove(id) else []
-    @features.push(Feature { layer: layer.name, id, area, properties, line_properties })
+    @features.push(Feature { layer: layer.name, id, shape, properties })
   }
 }
 
-fn match_layer(basket: Basket, layer: Layer, tolerance: Length) -> Matching {
+fn match_layer(basket: Basket, layer: Layer, tolerance: Length) -> Findings {
   claim if layer.owner.attributes.get(layer.column)?.kind is some(:surface(_)) {
     identical(result, match_surface_layer(basket, layer, tolerance))
   } else {
     identical(result, match_area_layer(basket, layer, tolerance))
   }
 
-  claim every id, _ in result.parcels { basket.records.get(layer.owner.name)?.has(id) == true }
+  claim every id, _ in result.shapes { basket.records.get(layer.owner.name)?.has(id) == true }
 
   if layer.owner.attributes[layer.column].kind is :surface(_) {
     match_surface_layer(basket, layer, tolerance)
