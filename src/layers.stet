@@ -12,7 +12,7 @@ pub data Layer {
   shown: List<Text>,  // its LINEATTR properties, as Geometrie.Linienart, if they were asked for
 }
 
-pub fn layers_of(model: Model, with_line_attributes: Bool = false) -> List<Layer> {
+pub fn layers_of(model: Model, with_line_attributes: Bool) -> List<Layer> {
   // No AREA or SURFACE attribute is passed over.
   claim every topic in model.topics, owner in topic.tables, column, attribute in owner.attributes {
     if attribute.kind is :area(lines) | :surface(lines) {

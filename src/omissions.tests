@@ -12,7 +12,8 @@ test "geometry that's left out is reported by its line in the model" {
   declared =
     model.read_model(village.model_text().replace("MODEL Village", "MODEL Village {topic}"))
   text = deliveries.transfer_text("Village", "T", "TABL U;OBJE 1 0 0 0;ELIN;ETAB;")
-  (baskets, layers) = (transfer.read_transfer(text, declared), layers_of(declared))
+  baskets = transfer.read_transfer(text, declared, with_line_attributes: true)
+  layers = layers_of(declared, with_line_attributes: false)
   expect omissions(baskets, layers) == [
     Remark { line: 7, message: "unsupported: U.A has heights, which its boundaries lose" },
     Remark { line: 8, message: "unsupported: U.B is a POLYLINE, which isn't written" },

@@ -5,7 +5,8 @@ import ./village
 
 fn survey_of(model_text: Str, transfer_text: Str) -> Survey {
   declared = model.read_model(model_text)
-  survey(transfer.read_transfer(transfer_text, declared), layers_of(declared), 0)
+  baskets = transfer.read_transfer(transfer_text, declared, with_line_attributes: true)
+  survey(baskets, layers_of(declared, with_line_attributes: false), 0)
 }
 
 test "a parcel has its own attributes, and those of the record that it refers to" {

@@ -34,74 +34,76 @@ pub data SurfaceLine {
 // A segment, and the line of its ARCP row, or for a straight, of the LIPT row that ends it.
 pub data Piece { segment: Segment, line: Int }
 
-// LINEATTR values are checked even if they aren't kept.
-pub fn read_transfer(source: Str, model: Model, keeps_line_values: Bool = true) -> List<Basket> {
-  var rows = Rows(source, model.coding.continuation), baskets = List<Basket>()
-  if rows.current.tag.starts_with("<") {
-    fail rows.current.remark("unsupported: an XML transfer, as in INTERLIS 2")
+// LINEATTR values are checked even if they aren't asked for, but they aren't kept then.
+pub fn read_transfer(source: Str, model: Model, with_line_attributes: Bool) -> List<Basket> {
+  var reader = Reader { rows: Rows(source, model.coding.continuation), model, with_line_attributes }
+  reader.read_baskets()
+}
+
+type Reader { rows: Rows, model: read Model, with_line_attributes: Bool }
+
+fn Reader.read_baskets(edit self) -> List<Basket> {
+  if @rows.current.tag.starts_with("<") {
+    fail @rows.current.remark("unsupported: an XML transfer, as in INTERLIS 2")
   }
 
-  _ = rows.next("MTID")
+  var baskets = List<Basket>()
+  _ = @rows.next("MTID")
   loop {
-    row = rows.next("MODL")
-    if row.name() != model.name {
+    row = @rows.next("MODL")
+    if row.name() != @model.name {
       fail row.remark(
-        "this is data for the model {row.name()}, but the model file has {model.name}"
+        "this is data for the model {row.name()}, but the model file has {@model.name}"
       )
     }
 
-    while not rows.is_at("EMOD") {
-      baskets.push(read_basket(edit rows, model, keeps_line_values))
-    }
-
-    rows.need("EMOD")
-    if not rows.is_at("MODL") { break }
+    while not @rows.is_at("EMOD") { baskets.push(@read_basket()) }
+    @rows.need("EMOD")
+    if not @rows.is_at("MODL") { break }
   }
 
-  rows.need("ENDE")
-  if not rows.is_at("") { fail rows.unexpected("nothing after ENDE") }
+  @rows.need("ENDE")
+  if not @rows.is_at("") { fail @rows.unexpected("nothing after ENDE") }
 
   baskets
 }
 
-fn read_basket(edit rows: Rows, model: Model, keeps_line_values: Bool) -> Basket {
-  if not rows.is_at("TOPI") { fail rows.unexpected("TOPI or EMOD") }
-  row = rows.next("TOPI")
+fn Reader.read_basket(edit self) -> Basket {
+  if not @rows.is_at("TOPI") { fail @rows.unexpected("TOPI or EMOD") }
+  row = @rows.next("TOPI")
   name = row.name()
-  topic = model.topics.first_where(it => it.name == name)
+  topic = @model.topics.first_where(it => it.name == name)
     else fail row.remark("the model has no topic {name}")
 
   var basket = Basket { topic, records: Map(), boundaries: Map(), surface_lines: Map() }
-  while not rows.is_at("ETOP") {
-    if not rows.is_at("TABL") { fail rows.unexpected("TABL or ETOP") }
-    basket.read_table(edit rows, model.coding, keeps_line_values)
+  while not @rows.is_at("ETOP") {
+    if not @rows.is_at("TABL") { fail @rows.unexpected("TABL or ETOP") }
+    @read_table(edit basket)
   }
 
-  rows.need("ETOP")
+  @rows.need("ETOP")
   basket
 }
 
-fn Basket.read_table(edit self, edit rows: Rows, coding: Coding, keeps_line_values: Bool) {
-  row = rows.next("TABL")
+fn Reader.read_table(edit self, edit basket: Basket) {
+  row = @rows.next("TABL")
   name = row.name()
-  if @records.has(name) or @boundaries.has(name) or @surface_lines.has(name) {
+  if basket.records.has(name) or basket.boundaries.has(name) or basket.surface_lines.has(name) {
     fail row.remark("the table {name} comes twice in this topic")
   }
 
-  if @topic.table(name) is some(declared) {
-    @records[name] = read_records(edit rows, declared, coding)
+  if basket.topic.table(name) is some(declared) {
+    basket.records[name] = read_records(edit @rows, declared, @model.coding)
   } else {
-    match line_table(@topic, name) {
-      some(:area(lines)) =>
-        @boundaries[name] = read_boundaries(edit rows, lines, coding, keeps_line_values)
-      some(:surface(lines)) =>
-        @surface_lines[name] = read_surface_lines(edit rows, lines, coding, keeps_line_values)
-      else => fail row.remark("the topic {@topic.name} has no table {name}")
+    match line_table(basket.topic, name) {
+      some(:area(lines)) => basket.boundaries[name] = @read_boundaries(lines)
+      some(:surface(lines)) => basket.surface_lines[name] = @read_surface_lines(lines)
+      else => fail row.remark("the topic {basket.topic.name} has no table {name}")
     }
   }
 
-  if not rows.is_at("ETAB") { fail rows.unexpected("OBJE or ETAB") }
-  rows.need("ETAB")
+  if not @rows.is_at("ETAB") { fail @rows.unexpected("OBJE or ETAB") }
+  @rows.need("ETAB")
 }
 
 // The type of the attribute whose lines come in this table.
@@ -136,40 +138,34 @@ fn read_records(edit rows: Rows, declared: Table, coding: Coding) -> Records {
   records
 }
 
-fn read_boundaries(
-  edit rows: Rows,
-  lines: Lines,
-  coding: Coding,
-  keeps_values: Bool,
-) -> List<Line> {
+fn Reader.read_boundaries(edit self, lines: Lines) -> List<Line> {
   var boundaries = List<Line>()
-  while rows.is_at("OBJE") {
-    line_values = values.read_values(rows.next("OBJE"), 1, lines.attributes, coding)
-    pieces = read_line(edit rows, lines.dimensions)
-    boundaries.push(Line { pieces, values: if keeps_values { line_values } else { [] } })
+  while @rows.is_at("OBJE") {
+    row = @rows.next("OBJE")
+    boundaries.push(@read_boundary(row, 1, lines))
   }
 
   boundaries
 }
 
-fn read_surface_lines(
-  edit rows: Rows,
-  lines: Lines,
-  coding: Coding,
-  keeps_values: Bool,
-) -> List<SurfaceLine> {
+fn Reader.read_surface_lines(edit self, lines: Lines) -> List<SurfaceLine> {
   var found = List<SurfaceLine>()
-  while rows.is_at("OBJE") {
-    row = rows.next("OBJE")
-    line_values = values.read_values(row, 2, lines.attributes, coding)
-    owner: Text? = if row.fields[1] == coding.undefined { none } else { row.fields[1] }
-    is_defined = not rows.is_at("ELIN")
-    pieces = read_line(edit rows, lines.dimensions)
-    boundary = Line { pieces, values: if keeps_values { line_values } else { [] } }
+  while @rows.is_at("OBJE") {
+    row = @rows.next("OBJE")
+    is_defined = not @rows.is_at("ELIN")
+    boundary = @read_boundary(row, 2, lines)
+    owner: Text? = if row.fields[1] == @model.coding.undefined { none } else { row.fields[1] }
     if is_defined { found.push(SurfaceLine { owner, line: row.line, boundary }) }
   }
 
   found
+}
+
+// Reads the line that follows an OBJE row. That row has so many ids, and then the line's values.
+fn Reader.read_boundary(edit self, row: Row, ids: Size, lines: Lines) -> Line {
+  line_values = values.read_values(row, ids, lines.attributes, @model.coding)
+  pieces = read_line(edit @rows, lines.dimensions)
+  Line { pieces, values: if @with_line_attributes { line_values } else { [] } }
 }
 
 // A line that's undefined has only its ELIN. A repeated point is dropped, since an end that's given

@@ -3,10 +3,14 @@ import /src/geometry/shapes { arc, straight }
 import /src/remark { Remark }
 import /src/village
 
+fn read_by(model_text: Str, source: Str) -> List<Basket> {
+  read_transfer(source, model.read_model(model_text), with_line_attributes: true)
+}
+
 // The remark that the example gets once `before` is replaced in it.
 fn refusal(before: Str, after: Str) -> Text {
   source = village.transfer_text().replace(before, after)
-  _ = read_transfer(source, model.read_model(village.model_text())) catch remark {
+  _ = read_by(village.model_text(), source) catch remark {
     return "{remark.line}: {remark.message}"
   }
 
@@ -14,8 +18,8 @@ fn refusal(before: Str, after: Str) -> Text {
 }
 
 test "the example's records and boundaries" {
-  [basket] = read_transfer(village.transfer_text(), model.read_model(village.model_text()))
-    else panic("expected one basket")
+  [basket] =
+    read_by(village.model_text(), village.transfer_text()) else panic("expected one basket")
   expect basket.records.get("Grundstueck")?.get("3")?.values
     == [:text("103"), :text("Beim Brunnen"), :text("streitig"), :text("2024-01-15")]
 
@@ -33,11 +37,10 @@ test "polylines, surfaces, heights and a repeated topic" {
   topic =
     "TOPIC T = TABLE A = One: POLYLINE {form}; Two: OPTIONAL POLYLINE {form}; S: SURFACE {form};"
       + " N: [0..9]; NO IDENT END A; END T."
-  declared =
-    model.read_model(village.model_text().replace("MODEL Village", "MODEL Village {topic}"))
+  model_text = village.model_text().replace("MODEL Village", "MODEL Village {topic}")
   rows = "TABL A;OBJE a 7;STPT 0 0 0;ARCP 1 1;LIPT 2 0 0;ELIN;ELIN;ETAB;"
     + "TABL A_S;OBJE 1 a;STPT 0 0 5;LIPT 3 0 5;ELIN;ETAB;ETOP;TOPI T;"
-  baskets = read_transfer(transfer_text("Village", "T", rows), declared)
+  baskets = read_by(model_text, transfer_text("Village", "T", rows))
   expect baskets.size == 2
   expect baskets[0].records.get("A")?.get("a")?.values
     == [:undefined, :undefined, :undefined, :number("7")]
@@ -52,9 +55,9 @@ test "polylines, surfaces, heights and a repeated topic" {
 
 // Reads these tables by the example's model, with a SURFACE in place of its AREA.
 fn with_surface(tables: Str) -> List<Basket> {
-  read_transfer(
+  read_by(
+    village.model_text().replace("AREA", "SURFACE"),
     transfer_text("Village", "Liegenschaften", "{tables};"),
-    model.read_model(village.model_text().replace("AREA", "SURFACE")),
   )
 }
 
@@ -86,8 +89,5 @@ test refusal {
 
 test "a file that's cut short is refused" {
   lines = village.transfer_text().lines().map(line => "{line}")
-  expect read_transfer(
-    lines[..each(0..46)].join("\n"),
-    model.read_model(village.model_text()),
-  ) fails
+  expect read_by(village.model_text(), lines[..each(0..46)].join("\n")) fails
 }
