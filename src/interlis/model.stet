@@ -1,16 +1,28 @@
 // Reads an INTERLIS 1 model, which declares what a transfer file's records mean.
 import /src/remark { Remark }
-import ./kinds { Attribute, Domains }
+import ./kinds { Attribute, Domains, Lines }
 import ./tokens { Tokens }
 
 pub data Model {
   name: Text,
-  topics: List<Topic>,
+  topics: List<Frozen<Topic>>,  // shared with each TOPI section that's read
   coding: Coding,
   skipped: List<Remark>,  // unsupported constructs that the rest can be read without
 }
 
-pub data Topic { name: Text, tables: List<Table> }
+pub data Topic {
+  name: Text,
+  tables: List<Table>,
+  by_name: Map<Text, Named>,  // each name that a TABL row may have
+}
+
+// The description says which table it is, in a report's words.
+pub data Named { contents: Contents, description: Text }
+
+pub type Contents =
+  | records(Size)         // of the table at this position
+  | boundaries(Lines)     // of an AREA
+  | surface_lines(Lines)  // of a SURFACE
 
 pub data Table { name: Text, attributes: List<Attribute> }
 
@@ -21,7 +33,10 @@ pub data Coding {
   continuation: Text,  // ends a line that goes on in the next
 }
 
-pub fn Topic.table(self, name: Str) -> read Table? { @tables.first_where(it => it.name == name) }
+pub fn Topic.table(self, name: Str) -> read Table? {
+  :records(at) = (try @by_name.get(name)).contents else return none
+  @tables[at]
+}
 
 // The lines of an AREA or a SURFACE attribute come in a table of their own.
 pub fn line_table_name(owner: Table, attribute: Attribute) -> Text {
@@ -39,7 +54,7 @@ pub fn read_model(source: Str) -> Model {
   tokens.need("MODEL")
   name = tokens.next(:name)
   kinds.read_domains(edit tokens, edit domains)
-  var topics = List<Topic>()
+  var topics = List<Frozen<Topic>>()
   while tokens.is_at("TOPIC") {
     line = tokens.line()
     topic = read_topic(edit tokens, copy domains)
@@ -47,7 +62,7 @@ pub fn read_model(source: Str) -> Model {
       fail Remark { line, message: "the topic {topic.name} is declared twice" }
     }
 
-    topics.push(topic)
+    topics.push(Frozen.of(topic))
   }
 
   tokens.need("END {name} .")
@@ -68,9 +83,8 @@ fn unsupported(tokens: Tokens, what: Str) -> Remark {
 // The domains that a topic declares are its own, and hide the model's.
 fn read_topic(edit tokens: Tokens, take domains: Domains) -> Topic {
   tokens.need("TOPIC")
-  var topic = Topic { name: tokens.next(:name), tables: [] }
+  var topic = Topic { name: tokens.next(:name), tables: [], by_name: Map() }
   tokens.need("=")
-  var names = TableNames()
   while not tokens.is_at("END") {
     if tokens.is_at("DOMAIN") {
       kinds.read_domains(edit tokens, edit domains)
@@ -78,13 +92,7 @@ fn read_topic(edit tokens: Tokens, take domains: Domains) -> Topic {
     }
 
     line = tokens.line()
-    declared = read_table(edit tokens, domains)
-    if topic.table(declared.name) is not none {
-      fail Remark { line, message: "the table {declared.name} is declared twice" }
-    }
-
-    add_names(edit names, declared, line)
-    topic.tables.push(declared)
+    topic.add_table(read_table(edit tokens, domains), line)
   }
 
   tokens.need("END {topic.name} .")
@@ -92,25 +100,36 @@ fn read_topic(edit tokens: Tokens, take domains: Domains) -> Topic {
   topic
 }
 
-// What each name in a TABL row stands for, in a report's words.
-type TableNames = Map<Text, Text>
-
-fn add_names(edit names: TableNames, declared: Table, line: Int) {
-  add_name(edit names, declared.name, "the table {declared.name}", line)
+// Names the table, and the line table of each of its AREAs and SURFACEs.
+fn Topic.add_table(edit self, take declared: Table, line: Int) {
+  description = "the table {declared.name}"
+  @add_name(declared.name, Named { contents: :records(@tables.size), description }, line)
   for attribute in declared.attributes {
-    if attribute.kind is :area(_) | :surface(_) {
-      meaning = "the line table of {declared.name}.{attribute.name}"
-      add_name(edit names, line_table_name(declared, attribute), meaning, attribute.line)
+    contents: Contents = match attribute.kind {
+      :area(lines) => :boundaries(lines)
+      :surface(lines) => :surface_lines(lines)
+      else => continue
     }
+
+    named = Named { contents, description: "the line table of {declared.name}.{attribute.name}" }
+    @add_name(line_table_name(declared, attribute), named, attribute.line)
   }
+
+  @tables.push(declared)
 }
 
-fn add_name(edit names: TableNames, name: Str, meaning: Str, line: Int) {
-  if names.get(name) is some(earlier) {
-    fail Remark { line, message: "{meaning} and {earlier} are both named {name}" }
+fn Topic.add_name(edit self, name: Str, take named: Named, line: Int) {
+  if @by_name.get(name) is some(earlier) {
+    message = if named.contents is :records(_) and earlier.contents is :records(_) {
+      "{named.description} is declared twice"
+    } else {
+      "{named.description} and {earlier.description} are both named {name}"
+    }
+
+    fail Remark { line, message }
   }
 
-  names[name] = meaning
+  @by_name[name] = named
 }
 
 fn read_table(edit tokens: Tokens, domains: Domains) -> Table {

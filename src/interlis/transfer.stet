@@ -1,14 +1,14 @@
 // Reads an ITF transfer file, by the model that describes it.
 import /src/geometry/plane { Point }
 import /src/geometry/segment { Segment }
-import ./kinds { Dimensions, Kind, Lines }
-import ./model { Coding, Model, Table, Topic, line_table_name }
+import ./kinds { Dimensions, Lines }
+import ./model { Coding, Model, Table, Topic }
 import ./rows { Row, Rows }
 import ./values { Value }
 
 // One TOPI section. A file may have several for the same topic, and each stands alone.
 pub data Basket {
-  topic: Topic,
+  topic: Frozen<Topic>,
   records: Map<Text, Records>,                  // by the table's name
   boundaries: Map<Text, List<Line>>,            // by the name of an AREA's line table
   surface_lines: Map<Text, List<SurfaceLine>>,  // by the name of a SURFACE's line table
@@ -92,30 +92,17 @@ fn Reader.read_table(edit self, edit basket: Basket) {
     fail row.remark("the table {name} comes twice in this topic")
   }
 
-  if basket.topic.table(name) is some(declared) {
-    basket.records[name] = read_records(edit @rows, declared, @model.coding)
-  } else {
-    match line_table(basket.topic, name) {
-      some(:area(lines)) => basket.boundaries[name] = @read_boundaries(lines)
-      some(:surface(lines)) => basket.surface_lines[name] = @read_surface_lines(lines)
-      else => fail row.remark("the topic {basket.topic.name} has no table {name}")
-    }
+  named = basket.topic.by_name.get(name)
+    else fail row.remark("the topic {basket.topic.name} has no table {name}")
+  match named.contents {
+    :records(at) =>
+      basket.records[name] = read_records(edit @rows, basket.topic.tables[at], @model.coding)
+    :boundaries(lines) => basket.boundaries[name] = @read_boundaries(lines)
+    :surface_lines(lines) => basket.surface_lines[name] = @read_surface_lines(lines)
   }
 
   if not @rows.is_at("ETAB") { fail @rows.unexpected("OBJE or ETAB") }
   @rows.need("ETAB")
-}
-
-// The type of the attribute whose lines come in this table.
-fn line_table(topic: Topic, name: Str) -> Kind? {
-  for owner in topic.tables {
-    for attribute in owner.attributes {
-      if line_table_name(owner, attribute) != name { continue }
-      if attribute.kind is :area(_) | :surface(_) { return attribute.kind }
-    }
-  }
-
-  none
 }
 
 fn read_records(edit rows: Rows, declared: Table, coding: Coding) -> Records {
