@@ -19,7 +19,7 @@ import ./joining/drawing { Drawing, is_every_end_met }
 import ./joining/junctions { Targets, targets_of }
 import ./joining/moves { Moves, Shifts, is_allowed, moved, shifted, staying_is_allowed }
 import ./joining/turns { plan_shifts }
-import ./linework { Linework, is_partway, undirected }
+import ./linework { Linework, is_partway }
 import ./markers { Markers }
 import ./plane { Length, Point }
 import ./segment { Segment }

@@ -3,7 +3,7 @@ import graph
 import ../box_tree { BoxTree }
 import ../contact { contact }
 import ../fault { SegmentId }
-import ../plane { Point }
+import ../plane { Bounds, Point }
 import ../segment { Segment }
 import ./dead_ends { Pruned }
 import ./moves { Shifts, shifted }
@@ -54,7 +54,7 @@ fn nearby_segments(
 }
 
 // An arc that makes no circle has no box, and meets nothing.
-fn box_around(a: Segment, b: Segment) -> plane.Bounds {
+fn box_around(a: Segment, b: Segment) -> Bounds {
   (a.straightened().bounds() else a.start.bounds()).union(
     b.straightened().bounds() else b.start.bounds()
   )
