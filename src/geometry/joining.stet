@@ -17,7 +17,7 @@ import ./joining/clearance { harmful_moves }
 import ./joining/dead_ends { Node, Pruned }
 import ./joining/drawing { Drawing, is_every_end_met }
 import ./joining/junctions { Targets, targets_of }
-import ./joining/moves { Moves, Shifts, is_allowed, moved, shifted, staying_is_allowed }
+import ./joining/moves { Moves, Shifts, is_allowed, moved, shifted }
 import ./joining/turns { plan_shifts }
 import ./linework { Linework, is_partway }
 import ./markers { Markers }
@@ -103,10 +103,10 @@ fn plan_moves(
   second = plan_shifts(lines, loose, loose_targets(pruned.nodes, first.shifts), markers, tolerance)
 
   harmful = harmful_moves(lines.segments, pruned, loose, first.shifts, second.shifts)
+
+  // A segment may always stay as it's drawn.
   prove every given in lines.segments {
     is_allowed(given, given, lines.anchors, markers.points, tolerance)
-  } by {
-    staying_is_allowed(given, lines.anchors, markers.points, tolerance)
   }
 
   (combine(lines, loose, harmful, first.shifts, second.shifts), first.gaps + second.gaps)

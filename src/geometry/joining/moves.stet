@@ -42,15 +42,6 @@ pub spec fn is_allowed(
     and is_harmless(given, moved, markers, tolerance)
 }
 
-pub proof fn staying_is_allowed(
-  given: Segment,
-  anchors: [Point],
-  markers: [Point],
-  tolerance: Length,
-) {
-  claim is_allowed(given, given, anchors, markers, tolerance)
-}
-
 pub spec fn is_fair_move(from: Point, to: Point, anchors: [Point], tolerance: Int) -> Bool {
   (to.x - from.x) * (to.x - from.x) + (to.y - from.y) * (to.y - from.y) <= tolerance * tolerance
     and (to == from or not anchors.has(from))
